@@ -1,0 +1,177 @@
+// Where every car is, to the foot, and the three things that a crew can do about it. This is the
+// referee: it refuses any move that couldn't be made, and knows nothing about planning.
+import ./diagram { Diagram, Direction, TrackId }
+import ./footprint { Footprint, Span }
+import ./lines { Length }
+
+// The engine is listed among the cars, under the name `engine`.
+pub data Car { name: Text, length: Length }
+
+pub fn Car.is_engine(self) -> Bool { @name == "engine" }
+
+pub fn total_length(cars: [Car]) -> Int { cars.sum(car => car.length) }
+
+// Cars that are coupled to each other, from west to east, and where they stand.
+pub data Cut { span: Span, cars: List<Car> }
+
+pub type Move =
+  | run(direction: Direction, ahead: List<Span>)  // The leading end passes over these in turn.
+  | couple(side: Direction, track: TrackId)
+  | uncouple(side: Direction, count: Size)
+
+pub type Refusal = no_track | cars_in_the_way | nothing_to_couple | needs_engine | not_in_the_clear
+
+pub type Railroad {
+  pub readonly diagram: Diagram,
+  pub readonly standing: List<Cut>,
+  pub readonly train: List<Car>,  // The engine and all that's coupled to it, from west to east.
+  pub readonly footprint: Footprint,
+}
+  // Standing cars are clear of the switches, and take up their full length.
+  claim every cut in @standing { is_parked(@diagram, cut) }
+  // No two things are in one place.
+  claim are_apart(@standing)
+  claim every cut in @standing { not @footprint.overlaps(cut.span) }
+  // The train has its engine, and stands on an unbroken stretch of track of its own length.
+  claim @train.any(car => car.is_engine())
+  claim @footprint.follows(@diagram) and @footprint.length() == @train.sum(car => car.length)
+
+spec fn is_parked(diagram: Diagram, cut: Cut) -> Bool {
+  cut.span.is_on(diagram) and cut.span.length() == cut.cars.sum(car => car.length)
+}
+
+spec fn are_apart(cuts: [Cut]) -> Bool {
+  every i in 0..cuts.size {
+    every j in 0..i { not cuts[i].span.overlaps(cuts[j].span) }
+  }
+}
+
+// How many times a car appears, standing or in the train.
+pub spec fn Railroad.count_of(self, car: Car) -> Int {
+  @train.count(each => each == car) + @standing.sum(cut => cut.cars.count(each => each == car))
+}
+
+pub fn Railroad.new(diagram: Diagram, train: Cut) -> Railroad {
+  if not fits(diagram, train) { fail Refusal.not_in_the_clear }
+  if not train.cars.any(car => car.is_engine()) { fail Refusal.needs_engine }
+  Railroad { diagram, standing: [], train: train.cars, footprint: Footprint.new(train.span) }
+}
+
+// Puts cars on the diagram, before any move is made.
+pub fn Railroad.place(edit self, cut: Cut) {
+  if not fits(@diagram, cut) { fail Refusal.not_in_the_clear }
+  if @has_cars_on(cut.span) or @footprint.overlaps(cut.span) { fail Refusal.cars_in_the_way }
+  @standing.push(cut)
+}
+
+fn fits(diagram: Diagram, cut: Cut) -> Bool {
+  cut.span.is_on(diagram) and cut.span.length() == total_length(cut.cars)
+}
+
+fn Railroad.has_cars_on(self, span: Span) -> Bool { @standing.any(cut => cut.span.overlaps(span)) }
+
+pub fn Railroad.apply(edit self, move: Move) {
+  // No car is lost or appears twice.
+  claim every car: Car { @count_of(car) == (old self).count_of(car) }
+
+  // A run moves the train alone, and never through a standing car.
+  claim if move is :run(_, _) { @standing == old @standing and @train == old @train }
+  claim if succeeds and move is :run(_, ahead) {
+    every span in ahead {
+      every cut in @standing { not cut.span.overlaps(span) }
+    }
+  }
+
+  // A standing car stays where it is, unless the train is touching it and couples to it.
+  claim every cut in old @standing {
+    @standing.has(cut)
+      or (move is :couple(side, _) and (old @footprint).end(side).meets(@diagram, side, cut.span))
+  }
+
+  // Cars are only left where that end of the train was.
+  claim every cut in @standing {
+    (old @standing).has(cut)
+      or (move is :uncouple(side, _) and (old @footprint).end(side).contains(cut.span))
+  }
+
+  claim @diagram == old @diagram
+
+  match move {
+    :run(direction, ahead) => @run(direction, ahead)
+    :couple(side, track) => @couple(side, track)
+    :uncouple(side, count) => @uncouple(side, count)
+  }
+}
+
+fn Railroad.run(edit self, direction: Direction, ahead: [Span]) {
+  for span in ahead {
+    if @has_cars_on(span) { fail Refusal.cars_in_the_way }
+    if not @footprint.roll(@diagram, direction, span) { fail Refusal.no_track }
+  }
+}
+
+fn Railroad.couple(edit self, side: Direction, track: TrackId) {
+  end = @footprint.end(side)
+  index = @standing.find_where(
+    cut => cut.span.track == track and end.meets(@diagram, side, cut.span)
+  ) else fail Refusal.nothing_to_couple
+  if not @footprint.grow(@diagram, side, @standing[index].span) { fail Refusal.nothing_to_couple }
+
+  cut = @standing.remove(index)
+  @train = if side is :west { cut.cars + @train } else { @train + cut.cars }
+}
+
+fn Railroad.uncouple(edit self, side: Direction, count: Size) {
+  if count >= @train.size { fail Refusal.needs_engine }
+  boundary = if side is :west { count } else { @train.size - count }
+  west_part = copy @train[..boundary]
+  east_part = copy @train[boundary..]
+  (left, kept) = if side is :west { (west_part, east_part) } else { (east_part, west_part) }
+  if not kept.any(car => car.is_engine()) { fail Refusal.needs_engine }
+
+  span = @footprint.split_off(side, total_length(left)) else fail Refusal.not_in_the_clear
+  @standing.push(Cut { span, cars: left })
+  @train = kept
+}
+
+// The standing cars on one track never add up to more than its length.
+pub proof fn no_track_is_overfull(railroad: Railroad, track: TrackId) {
+  require track < railroad.diagram.tracks.size
+  claim railroad.standing.sum(cut => feet_on(cut, track)) <= railroad.diagram.tracks[track].length
+
+  spec length = railroad.diagram.tracks[track].length
+  fit_between(railroad.standing, track, 0, length)
+  sum_same(
+    railroad.standing,
+    cut => feet_on(cut, track),
+    cut => feet_between(cut, track, 0, length),
+  )
+}
+
+spec fn feet_on(cut: Cut, track: Int) -> Int {
+  if cut.span.track == track { cut.cars.sum(car => car.length) } else { 0 }
+}
+
+spec fn feet_between(cut: Cut, track: Int, west: Int, east: Int) -> Int {
+  is_between = cut.span.track == track and west <= cut.span.west and cut.span.east <= east
+  if is_between { cut.span.east - cut.span.west } else { 0 }
+}
+
+// Each cut divides the others into those west of it and those east of it.
+proof fn fit_between(cuts: [Cut], track: Int, west: Int, east: Int) {
+  require are_apart(cuts), west <= east
+  claim cuts.sum(cut => feet_between(cut, track, west, east)) <= east - west
+
+  if cuts.last() is some(last) {
+    spec rest = cuts[..cuts.size - 1]
+    if feet_between(last, track, west, east) == 0 {
+      fit_between(rest, track, west, east)
+    } else {
+      fit_between(rest, track, west, last.span.west)
+      fit_between(rest, track, last.span.east, east)
+      prove rest.sum(cut => feet_between(cut, track, west, east))
+        == rest.sum(cut => feet_between(cut, track, west, last.span.west))
+          + rest.sum(cut => feet_between(cut, track, last.span.east, east))
+    }
+  }
+}

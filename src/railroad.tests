@@ -1,0 +1,58 @@
+import ./diagram
+
+const west = 0
+const main = 1
+const siding = 2
+const east = 3
+
+fn span(track: TrackId, from: Int, to: Int) -> Span { Span { track, west: from, east: to } }
+
+fn cars(names: [Str]) -> List<Car> { names.map(name => Car { name, length: 50 }) }
+
+// Two cars and an engine, about to enter a runaround.
+fn station(main_length: Int) -> Railroad {
+  tracks = diagram.parse("West - A 200\nMain A B {main_length}\nSiding A B 100\nEast B - 50")
+  Railroad.new(tracks, Cut { span: span(west, 50, 200), cars: cars(["A", "B", "engine"]) })
+}
+
+test "the engine runs around its cars" {
+  var railroad = station(100)
+  railroad.apply(:run(:east, [span(main, 0, 100), span(east, 0, 50)]))
+  railroad.apply(:uncouple(:west, 2))
+  expect railroad.standing == [Cut { span: span(main, 0, 100), cars: cars(["A", "B"]) }]
+  railroad.apply(:run(:west, [span(siding, 0, 100), span(west, 150, 200)]))
+  railroad.apply(:couple(:east, main))
+  expect railroad.train == cars(["engine", "A", "B"]) and railroad.standing.is_empty()
+}
+
+test "cars can't be left a foot over a switch" {
+  var railroad = station(99)
+  railroad.apply(:run(:east, [span(main, 0, 99), span(east, 0, 50)]))
+  expect railroad.apply(:uncouple(:west, 2)) fails :not_in_the_clear
+}
+
+test "a standing car stops the train, and moves once it's coupled" {
+  var railroad = station(100)
+  railroad.place(Cut { span: span(main, 20, 70), cars: cars(["C"]) })
+  expect railroad.apply(:run(:east, [span(main, 0, 21)])) fails :cars_in_the_way
+  expect railroad.apply(:couple(:east, main)) fails :nothing_to_couple
+  railroad.apply(:run(:east, [span(main, 0, 20)]))
+  expect railroad.apply(:couple(:west, main)) fails :nothing_to_couple
+  railroad.apply(:couple(:east, main))
+  railroad.apply(:run(:east, [span(main, 70, 100)]))
+  expect railroad.train == cars(["A", "B", "engine", "C"])
+  expect railroad.footprint.spans == [span(west, 100, 200), span(main, 0, 100)]
+}
+
+expect station(100).apply(:run(:east, [span(east, 0, 50)])) fails :no_track
+expect station(100).apply(:uncouple(:east, 1)) fails :needs_engine
+expect station(100).apply(:uncouple(:west, 3)) fails :needs_engine
+
+test "cars can't be placed on other cars or past the end of a track" {
+  var railroad = station(100)
+  railroad.place(Cut { span: span(main, 0, 50), cars: cars(["C"]) })
+  car = cars(["D"])
+  expect railroad.place(Cut { span: span(main, 49, 99), cars: car }) fails :cars_in_the_way
+  expect railroad.place(Cut { span: span(west, 1, 51), cars: car }) fails :cars_in_the_way
+  expect railroad.place(Cut { span: span(main, 51, 101), cars: car }) fails :not_in_the_clear
+}
