@@ -1,0 +1,66 @@
+// A day's work: where everything starts, and where the waybills say that it has to go.
+import ./diagram { Diagram, TrackId }
+import ./lines { Line }
+import ./railroad { Car, Railroad }
+
+pub type Place = train | track(TrackId)
+
+pub fn Place.name(self, diagram: Diagram) -> Str {
+  if self is :track(track) { diagram.tracks[track].name } else { "the train" }
+}
+
+// A car that has no waybill has its origin as its destination.
+pub data Shipment { car: Car, origin: Place, destination: Place }
+
+// A car's position in its job's list.
+pub type CarId = Size
+
+pub const engine = 0
+
+// There's a shipment for every car, and the engine's is first. The train ends on `finish`.
+pub data Job { start: Railroad, shipments: List<Shipment>, finish: TrackId }
+
+pub fn Job.find(self, name: Str) -> CarId? { @shipments.find_where(each => each.car.name == name) }
+
+pub fn Job.start_track(self) -> TrackId { @start.footprint.end(:west).track }
+
+// A job in which everything stays where it is.
+pub fn Job.new(start: Railroad) -> Job {
+  var shipments = start.train.sorted_by(car => not car.is_engine()).map(car => staying(car, :train))
+  for cut in start.standing {
+    shipments.append(cut.cars.map(car => staying(car, :track(cut.span.track))))
+  }
+
+  Job { start, shipments, finish: start.footprint.end(:west).track }
+}
+
+fn staying(car: Car, place: Place) -> Shipment {
+  Shipment { car, origin: place, destination: place }
+}
+
+// Reads waybills such as "BOX7 to Mill", "TANK2 to train" and "engine to Yard".
+pub fn parse(text: Str, start: Railroad) -> Job {
+  var job = Job.new(start), billed = Set<CarId>()
+  for line in lines.split(text) {
+    [name, "to", place] =
+      line.words else fail line.mistake("expected `CAR to TRACK` or `CAR to train`")
+    car = job.find(name) else fail line.mistake("there's no car named {name}")
+    if billed.has(car) { fail line.mistake("there's already a waybill for {name}") }
+    billed.add(car)
+
+    destination = parse_place(line, place, start.diagram)
+    if car != engine {
+      job.shipments[car].destination = destination
+    } else {
+      :track(finish) = destination else fail line.mistake("the engine has to finish on a track")
+      job.finish = finish
+    }
+  }
+
+  job
+}
+
+fn parse_place(line: Line, word: Str, diagram: Diagram) -> Place {
+  if word == "train" { return :train }
+  :track(diagram.find(word) else fail line.mistake("there's no track named {word}"))
+}
