@@ -1,0 +1,166 @@
+// The railroad as the search sees it: which cars are on which track, and in what order.
+//
+// It can leave out where they stand on a track, since the train can always couple to them and shove
+// them along. So a sketch supposes that the train goes as far into each track as it can, pushing
+// whatever stands there. The crew module later works out how far it really has to go.
+import ./diagram { Direction, TrackId }
+import ./job { CarId, Job, engine }
+
+// What doesn't change as cars move.
+pub data Layout {
+  track_lengths: List<Int>,
+  car_lengths: List<Int>,
+  west_of: List<List<TrackId>>,
+  east_of: List<List<TrackId>>,
+}
+
+pub fn Layout.new(job: Job) -> Layout {
+  diagram = job.start.diagram
+  Layout {
+    track_lengths: diagram.tracks.map(track => Int(track.length)),
+    car_lengths: job.shipments.map(each => Int(each.car.length)),
+    west_of: List.filled_by(diagram.tracks.size, track => diagram.tracks_beyond(track, :west)),
+    east_of: List.filled_by(diagram.tracks.size, track => diagram.tracks_beyond(track, :east)),
+  }
+}
+
+pub fn Layout.beyond(self, track: TrackId, direction: Direction) -> [TrackId] {
+  if direction is :west { @west_of[track] } else { @east_of[track] }
+}
+
+pub fn Layout.length_of(self, cars: [CarId]) -> Int { cars.sum(car => @car_lengths[car]) }
+
+pub data Spot { track: TrackId, car: CarId }
+
+pub data Sketch {
+  heading: Direction,
+  path: List<TrackId>,  // The tracks under the string, from rear to front.
+  string: List<CarId>,  // The train and all the cars on its front track, from rear to front.
+  // The other cars, by track and then from west to east. None is on the path.
+  standing: List<Spot>,
+}
+
+pub type Motion = reverse | enter(TrackId)
+
+// Leaves this many cars from the rear of the string. A drop belongs to the step in which the rest
+// of the train gets clear of that track, since until then the cars might as well stay coupled.
+pub data Drop { track: TrackId, count: Size }
+
+pub data Step { motion: Motion, drop: Drop? = none }
+
+pub fn Sketch.new(job: Job) -> Sketch {
+  ids = Map.of_pairs(List.filled_by(job.shipments.size, car => (job.shipments[car].car.name, car)))
+  var cuts = job.start.standing.map(cut => (cut.span, cut.cars))
+  cuts.push((job.start.footprint.end(:west), job.start.train))
+  cuts.sort_by(((span, _)) => (span.track, span.west))
+
+  var sketch = Sketch { heading: :east, path: [job.start_track()], string: [], standing: [] }
+  for (span, cars) in cuts {
+    for each in cars {
+      car = ids.get(each.name) else panic("every car has a shipment")
+      if span.track == sketch.front_track() {
+        sketch.string.push(car)
+      } else {
+        sketch.standing.push(Spot { track: span.track, car })
+      }
+    }
+  }
+
+  sketch
+}
+
+pub fn Sketch.front_track(self) -> TrackId { @path[@path.size - 1] }
+
+// How many cars are behind the engine.
+pub fn Sketch.engine_index(self) -> Size {
+  @string.find(engine) else panic("the engine is never dropped")
+}
+
+pub fn Sketch.motions(self, layout: Layout) -> List<Motion> {
+  [Motion.reverse] + layout.beyond(@front_track(), @heading).map(track => Motion.enter(track))
+}
+
+// The first half of a step. The path keeps the tracks that the train has left, until `settle`.
+pub fn Sketch.begin(edit self, motion: Motion) {
+  match motion {
+    :reverse => {
+      @heading = @heading.opposite()
+      @path.reverse()
+      @string.reverse()
+    }
+    :enter(track) => {
+      first = @standing.partition_point(spot => spot.track < track)
+      end = @standing.partition_point(spot => spot.track <= track)
+      size_before = @string.size
+      for spot in @standing[first..end] { @string.push(spot.car) }
+      if @heading is :west { @string[size_before..].reverse() }
+      @standing.remove_range(first, end)
+      @path.push(track)
+    }
+  }
+}
+
+// The second half of a step.
+pub fn Sketch.settle(edit self, layout: Layout, drop: Drop?) {
+  if drop is some(Drop { track, count }) {
+    var spots = @string[..count].map(car => Spot { track, car })
+    if @heading is :west { spots.reverse() }
+    at = @standing.partition_point(spot => spot.track < track)
+    @standing.replace_range(at, at, spots)
+    @string.remove_range(0, count)
+  }
+
+  var rear = @path.size, uncovered = layout.length_of(@string)
+  while uncovered > 0 {
+    rear -= 1
+    uncovered -= layout.track_lengths[@path[rear]]
+  }
+
+  @path.remove_range(0, rear)
+}
+
+pub fn Sketch.apply(edit self, layout: Layout, step: Step) {
+  @begin(step.motion)
+  @settle(layout, step.drop)
+}
+
+// The drops that can go with a motion, once it has begun. `length_before` is the string's length
+// before that.
+pub fn Sketch.drops(self, layout: Layout, motion: Motion, length_before: Int) -> List<Drop> {
+  var drops = List<Drop>(), room_ahead = 0
+  length = layout.length_of(@string)
+  droppable = @string[..@engine_index()]
+  for index in reverse 1..@path.size {
+    room_ahead += layout.track_lengths[@path[index]]
+    track = @path[index - 1]
+    var dropped = 0
+    for last, car in droppable {
+      dropped += layout.car_lengths[car]
+      if dropped > layout.track_lengths[track] { break }
+
+      // The last of these cars may have rolled off the track in an earlier step.
+      if motion is :enter(front) {
+        if length_before - dropped < room_ahead - layout.track_lengths[front] { break }
+      }
+
+      if length - dropped <= room_ahead { drops.push(Drop { track, count: last + 1 }) }
+    }
+  }
+
+  drops
+}
+
+// Every step that can come next.
+pub fn Sketch.steps(self, layout: Layout) -> List<Step> {
+  var steps = List<Step>()
+  for motion in @motions(layout) {
+    var begun = copy self
+    begun.begin(motion)
+    steps.push(Step { motion })
+    for drop in begun.drops(layout, motion, layout.length_of(@string)) {
+      steps.push(Step { motion, drop })
+    }
+  }
+
+  steps
+}
