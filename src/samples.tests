@@ -1,4 +1,5 @@
 // Jobs for the tests.
+import random { Rng }
 import ./diagram
 import ./job { Job }
 import ./positions
@@ -12,3 +13,42 @@ pub fn read(tracks: Str, cars: Str, waybills: Str = "") -> Job {
 // A runaround, with a spur that trails for an eastbound train and one that faces it.
 pub const station =
   "West - A 500; Main A B 200; Siding A B 200; East B - 500; Mill - B 100; Dock A - 100"
+
+// A small and cramped railroad of any shape. Lengths are a few feet, so that exact fits are common.
+pub fn tangle(edit rng: Rng, most_cars: Int) -> Job {
+  // Each track is (west switch, east switch), where none is a dead end.
+  switches = rng.between(1, 4)
+  var ends: List<(Int?, Int?)> = [(none, 0), (switches - 1, none)]
+  for switch in 1..switches { ends.push((switch - 1, switch)) }
+  for _ in 0..rng.between(1, 4) {
+    (a, b) = (rng.below(switches), rng.below(switches))
+    ends.push(
+      if a != b { (min(a, b), max(a, b)) } else if rng.chance(0.5) { (a, none) } else { (none, a) }
+    )
+  }
+
+  lengths = ends.map(_ => rng.between(1, 8))
+  var tracks = ""
+  for track, (west, east) in ends {
+    tracks += "T{track} {west.map(n => "S{n}") else "-"} {east.map(n => "S{n}") else "-"} {lengths[track]};"
+  }
+
+  var cars = "", waybills = "", filled = List.filled(ends.size, 0), previous: Int? = none
+  for car in 0..=rng.between(1, most_cars) {
+    track = if previous is some(same) and rng.chance(0.4) { same } else { rng.below(ends.size) }
+    gap = if car > 0 and rng.chance(0.3) { 1 } else { 0 }
+    length = min(rng.between(1, 3), lengths[track] - filled[track] - gap)
+    if length <= 0 { continue }
+    name = if car == 0 { "engine" } else { "C{car}" }
+    if previous != track or gap > 0 { cars += "on T{track} at {filled[track] + gap};" }
+    cars += "{name} {length};"
+    filled[track] += gap + length
+    previous = track
+    if rng.chance(if car == 0 { 0.4 } else { 0.75 }) {
+      place = if car > 0 and rng.chance(0.25) { "train" } else { "T{rng.below(ends.size)}" }
+      waybills += "{name} to {place};"
+    }
+  }
+
+  read(tracks, cars, waybills)
+}
