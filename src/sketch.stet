@@ -37,6 +37,9 @@ pub data Sketch {
   path: List<TrackId>,  // The tracks under the string, from rear to front.
   string: List<CarId>,  // The train and all the cars on its front track, from rear to front.
   // The other cars, by track and then from west to east. None is on the path.
+  // The train is really at the end that it's heading for, having come in by it and reversed. This
+  // only affects how far it runs.
+  is_at_exit: Bool = false,
   standing: List<Spot>,
 }
 
@@ -85,6 +88,7 @@ pub fn Sketch.begin(edit self, motion: Motion) {
   match motion {
     :reverse => {
       @heading = @heading.opposite()
+      @is_at_exit = @path.size == 1 and not @is_at_exit
       @path.reverse()
       @string.reverse()
     }
@@ -96,6 +100,7 @@ pub fn Sketch.begin(edit self, motion: Motion) {
       if @heading is :west { @string[size_before..].reverse() }
       @standing.remove_range(first, end)
       @path.push(track)
+      @is_at_exit = false
     }
   }
 }

@@ -1,0 +1,25 @@
+// Where a search has to get the cars and the engine.
+import ./diagram { TrackId }
+import ./job { CarId, Place }
+import ./sketch { Sketch }
+
+// There's a place for each car. The train ends in the clear on `finish`.
+pub data Goal { places: List<Place>, finish: TrackId }
+
+pub fn Goal.is_in_train(self, car: CarId) -> Bool { @places[car] is :train }
+
+pub fn Goal.is_met(self, sketch: Sketch) -> Bool {
+  if sketch.path != [@finish] { return false }
+  if not sketch.standing.all(spot => @places[spot.car] == :track(spot.track)) { return false }
+
+  // Cars for this track can be uncoupled from either end of the train, but not from its middle.
+  string = sketch.string
+  first = string.find_where(car => @is_in_train(car)) else panic("the engine is in the train")
+  last = string.find_last_where(car => @is_in_train(car)) else panic("the engine is in the train")
+  for index, car in string {
+    place: Place = if first <= index <= last { :train } else { :track(@finish) }
+    if @places[car] != place { return false }
+  }
+
+  true
+}

@@ -1,0 +1,94 @@
+// A best-first search for steps that meet a goal.
+import ./effort
+import ./goal { Goal }
+import ./job { Place, engine }
+import ./sketch { Layout, Sketch, Step }
+
+// Steps from the start of the job, and where they lead.
+pub data Progress { sketch: Sketch, steps: List<Step> = [], effort: Int = 0 }
+
+// A search is `impossible` only if it has tried everything that the train can do.
+pub type Outcome = found(Progress) | impossible | gave_up
+
+// Most of the steps that are queued are never taken, so their sketches aren't kept.
+data Candidate { priority: Int, effort: Int, parent: Size, step: Step }
+
+data Visit { sketch: Sketch, effort: Int, came_by: Candidate? }
+
+fn is_better(a: Candidate, b: Candidate) -> Bool { a.priority < b.priority }
+
+// Carries on from `start`. `budget` limits how many steps are considered, which makes the answer
+// the same on every machine, as a time limit wouldn't.
+pub fn find(layout: Layout, start: Progress, goal: Goal, budget: Int) -> Outcome {
+  twins = twins_of(layout, goal)
+  var visits = List<Visit>(), seen = Set<List<u32>>(), queue = Heap<Candidate>(), considered = 0
+  var visit = Visit { sketch: start.sketch, effort: start.effort, came_by: none }
+  loop {
+    key = key_of(visit.sketch, twins)
+    if not seen.has(key) {
+      seen.add(key)
+      if goal.is_met(visit.sketch) { return :found(retrace(start, visits, visit)) }
+      if considered >= budget { return :gave_up }
+      for candidate in candidates_after(layout, visit, visits.size) {
+        queue.push(candidate, is_better)
+        considered += 1
+      }
+
+      visits.push(visit)
+    }
+
+    next = queue.pop(is_better) else return :impossible
+    var sketch = copy visits[next.parent].sketch
+    sketch.apply(layout, next.step)
+    visit = Visit { sketch, effort: next.effort, came_by: next }
+  }
+}
+
+fn candidates_after(layout: Layout, visit: Visit, index: Size) -> List<Candidate> {
+  visit.sketch.steps(layout).map(step => {
+    total = visit.effort + effort_of(layout, visit.sketch, step)
+    Candidate { priority: total, effort: total, parent: index, step }
+  })
+}
+
+fn effort_of(layout: Layout, sketch: Sketch, step: Step) -> Int {
+  moving = match step.motion {
+    :reverse => effort.reversal
+    :enter(track) => {
+      running = if sketch.is_at_exit { 0 } else { layout.track_lengths[sketch.front_track()] }
+      running + if sketch.standing.any(spot => spot.track == track) { effort.coupling } else { 0 }
+    }
+  }
+
+  moving + if step.drop is none { 0 } else { effort.uncoupling }
+}
+
+// Cars with the same length and the same goal can stand in for each other. This gives each car the
+// first such car.
+fn twins_of(layout: Layout, goal: Goal) -> List<u32> {
+  var firsts = Map<(Place, Int), u32>()
+  List.filled_by(goal.places.size, car => {
+    if car == engine { return u32(car) }
+    firsts.get_or_insert((goal.places[car], layout.car_lengths[car]), u32(car))
+  })
+}
+
+// Sketches have the same key if the same things can be done from them.
+fn key_of(sketch: Sketch, twins: [u32]) -> List<u32> {
+  var key: List<u32> = [u32(Int(sketch.heading)), u32(sketch.path.size), u32(sketch.string.size)]
+  for track in sketch.path { key.push(u32(track)) }
+  for car in sketch.string { key.push(twins[car]) }
+  for spot in sketch.standing { key.extend([u32(spot.track), twins[spot.car]]) }
+  key
+}
+
+fn retrace(start: Progress, visits: [Visit], last: Visit) -> Progress {
+  var steps = List<Step>(), came_by = last.came_by
+  while came_by is some(candidate) {
+    steps.push(candidate.step)
+    came_by = visits[candidate.parent].came_by
+  }
+
+  steps.reverse()
+  Progress { sketch: last.sketch, steps: start.steps + steps, effort: last.effort }
+}

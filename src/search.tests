@@ -1,0 +1,37 @@
+import ./crew
+import ./job { Job }
+import ./samples
+import ./wording
+
+fn solve(job: Job, budget: Int = 100_000) -> Outcome {
+  goal = Goal { places: job.shipments.map(each => each.destination), finish: job.finish }
+  find(Layout.new(job), Progress { sketch: Sketch.new(job) }, goal, budget)
+}
+
+fn instructions(job: Job) -> List<Text> {
+  :found(progress) = solve(job) else panic("no plan was found")
+  moves = crew.moves_for(job, progress.steps, car => job.shipments[car].destination is :train)
+  wording.instructions(job.start, moves)
+}
+
+const one_car = "on West at 400; BOX 50; engine 50"
+
+expect instructions(samples.read(samples.station, one_car)).is_empty()
+
+test "a trailing spur is served by backing in" {
+  expect instructions(samples.read(samples.station, one_car, "BOX to Mill; engine to East")) == [
+    "Pull east through Main onto East, until clear of switch B.",
+    "Shove west onto Mill, to spot BOX on Mill at 50 ft.",
+    "Uncouple engine from BOX, leaving BOX on Mill at 50 ft.",
+  ]
+}
+
+test "a facing spur can't be served without a runaround" {
+  expect solve(samples.read("West - A 500; East A - 500; Dock A - 100", one_car, "BOX to Dock"))
+    == :impossible
+  expect solve(samples.read(samples.station, one_car, "BOX to Dock")) is :found(_)
+}
+
+test "running out of budget isn't mistaken for being impossible" {
+  expect solve(samples.read(samples.station, one_car, "BOX to Dock"), budget: 5) == :gave_up
+}
