@@ -1,10 +1,15 @@
 // Where a search has to get the cars and the engine.
 import ./diagram { TrackId }
-import ./job { CarId, Place }
+import ./job { CarId, Job, Place }
 import ./sketch { Sketch }
 
 // There's a place for each car. The train ends in the clear on `finish`.
 pub data Goal { places: List<Place>, finish: TrackId }
+
+// Every car stays where it is, and the train goes to `finish`.
+pub fn Goal.nothing_delivered(job: Job, finish: TrackId) -> Goal {
+  Goal { places: job.shipments.map(each => each.origin), finish }
+}
 
 pub fn Goal.is_in_train(self, car: CarId) -> Bool { @places[car] is :train }
 

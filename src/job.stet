@@ -22,6 +22,8 @@ pub data Job { start: Railroad, shipments: List<Shipment>, finish: TrackId }
 
 pub fn Job.find(self, name: Str) -> CarId? { @shipments.find_where(each => each.car.name == name) }
 
+pub fn Job.car_ids(self) -> List<CarId> { List.filled_by(@shipments.size, car => car) }
+
 pub fn Job.start_track(self) -> TrackId { @start.footprint.end(:west).track }
 
 // A job in which everything stays where it is.

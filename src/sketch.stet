@@ -3,6 +3,7 @@
 // It can leave out where they stand on a track, since the train can always couple to them and shove
 // them along. So a sketch supposes that the train goes as far into each track as it can, pushing
 // whatever stands there. The crew module later works out how far it really has to go.
+import graph { Graph }
 import ./diagram { Direction, TrackId }
 import ./job { CarId, Job, engine }
 
@@ -26,6 +27,15 @@ pub fn Layout.new(job: Job) -> Layout {
 
 pub fn Layout.beyond(self, track: TrackId, direction: Direction) -> [TrackId] {
   if direction is :west { @west_of[track] } else { @east_of[track] }
+}
+
+// For each track, whether there's a way to it from this one, with any number of reversals.
+pub fn Layout.joined_to(self, start: TrackId) -> List<Bool> {
+  neighbors = Graph.filled_by(@west_of.size, (edit edges, track) => {
+    for next in @west_of[track] + @east_of[track] { edges.add(next) }
+  })
+
+  neighbors.reached([start])
 }
 
 pub fn Layout.length_of(self, cars: [CarId]) -> Int { cars.sum(car => @car_lengths[car]) }
@@ -52,7 +62,7 @@ pub data Drop { track: TrackId, count: Size }
 pub data Step { motion: Motion, drop: Drop? = none }
 
 pub fn Sketch.new(job: Job) -> Sketch {
-  ids = Map.of_pairs(List.filled_by(job.shipments.size, car => (job.shipments[car].car.name, car)))
+  ids = Map.of(job.car_ids(), car => (job.shipments[car].car.name, car))
   var cuts = job.start.standing.map(cut => (cut.span, cut.cars))
   cuts.push((job.start.footprint.end(:west), job.start.train))
   cuts.sort_by(((span, _)) => (span.track, span.west))
