@@ -1,0 +1,103 @@
+// Works out why a car can't be delivered, by trying easier versions of the job.
+import ./diagram { TrackId }
+import ./goal { Goal }
+import ./job { CarId, Job, Place, engine }
+import ./room
+import ./search { Outcome, Progress }
+import ./sketch { Layout, Sketch }
+
+pub data Shortfall { track: TrackId, needed: Int }
+
+// `cars` stand on the route at the start or the end of the job.
+pub data Blockers { cars: List<(CarId, TrackId)>, has_train: Bool }
+
+pub type Obstacle =
+  | not_joined(from: TrackId, to: TrackId)
+  | no_runaround
+  | too_short(List<Shortfall>)
+  | no_room(track: TrackId, spare: Int)
+  | blocked(Blockers)  // Every order of moves was tried.
+  | gave_up(Blockers)
+
+// The job with just the engine and one car. For the engine's own trip, that car is the engine too.
+// Other cars never help, so what can't be done here can't be done at all.
+pub data Errand { car: CarId, start: Sketch, goal: Goal }
+
+// An errand has few sketches, so this is enough to try them all, even on a long line.
+const errand_budget = 5_000_000
+
+pub fn Errand.new(job: Job, car: CarId, finish: TrackId) -> Errand {
+  var start = Sketch.new(job), goal = Goal.nothing_delivered(job, finish)
+  start.string.retain(each => each == engine or each == car)
+  start.standing.retain(spot => spot.car == car)
+  goal.places[car] = job.shipments[car].destination
+  Errand { car, start, goal }
+}
+
+fn Errand.attempt(self, layout: Layout) -> Outcome {
+  search.find(layout, Progress { sketch: @start }, @goal, errand_budget)
+}
+
+fn Errand.is_impossible(self, layout: Layout) -> Bool { @attempt(layout) is :impossible }
+
+// What in the track diagram rules the errand out, if anything does.
+pub fn Errand.track_obstacle(self, layout: Layout) -> Obstacle? {
+  if not @is_impossible(layout) { return none }
+
+  from = @start.front_track()
+  is_joined = layout.joined_to(from)
+  needed = @start.standing.map(spot => spot.track)
+    + [room.track_of(@goal, @goal.places[@car]), @goal.finish]
+  if needed.first_where(track => not is_joined[track]) is some(to) { return :not_joined(from, to) }
+
+  // A track that holds the engine and the car together is as good as any longer one.
+  ample = layout.length_of(@start.string + @start.standing.map(spot => spot.car))
+  roomy = Layout { ..layout, track_lengths: layout.track_lengths.map(feet => max(feet, ample)) }
+  if @is_impossible(roomy) { :no_runaround } else { :too_short(@shortfalls(layout, roomy)) }
+}
+
+// Shrinks each track of `roomy` toward its real length, as far as the errand allows. The shortest
+// go first, so that the blame falls on a track that's nearly long enough.
+fn Errand.shortfalls(self, real: Layout, take roomy: Layout) -> List<Shortfall> {
+  var shortfalls = List<Shortfall>(), layout = roomy
+  tracks = List.filled_by(real.track_lengths.size, track => track)
+  for track in tracks.sorted_by(track => real.track_lengths[track]) {
+    var enough = layout.track_lengths[track], too_little = real.track_lengths[track]
+    layout.track_lengths[track] = too_little
+    if enough == too_little or not @is_impossible(layout) { continue }
+
+    while enough - too_little > 1 {
+      middle = (enough + too_little) / 2
+      layout.track_lengths[track] = middle
+      if @is_impossible(layout) { too_little = middle } else { enough = middle }
+    }
+
+    layout.track_lengths[track] = enough
+    shortfalls.push(Shortfall { track, needed: enough })
+  }
+
+  shortfalls
+}
+
+// The other cars that the errand would meet. `end` has the places where the plan leaves them.
+pub fn Errand.blockers(self, layout: Layout, job: Job, end: Goal) -> Blockers {
+  var blockers = Blockers { cars: [], has_train: false }
+  :found(progress) = @attempt(layout) else return blockers
+  var route = Set.of(@start.path)
+  for step in progress.steps {
+    if step.motion is :enter(track) { route.add(track) }
+  }
+
+  for car, shipment in job.shipments {
+    if car == engine or car == @car { continue }
+    places: List<Place> = [shipment.origin, end.places[car]]
+    if places.first_where(place => place is :track(track) and route.has(track))
+        is some(:track(on)) {
+      blockers.cars.push((car, on))
+    } else if places.has(:train) {
+      blockers.has_train = true
+    }
+  }
+
+  blockers
+}
