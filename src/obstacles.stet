@@ -15,9 +15,17 @@ pub type Obstacle =
   | not_joined(from: TrackId, to: TrackId)
   | no_runaround
   | too_short(List<Shortfall>)
-  | no_room(track: TrackId, spare: Int)
-  | blocked(Blockers)  // Every order of moves was tried.
+  | no_room(Shortfall)  // What it needs includes the other cars that end up there.
+  | blocked(Blockers)   // Every order of moves was tried.
   | gave_up(Blockers)
+
+// Whether there's no point in trying again after other cars have been delivered.
+pub fn Obstacle.is_final(self) -> Bool {
+  match self {
+    :not_joined(_, _) | :no_runaround | :too_short(_) | :gave_up(_) => true
+    :no_room(_) | :blocked(_) => false
+  }
+}
 
 // The job with just the engine and one car. For the engine's own trip, that car is the engine too.
 // Other cars never help, so what can't be done here can't be done at all.

@@ -1,0 +1,46 @@
+import ./obstacles { Blockers }
+import ./samples
+
+const budget = 200_000
+
+fn obstacles_of(tracks: Str, cars: Str, waybills: Str) -> List<(Text, Obstacle)> {
+  job = samples.read(tracks, cars, waybills)
+  plan(job, budget).obstacles.map((car, obstacle) => (job.shipments[car].car.name, obstacle))
+}
+
+test "cars change places on full spurs that face opposite ways" {
+  cars = "on West at 0; engine 50; on Mill at 0; A 100; on Dock at 0; B 100"
+  expect obstacles_of(samples.station, cars, "A to Dock; B to Mill").is_empty()
+}
+
+test "one car's obstacle doesn't hold up the others" {
+  cars = "on West at 0; A 60; B 60; C 110; engine 50"
+  expect obstacles_of(samples.station, cars, "A to Mill; B to Mill; C to Dock") == [
+    ("C", :too_short([Shortfall { track: 5, needed: 110 }])),
+    ("B", :no_room(Shortfall { track: 4, needed: 120 })),
+  ]
+}
+
+// The tail holds the engine and one car, and the pocket holds one more.
+const switchback = "Mill - A 150; Pocket - A 50; Tail A - 100"
+
+test "a car is trapped if there's nowhere to put the cars in front of it" {
+  cars = "on Tail at 0; engine 50; on Mill at 0; A 50; B 50; C 50"
+  expect obstacles_of(switchback, cars, "A to Pocket")
+    == [("A", :blocked(Blockers { cars: [(2, 0), (3, 0)], has_train: false }))]
+  expect obstacles_of(switchback, cars, "C to Pocket").is_empty()
+}
+
+test "a train that can't finish where it should does its work and comes back" {
+  cars = "on West at 0; A 50; B 50; C 50; engine 50"
+  job = samples.read(samples.station, cars, "A to Mill; engine to Dock")
+  result = plan(job, budget)
+  expect result.obstacles
+    == Map.of_pairs([(engine, Obstacle.no_room(Shortfall { track: 5, needed: 150 }))])
+  expect not result.moves.is_empty()
+}
+
+test "a search that runs out of budget says so" {
+  job = samples.read(samples.station, "on West at 0; A 50; engine 50", "A to Dock")
+  expect plan(job, 3).obstacles.get(1) is some(:gave_up(_))
+}
