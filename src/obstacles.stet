@@ -11,6 +11,8 @@ pub data Shortfall { track: TrackId, needed: Int }
 // `cars` stand on the route at the start or the end of the job.
 pub data Blockers { cars: List<(CarId, TrackId)>, has_train: Bool }
 
+pub fn Blockers.is_empty(self) -> Bool { @cars.is_empty() and not @has_train }
+
 pub type Obstacle =
   | not_joined(from: TrackId, to: TrackId)
   | no_runaround

@@ -1,0 +1,45 @@
+import ./footprint { Span }
+import ./planner
+import ./railroad { Move }
+import ./samples
+
+// The last line of a job's switchlist.
+fn reported(tracks: Str, cars: Str, waybills: Str, budget: Int = 200_000) -> Text {
+  job = samples.read(tracks, cars, waybills)
+  switchlist = write(job, planner.plan(job, budget))
+  expect not switchlist.is_complete
+  (switchlist.text.lines().last() else panic("it has lines")).trim()
+}
+
+const one_car = "on West at 0; BOX 50; engine 60"
+
+test "each obstacle has its words" {
+  expect reported("West - - 500; Island - - 50", one_car, "engine to Island")
+    == "engine to Island: no track joins West to Island."
+  expect reported("West - A 500; Dock A - 500", one_car, "BOX to Dock")
+    == "BOX to Dock stays in the train: the engine has to get to the car's other end, and there's no runaround."
+  expect reported("West - A 500; Tail A - 100; Mill - A 40", one_car, "BOX to Mill")
+    == "BOX to Mill stays in the train: Mill is too short (40 ft, needs 50 ft) and Tail is too short (100 ft, needs 110 ft)."
+  expect reported(samples.station, "{one_car}; on Mill at 0; HOP 51", "BOX to Mill")
+    == "BOX to Mill stays in the train: Mill has no room (100 ft, needs 101 ft with the other cars that end there)."
+  expect reported(
+    "Mill - A 150; Pocket - A 50; Tail A - 100",
+    "on Tail at 0; engine 50; on Mill at 0; A 50; B 50; C 50",
+    "A to train",
+  )
+    == "A to the train stays on Mill: there's no way to move B C on Mill aside and finish the other work."
+  expect reported(samples.station, "{one_car}; on Dock at 0; HOP 50", "BOX to Dock", budget: 3)
+    == "BOX to Dock stays in the train: the search gave up before it found a way past HOP on Dock (try a larger --effort)."
+}
+
+fn write_moves(take moves: List<Move>) -> Switchlist {
+  job = samples.read(samples.station, "on West at 390; BOX 50; engine 60", "BOX to Mill")
+  write(job, Plan { moves, obstacles: Map() })
+}
+
+test "a bad plan is never printed" {
+  expect write_moves([]) fails :car_unexplained
+  expect write_moves([:uncouple(:west, 1)]) fails :car_astray
+  expect write_moves([:couple(:west, 0)]) fails :impossible_move
+  expect write_moves([:run(:east, [Span { track: 1, west: 0, east: 1 }])]) fails :train_fouls_switch
+}
