@@ -1,0 +1,7 @@
+# name  west  east  clear length in feet
+West    -     A     1200
+Main    A     B      300
+Siding  A     B      300
+East    B     -     1200
+Mill    -     B      160
+Dock    A     -      120

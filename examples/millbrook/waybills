@@ -1,0 +1,4 @@
+BOX7    to Dock
+TANK2   to Mill
+HOP4    to train
+engine  to East
