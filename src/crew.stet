@@ -18,7 +18,12 @@ data Leg {
   setouts: List<Setout> = [],
 }
 
-type Crew { railroad: Railroad, moves: List<Move> = [] }
+type Crew {
+  railroad: Railroad,
+  moves: List<Move> = [],
+  // The end of the train that has just left cars on the far side of a switch, and is still on it.
+  end_on_switch: Direction? = none,
+}
 
 // The steps have to end with the whole string on one track. The train is then cut down to the cars
 // from the first to the last that `stays_coupled`, which include the engine.
@@ -30,6 +35,7 @@ pub fn moves_for(job: Job, steps: [Step], stays_coupled: fn(CarId) -> Bool) -> L
     if legs.get(index + 1) is some(next) { crew.get_ready_to_reverse(leg, next) }
   }
 
+  if crew.end_on_switch is some(side) { crew.make(:run(side.opposite(), [])) }
   crew.moves
 }
 
@@ -154,8 +160,34 @@ fn Crew.run(edit self, leg: Leg, feet: Int) {
 }
 
 fn Crew.make(edit self, move: Move) {
+  if @direction_to_run_before(move) is some(direction) { @make(:run(direction, [])) }
   @railroad.apply(move) catch refusal { panic("a planned move was refused: {refusal}") }
   @moves.push(move)
+  @end_on_switch = if move is :uncouple(side, _)
+      and @railroad.last_cut().span.track != @railroad.footprint.end(side).track {
+    side
+  } else {
+    none
+  }
+}
+
+// On a diagram a switch has no length, so the train can seem to be in place for a move when it has
+// yet to cross one. A real crew needs that run on its list, so it gets one of no distance.
+fn Crew.direction_to_run_before(self, move: Move) -> Direction? {
+  previous = @moves.last()
+  match move {
+    :run(direction, _) => if @end_on_switch == direction { direction.opposite() } else { none }
+    :couple(side, _) => if previous is some(:run(toward, _)) and toward == side {
+      none
+    } else {
+      side
+    }
+    :uncouple(side, _) => {
+      is_on_switch = @end_on_switch is not none or @railroad.footprint.spans.size > 1
+      was_at_other_end = previous is some(:couple(end, _) | :uncouple(end, _)) and end != side
+      if is_on_switch and was_at_other_end { side } else { none }
+    }
+  }
 }
 
 fn Crew.length_of(self, track: TrackId) -> Int { @railroad.diagram.tracks[track].length }

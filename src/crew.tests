@@ -3,6 +3,7 @@ import ./job { engine }
 import ./samples
 import ./sketch { Drop }
 
+const east = 3
 const mill = 4
 
 // Backs from East into Mill, and comes out again.
@@ -17,8 +18,11 @@ fn visit_mill(cars: Str, left_at_mill: Size) -> List<Move> {
 }
 
 test "a car is shoved just into the clear, short of one that's standing there" {
-  expect visit_mill("on East at 0; A 40; engine 50; on Mill at 0; B 50", 2)
-    == [:run(:west, [Span { track: mill, west: 60, east: 100 }]), :uncouple(:west, 1)]
+  expect visit_mill("on East at 0; A 40; engine 50; on Mill at 0; B 50", 2) == [
+    :run(:west, [Span { track: mill, west: 60, east: 100 }]),
+    :uncouple(:west, 1),
+    :run(:east, []),
+  ]
 }
 
 test "a standing car is coupled to before it's shoved along" {
@@ -27,6 +31,17 @@ test "a standing car is coupled to before it's shoved along" {
     :couple(:west, mill),
     :run(:west, [Span { track: mill, west: 10, east: 40 }]),
     :uncouple(:west, 2),
+    :run(:east, []),
+  ]
+}
+
+test "the train crosses a switch to reach a car that's just beyond it, and again to get clear" {
+  expect visit_mill("on East at 0; engine 50; on Mill at 0; A 50; B 50", 1) == [
+    :run(:west, []),
+    :couple(:west, mill),
+    :uncouple(:west, 1),
+    :run(:east, [Span { track: east, west: 50, east: 100 }]),
+    :uncouple(:west, 1),
   ]
 }
 

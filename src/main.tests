@@ -20,6 +20,7 @@ test "a finished job exits with 0" with scenarios {
 
     1. Shove east onto Spur, to spot BOX on Spur at 0 ft.
     2. Uncouple engine from BOX, leaving BOX on Spur at 0 ft.
+    3. Run light west along Main, until clear of switch A.
 
     Finish on Main at 440 ft. Train, west to east: engine
 

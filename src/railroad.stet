@@ -70,6 +70,9 @@ fn fits(diagram: Diagram, cut: Cut) -> Bool {
 
 fn Railroad.has_cars_on(self, span: Span) -> Bool { @standing.any(cut => cut.span.overlaps(span)) }
 
+// The cars that were uncoupled last, if that was the latest move.
+pub fn Railroad.last_cut(self) -> read Cut { @standing[@standing.size - 1] }
+
 pub fn Railroad.apply(edit self, move: Move) {
   // No car is lost or appears twice.
   claim every car: Car { @count_of(car) == (old self).count_of(car) }

@@ -23,6 +23,7 @@ test "a trailing spur is served by backing in" {
     "Pull east through Main onto East, until clear of switch B.",
     "Shove west onto Mill, to spot BOX on Mill at 50 ft.",
     "Uncouple engine from BOX, leaving BOX on Mill at 50 ft.",
+    "Run light east along East, until clear of switch B.",
   ]
 }
 

@@ -20,8 +20,10 @@ pub fn instructions(start: Railroad, moves: [Move]) -> List<Text> {
     railroad.apply(move)
     sentences.push(match move {
       :run(direction, ahead) => {
-        stop = stopping_place(railroad, direction, moves.get(index + 1))
-        "{verb(before.train, direction)} {direction.name}{route(before, direction, ahead)}, {stop}."
+        next = moves.get(index + 1)
+        way = route(before, direction, ahead, next)
+        stop = stopping_place(railroad, direction, next)
+        "{verb(before.train, direction)} {direction.name} {way}, {stop}."
       }
       :couple(side, _) => coupling(before.train, railroad.train, side)
       :uncouple(side, _) => uncoupling(railroad, side)
@@ -46,14 +48,16 @@ fn verb(train: [Car], direction: Direction) -> Str {
 }
 
 // Names each track that the train enters, so that the crew can line the switches.
-fn route(before: Railroad, direction: Direction, ahead: [Span]) -> Text {
+fn route(before: Railroad, direction: Direction, ahead: [Span], next: Move?) -> Text {
   tracks = before.diagram.tracks
   first = before.footprint.end(direction).track
-  entered = ahead.filter(span => span.track != first).map(span => tracks[span.track].name)
+  var reached = ahead.map(span => span.track)
+  if next is some(:couple(side, track)) and side == direction { reached.push_unique(track) }
+  entered = reached.filter(track => track != first).map(track => tracks[track].name)
   match entered {
-    [] => " along {tracks[first].name}"
-    [last] => " onto {last}"
-    [.., last] => " through {listed(entered[..entered.size - 1])} onto {last}"
+    [] => "along {tracks[first].name}"
+    [last] => "onto {last}"
+    [.., last] => "through {listed(entered[..entered.size - 1])} onto {last}"
   }
 }
 
@@ -62,12 +66,12 @@ fn route(before: Railroad, direction: Direction, ahead: [Span]) -> Text {
 fn stopping_place(after: Railroad, direction: Direction, next: Move?) -> Text {
   var then = copy after
   if next is some(move) { then.apply(move) }
-  if next is some(:couple(side, track)) and side == direction {
+  if next is some(:couple(side, _)) and side == direction {
     car = end_car(added(after.train, then.train, side), side.opposite())
-    return "up to {car.name} on {after.diagram.tracks[track].name}"
+    return "up to {car.name}"
   }
 
-  if next is some(:uncouple(_, _)) { return "to spot {last_cut(then)}" }
+  if next is some(:uncouple(_, _)) { return "to spot {left_cars(then)}" }
 
   rear = after.footprint.end(direction.opposite())
   track = after.diagram.tracks[rear.track]
@@ -91,12 +95,12 @@ fn coupling(before: [Car], after: [Car], side: Direction) -> Text {
 }
 
 fn uncoupling(after: Railroad, side: Direction) -> Text {
-  left = end_car(after.standing[after.standing.size - 1].cars, side.opposite())
-  "Uncouple {end_car(after.train, side).name} from {left.name}, leaving {last_cut(after)}."
+  left = end_car(after.last_cut().cars, side.opposite())
+  "Uncouple {end_car(after.train, side).name} from {left.name}, leaving {left_cars(after)}."
 }
 
 // The cars that were uncoupled last, and where they stand, as the cars file would put it.
-fn last_cut(railroad: Railroad) -> Text {
-  cut = railroad.standing[railroad.standing.size - 1]
+fn left_cars(railroad: Railroad) -> Text {
+  cut = railroad.last_cut()
   "{consist(cut.cars)} on {railroad.diagram.tracks[cut.span.track].name} at {cut.span.west} ft"
 }

@@ -27,7 +27,7 @@ test "a runaround, and a shove into a facing spur" {
     "Pull east through Main onto East, to spot A B on Main at 100 ft.",
     "Uncouple engine from B, leaving A B on Main at 100 ft.",
     "Run light west through Siding onto West, until clear of switch A.",
-    "Run light east onto Main, up to A on Main.",
+    "Run light east onto Main, up to A.",
     "Couple engine to A, picking up A B.",
     "Pull west onto West, until clear of switch A.",
     "Shove east onto Dock, to spot B on Dock at 0 ft.",
