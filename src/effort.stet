@@ -4,3 +4,6 @@
 pub const reversal = 2000
 pub const coupling = 2000
 pub const uncoupling = 2000
+
+// Two cars that are coupled but going to different places usually cost about this much more.
+pub const extra_cut = 6000

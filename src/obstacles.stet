@@ -3,8 +3,8 @@ import ./diagram { TrackId }
 import ./goal { Goal }
 import ./job { CarId, Job, Place, engine }
 import ./room
-import ./search { Outcome, Progress }
-import ./sketch { Layout, Sketch }
+import ./search { Outcome, Progress, Searcher }
+import ./sketch { Sketch }
 
 pub data Shortfall { track: TrackId, needed: Int }
 
@@ -44,16 +44,17 @@ pub fn Errand.new(job: Job, car: CarId, finish: TrackId) -> Errand {
   Errand { car, start, goal }
 }
 
-fn Errand.attempt(self, layout: Layout) -> Outcome {
-  search.find(layout, Progress { sketch: @start }, @goal, errand_budget)
+fn Errand.attempt(self, searcher: Searcher) -> Outcome {
+  Searcher { ..searcher, budget: errand_budget }.find(Progress { sketch: @start }, @goal)
 }
 
-fn Errand.is_impossible(self, layout: Layout) -> Bool { @attempt(layout) is :impossible }
+fn Errand.is_impossible(self, searcher: Searcher) -> Bool { @attempt(searcher) is :impossible }
 
 // What in the track diagram rules the errand out, if anything does.
-pub fn Errand.track_obstacle(self, layout: Layout) -> Obstacle? {
-  if not @is_impossible(layout) { return none }
+pub fn Errand.track_obstacle(self, searcher: Searcher) -> Obstacle? {
+  if not @is_impossible(searcher) { return none }
 
+  layout = searcher.layout
   from = @start.front_track()
   is_joined = layout.joined_to(from)
   needed = @start.standing.map(spot => spot.track)
@@ -62,27 +63,32 @@ pub fn Errand.track_obstacle(self, layout: Layout) -> Obstacle? {
 
   // A track that holds the engine and the car together is as good as any longer one.
   ample = layout.length_of(@start.string + @start.standing.map(spot => spot.car))
-  roomy = Layout { ..layout, track_lengths: layout.track_lengths.map(feet => max(feet, ample)) }
-  if @is_impossible(roomy) { :no_runaround } else { :too_short(@shortfalls(layout, roomy)) }
+  var roomy = copy searcher
+  for edit feet in roomy.layout.track_lengths { feet = max(feet, ample) }
+  if @is_impossible(roomy) {
+    :no_runaround
+  } else {
+    :too_short(@shortfalls(layout.track_lengths, roomy))
+  }
 }
 
 // Shrinks each track of `roomy` toward its real length, as far as the errand allows. The shortest
 // go first, so that the blame falls on a track that's nearly long enough.
-fn Errand.shortfalls(self, real: Layout, take roomy: Layout) -> List<Shortfall> {
-  var shortfalls = List<Shortfall>(), layout = roomy
-  tracks = List.filled_by(real.track_lengths.size, track => track)
-  for track in tracks.sorted_by(track => real.track_lengths[track]) {
-    var enough = layout.track_lengths[track], too_little = real.track_lengths[track]
-    layout.track_lengths[track] = too_little
-    if enough == too_little or not @is_impossible(layout) { continue }
+fn Errand.shortfalls(self, real: [Int], take roomy: Searcher) -> List<Shortfall> {
+  var shortfalls = List<Shortfall>(), trial = roomy
+  tracks = List.filled_by(real.size, track => track)
+  for track in tracks.sorted_by(track => real[track]) {
+    var enough = trial.layout.track_lengths[track], too_little = real[track]
+    trial.layout.track_lengths[track] = too_little
+    if enough == too_little or not @is_impossible(trial) { continue }
 
     while enough - too_little > 1 {
       middle = (enough + too_little) / 2
-      layout.track_lengths[track] = middle
-      if @is_impossible(layout) { too_little = middle } else { enough = middle }
+      trial.layout.track_lengths[track] = middle
+      if @is_impossible(trial) { too_little = middle } else { enough = middle }
     }
 
-    layout.track_lengths[track] = enough
+    trial.layout.track_lengths[track] = enough
     shortfalls.push(Shortfall { track, needed: enough })
   }
 
@@ -90,9 +96,9 @@ fn Errand.shortfalls(self, real: Layout, take roomy: Layout) -> List<Shortfall> 
 }
 
 // The other cars that the errand would meet. `end` has the places where the plan leaves them.
-pub fn Errand.blockers(self, layout: Layout, job: Job, end: Goal) -> Blockers {
+pub fn Errand.blockers(self, searcher: Searcher, job: Job, end: Goal) -> Blockers {
   var blockers = Blockers { cars: [], has_train: false }
-  :found(progress) = @attempt(layout) else return blockers
+  :found(progress) = @attempt(searcher) else return blockers
   var route = Set.of(@start.path)
   for step in progress.steps {
     if step.motion is :enter(track) { route.add(track) }

@@ -4,7 +4,7 @@ const one_car = "on West at 0; BOX 50; engine 60"
 
 fn obstacle(tracks: Str, waybills: Str) -> Obstacle? {
   job = samples.read(tracks, one_car, waybills)
-  Errand.new(job, 1, job.finish).track_obstacle(Layout.new(job))
+  Errand.new(job, 1, job.finish).track_obstacle(Searcher.new(job, job.finish, 0))
 }
 
 expect obstacle(samples.station, "BOX to Dock") is none
@@ -35,6 +35,7 @@ test "a switchback's tail has to hold the engine and the car" {
 test "only cars on the route are blockers" {
   cars = "{one_car}; CAB 30; on Mill at 0; A 40; on Dock at 0; B 40"
   job = samples.read(samples.station, cars, "BOX to Mill")
-  expect Errand.new(job, 1, 0).blockers(Layout.new(job), job, Goal.nothing_delivered(job, 0))
+  expect Errand.new(job, 1, 0)
+      .blockers(Searcher.new(job, job.finish, 0), job, Goal.nothing_delivered(job, 0))
     == Blockers { cars: [(3, 4)], has_train: true }
 }

@@ -6,36 +6,36 @@ import ./job { CarId, Job, engine }
 import ./obstacles { Errand, Obstacle, Shortfall }
 import ./railroad { Move }
 import ./room
-import ./search { Progress }
-import ./sketch { Layout, Sketch }
+import ./search { Progress, Searcher }
+import ./sketch { Sketch }
 
 // The engine has an obstacle if the train can't finish where it should.
 pub data Plan { moves: List<Move>, obstacles: Map<CarId, Obstacle> }
 
 // `progress` always meets `goal`. Every move can be undone, so whatever could be done from the
 // start can still be done from there.
-type Draft { goal: Goal, progress: Progress, obstacles: Map<CarId, Obstacle> }
+type Draft { searcher: Searcher, goal: Goal, progress: Progress, obstacles: Map<CarId, Obstacle> }
 
 // `budget` is the most steps that any one search considers.
 pub fn plan(job: Job, budget: Int) -> Plan {
-  layout = Layout.new(job)
-  var draft = first_draft(job, layout, job.finish, budget)
-    else first_draft(job, layout, job.start_track(), budget)
+  var draft = first_draft(job, job.finish, budget)
+    else first_draft(job, job.start_track(), budget)
     else panic("doing nothing is a plan")
-  while draft.add_deliveries(job, layout, budget) {}
+  while draft.add_deliveries(job) {}
 
   moves = crew.moves_for(job, draft.progress.steps, car => draft.goal.is_in_train(car))
   Plan { moves, obstacles: draft.obstacles }
 }
 
 // Tries for all the cars together. It returns none if it can't get the train to `finish`.
-fn first_draft(job: Job, layout: Layout, finish: TrackId, budget: Int) -> Draft? {
-  if Errand.new(job, engine, finish).track_obstacle(layout) is not none { return none }
+fn first_draft(job: Job, finish: TrackId, budget: Int) -> Draft? {
+  searcher = Searcher.new(job, finish, budget)
+  if Errand.new(job, engine, finish).track_obstacle(searcher) is not none { return none }
 
   var wanted = List<CarId>(), obstacles = Map<CarId, Obstacle>()
   for car in job.car_ids() {
     if job.shipments[car].destination == job.shipments[car].origin { continue }
-    match Errand.new(job, car, finish).track_obstacle(layout) {
+    match Errand.new(job, car, finish).track_obstacle(searcher) {
       some(obstacle) => obstacles[car] = obstacle
       none => wanted.push(car)
     }
@@ -44,8 +44,8 @@ fn first_draft(job: Job, layout: Layout, finish: TrackId, budget: Int) -> Draft?
   loop {
     goal = room.admit(job, Goal.nothing_delivered(job, finish), wanted)
     if room.spare_feet(job, goal)[finish] < 0 { return none }
-    if search.find(layout, Progress { sketch: Sketch.new(job) }, goal, budget) is :found(progress) {
-      return Draft { goal, progress, obstacles }
+    if searcher.find(Progress { sketch: Sketch.new(job) }, goal) is :found(progress) {
+      return Draft { searcher, goal, progress, obstacles }
     }
 
     if wanted.is_empty() { return none }
@@ -63,11 +63,11 @@ fn Draft.is_done(self, job: Job, car: CarId) -> Bool {
 
 // Tries each job that's left over, at the end of the plan, and records why it can't be done. It
 // returns true if it added one, since that may have cleared the way for another.
-fn Draft.add_deliveries(edit self, job: Job, layout: Layout, budget: Int) -> Bool {
+fn Draft.add_deliveries(edit self, job: Job) -> Bool {
   var has_added = false
   for car in job.car_ids() {
     if @is_done(job, car) or (@obstacles.get(car) is some(known) and known.is_final()) { continue }
-    if @add_delivery(job, layout, car, budget) is some(obstacle) {
+    if @add_delivery(job, car) is some(obstacle) {
       @obstacles[car] = obstacle
     } else {
       // Every obstacle was found for the old finish.
@@ -76,10 +76,10 @@ fn Draft.add_deliveries(edit self, job: Job, layout: Layout, budget: Int) -> Boo
     }
   }
 
-  has_added or @add_exchange(job, layout, budget)
+  has_added or @add_exchange(job)
 }
 
-fn Draft.add_delivery(edit self, job: Job, layout: Layout, car: CarId, budget: Int) -> Obstacle? {
+fn Draft.add_delivery(edit self, job: Job, car: CarId) -> Obstacle? {
   var goal = copy @goal
   if car == engine {
     goal.finish = job.finish
@@ -88,30 +88,30 @@ fn Draft.add_delivery(edit self, job: Job, layout: Layout, car: CarId, budget: I
   }
 
   errand = Errand.new(job, car, goal.finish)
-  if errand.track_obstacle(layout) is some(obstacle) { return obstacle }
+  if errand.track_obstacle(@searcher) is some(obstacle) { return obstacle }
 
   track = room.track_of(goal, goal.places[car])
   spare = room.spare_feet(job, goal)[track]
   if spare < 0 {
-    return :no_room(Shortfall { track, needed: layout.track_lengths[track] - spare })
+    return :no_room(Shortfall { track, needed: job.start.diagram.tracks[track].length - spare })
   }
 
-  match search.find(layout, @progress, goal, budget) {
+  match @searcher.find(@progress, goal) {
     :found(progress) => {
       (@goal, @progress) = (goal, progress)
       none
     }
-    :impossible => :blocked(errand.blockers(layout, job, @goal))
-    :gave_up => :gave_up(errand.blockers(layout, job, @goal))
+    :impossible => :blocked(errand.blockers(@searcher, job, @goal))
+    :gave_up => :gave_up(errand.blockers(@searcher, job, @goal))
   }
 }
 
 // Cars that each need another's room can only be delivered together.
-fn Draft.add_exchange(edit self, job: Job, layout: Layout, budget: Int) -> Bool {
+fn Draft.add_exchange(edit self, job: Job) -> Bool {
   waiting = job.car_ids().filter(car => car != engine and @obstacles.get(car) is some(:no_room(_)))
   goal = room.admit(job, @goal, waiting)
   if goal == @goal { return false }
-  :found(progress) = search.find(layout, @progress, goal, budget) else return false
+  :found(progress) = @searcher.find(@progress, goal) else return false
 
   @obstacles.retain((car, _) => goal.places[car] == @goal.places[car])
   (@goal, @progress) = (goal, progress)

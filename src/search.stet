@@ -1,7 +1,9 @@
 // A best-first search for steps that meet a goal.
+import ./diagram { TrackId }
 import ./effort
 import ./goal { Goal }
-import ./job { Place, engine }
+import ./guide { Guide }
+import ./job { Job, Place, engine }
 import ./sketch { Layout, Sketch, Step }
 
 // Steps from the start of the job, and where they lead.
@@ -15,12 +17,24 @@ data Candidate { priority: Int, effort: Int, parent: Size, step: Step }
 
 data Visit { sketch: Sketch, effort: Int, came_by: Candidate? }
 
+// How much more the effort that's left counts than the effort so far. A larger number finds a plan
+// sooner, and a smaller one finds a shorter plan.
+const greed = 2
+
 fn is_better(a: Candidate, b: Candidate) -> Bool { a.priority < b.priority }
 
-// Carries on from `start`. `budget` limits how many steps are considered, which makes the answer
-// the same on every machine, as a time limit wouldn't.
-pub fn find(layout: Layout, start: Progress, goal: Goal, budget: Int) -> Outcome {
-  twins = twins_of(layout, goal)
+// `budget` limits how many steps a search considers, which makes its answer the same on every
+// machine, as a time limit wouldn't.
+pub data Searcher { layout: Layout, guide: Frozen<Guide>, budget: Int }
+
+pub fn Searcher.new(job: Job, finish: TrackId, budget: Int) -> Searcher {
+  layout = Layout.new(job)
+  Searcher { layout, guide: Frozen.of(Guide.new(job, layout, finish)), budget }
+}
+
+// Carries on from `start`.
+pub fn Searcher.find(self, start: Progress, goal: Goal) -> Outcome {
+  twins = twins_of(@layout, goal)
   var visits = List<Visit>(), seen = Set<List<u32>>(), queue = Heap<Candidate>(), considered = 0
   var visit = Visit { sketch: start.sketch, effort: start.effort, came_by: none }
   loop {
@@ -28,8 +42,8 @@ pub fn find(layout: Layout, start: Progress, goal: Goal, budget: Int) -> Outcome
     if not seen.has(key) {
       seen.add(key)
       if goal.is_met(visit.sketch) { return :found(retrace(start, visits, visit)) }
-      if considered >= budget { return :gave_up }
-      for candidate in candidates_after(layout, visit, visits.size) {
+      if considered >= @budget { return :gave_up }
+      for candidate in @candidates_after(goal, visit, visits.size) {
         queue.push(candidate, is_better)
         considered += 1
       }
@@ -39,15 +53,22 @@ pub fn find(layout: Layout, start: Progress, goal: Goal, budget: Int) -> Outcome
 
     next = queue.pop(is_better) else return :impossible
     var sketch = copy visits[next.parent].sketch
-    sketch.apply(layout, next.step)
+    sketch.apply(@layout, next.step)
     visit = Visit { sketch, effort: next.effort, came_by: next }
   }
 }
 
-fn candidates_after(layout: Layout, visit: Visit, index: Size) -> List<Candidate> {
-  visit.sketch.steps(layout).map(step => {
-    total = visit.effort + effort_of(layout, visit.sketch, step)
-    Candidate { priority: total, effort: total, parent: index, step }
+fn Searcher.candidates_after(self, goal: Goal, visit: Visit, index: Size) -> List<Candidate> {
+  visit.sketch.steps(@layout).map(step => {
+    total = visit.effort + effort_of(@layout, visit.sketch, step)
+    var after = copy visit.sketch
+    after.apply(@layout, step)
+    Candidate {
+      priority: total + greed * @guide.estimate(after, goal),
+      effort: total,
+      parent: index,
+      step,
+    }
   })
 }
 

@@ -5,7 +5,7 @@ import ./wording
 
 fn solve(job: Job, budget: Int = 100_000) -> Outcome {
   goal = Goal { places: job.shipments.map(each => each.destination), finish: job.finish }
-  find(Layout.new(job), Progress { sketch: Sketch.new(job) }, goal, budget)
+  Searcher.new(job, job.finish, budget).find(Progress { sketch: Sketch.new(job) }, goal)
 }
 
 fn instructions(job: Job) -> List<Text> {

@@ -3,7 +3,6 @@
 // It can leave out where they stand on a track, since the train can always couple to them and shove
 // them along. So a sketch supposes that the train goes as far into each track as it can, pushing
 // whatever stands there. The crew module later works out how far it really has to go.
-import graph { Graph }
 import ./diagram { Direction, TrackId }
 import ./job { CarId, Job, engine }
 
@@ -30,12 +29,15 @@ pub fn Layout.beyond(self, track: TrackId, direction: Direction) -> [TrackId] {
 }
 
 // For each track, whether there's a way to it from this one, with any number of reversals.
-pub fn Layout.joined_to(self, start: TrackId) -> List<Bool> {
-  neighbors = Graph.filled_by(@west_of.size, (edit edges, track) => {
-    for next in @west_of[track] + @east_of[track] { edges.add(next) }
-  })
+pub fn Layout.joined_to(self, start: TrackId, avoiding: [TrackId] = []) -> List<Bool> {
+  var is_joined = List.filled(@track_lengths.size, false), waiting: List<TrackId> = [start]
+  while waiting.pop() is some(track) {
+    if is_joined[track] { continue }
+    is_joined[track] = true
+    waiting.append((@west_of[track] + @east_of[track]).filter(next => not avoiding.has(next)))
+  }
 
-  neighbors.reached([start])
+  is_joined
 }
 
 pub fn Layout.length_of(self, cars: [CarId]) -> Int { cars.sum(car => @car_lengths[car]) }

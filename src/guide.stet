@@ -1,0 +1,231 @@
+// Estimates the effort that's left, to steer the search. It pretends that the train is a point and
+// that each block of cars can be handled by itself. A bad estimate can waste moves or time, but
+// can't make a wrong plan, and the search never rules anything out because of one.
+import ./diagram { Direction, TrackId }
+import ./effort
+import ./goal { Goal }
+import ./job { Job, Place }
+import ./sketch { Layout, Sketch }
+
+// Stands for "there's no way". Many of these can be added up without overflow.
+const unreachable = 1 << 40
+
+// A pose is where the engine is and which way it's going. A load is a pose with a car on one side.
+fn pose(track: TrackId, heading: Direction, is_at_exit: Bool) -> Size {
+  track * 4 + Int(heading) * 2 + Int(is_at_exit)
+}
+
+fn track_of(pose: Size) -> TrackId { pose / 4 }
+
+fn load(pose: Size, side: Direction) -> Size { pose * 2 + Int(side) }
+
+// An edge of a graph that's searched backward, so it's listed under the node that it leads to.
+data Edge { from: Size, effort: Int }
+
+// Each list of efforts is indexed by where the engine starts.
+data Target {
+  // To enter this track heading west, and heading east, without passing through it first.
+  approach: List<List<Int>>,
+  // To leave a car here, from each load.
+  deliver: List<Int> = [],
+}
+
+pub type Guide { targets: List<Target> }
+
+pub fn Guide.new(job: Job, layout: Layout, finish: TrackId) -> Guide {
+  poses = pose_graph(job, layout)
+  var targets = List.filled_by(layout.track_lengths.size, track => Target {
+    approach: Direction.all.map(heading => {
+      efforts_to(poses, [Edge { from: pose(track, heading, false), effort: 0 }], track)
+    }),
+  })
+
+  loads = load_graph(layout, poses, targets)
+  for track, edit target in targets {
+    target.deliver = efforts_to(loads, final_drops(layout, track, finish), none)
+  }
+
+  Guide { targets }
+}
+
+fn pose_graph(job: Job, layout: Layout) -> List<List<Edge>> {
+  // Cars that have no waybill are a nuisance on any track that the train has to pass through.
+  stored =
+    Set.of(job.shipments.filter(each => each.origin == each.destination).map(each => each.origin))
+  var graph = List.filled(layout.track_lengths.size * 4, List<Edge>())
+  for track, length in layout.track_lengths {
+    nuisance = if stored.has(:track(track)) { effort.extra_cut } else { 0 }
+    for heading in Direction.all {
+      for is_at_exit in [false, true] {
+        from = pose(track, heading, is_at_exit)
+        graph[pose(track, heading.opposite(), not is_at_exit)].push(Edge {
+          from,
+          effort: effort.reversal,
+        })
+
+        for next in layout.beyond(track, heading) {
+          graph[pose(next, heading, false)].push(Edge {
+            from,
+            effort: if is_at_exit { 0 } else { length + nuisance },
+          })
+        }
+      }
+    }
+  }
+
+  graph
+}
+
+// A car stays on its side of the engine, unless the engine runs around it.
+fn load_graph(layout: Layout, poses: [List<Edge>], targets: [Target]) -> List<List<Edge>> {
+  var graph = List<List<Edge>>()
+  for edges in poses {
+    for side in Direction.all {
+      graph.push(edges.map(edge => Edge { ..edge, from: load(edge.from, side) }))
+    }
+  }
+
+  shortest_car = layout.car_lengths[1..].min() else 0
+  for track, target in targets {
+    if layout.track_lengths[track] < shortest_car { continue }
+    for heading in Direction.all {
+      for next in layout.beyond(track, heading) {
+        around = target.approach[Int(heading)][pose(next, heading, false)] + effort.coupling
+        graph[load(pose(track, heading, false), heading)].append(
+          drops(layout, track, heading, around)
+        )
+      }
+    }
+  }
+
+  graph
+}
+
+// The ways to leave a car behind on a track, each followed by some further effort.
+fn drops(layout: Layout, track: TrackId, heading: Direction, further: Int) -> List<Edge> {
+  [false, true].map(is_at_exit => Edge {
+    from: load(pose(track, heading, is_at_exit), heading.opposite()),
+    effort: effort.uncoupling + further + if is_at_exit { 0 } else { layout.track_lengths[track] },
+  })
+}
+
+// A car has to be left so that the engine isn't shut in behind it.
+fn final_drops(layout: Layout, track: TrackId, finish: TrackId) -> List<Edge> {
+  var edges = List<Edge>()
+  is_free = layout.joined_to(finish, avoiding: [track])
+  for heading in Direction.all {
+    if track == finish {
+      for side in Direction.all {
+        edges.push(Edge { from: load(pose(track, heading, false), side), effort: 0 })
+        edges.push(Edge { from: load(pose(track, heading, true), side), effort: 0 })
+      }
+    } else if layout.beyond(track, heading).any(next => is_free[next]) {
+      edges.append(drops(layout, track, heading, 0))
+    }
+  }
+
+  edges
+}
+
+// The least effort from each node to one of the ends, by Dijkstra's method. In a graph of poses, it
+// can keep off a track.
+fn efforts_to(graph: [List<Edge>], ends: [Edge], avoided: TrackId?) -> List<Int> {
+  var efforts = List.filled(graph.size, unreachable), queue = Heap.of(copy ends, is_less)
+  while queue.pop(is_less) is some(reached) {
+    if reached.effort >= efforts[reached.from] { continue }
+    efforts[reached.from] = reached.effort
+    for edge in graph[reached.from] {
+      total = reached.effort + edge.effort
+      if total < efforts[edge.from] and avoided != track_of(edge.from) {
+        queue.push(Edge { from: edge.from, effort: total }, is_less)
+      }
+    }
+  }
+
+  efforts
+}
+
+fn is_less(a: Edge, b: Edge) -> Bool { a.effort < b.effort }
+
+// A long train counts as being on whichever of its tracks is best.
+fn least_along(sketch: Sketch, effort_from: fn(Size) -> Int) -> Int {
+  var least = effort_from(pose(sketch.front_track(), sketch.heading, sketch.is_at_exit))
+  for track in sketch.path[..sketch.path.size - 1] {
+    least = min(least, effort_from(pose(track, sketch.heading, true)))
+  }
+
+  least
+}
+
+fn Guide.reach_from(self, from: Size, track: TrackId) -> Int {
+  if track_of(from) == track { return 0 }
+  approach = @targets[track].approach
+  min(approach[0][from], approach[1][from])
+}
+
+// The effort of taking the engine from one track to another.
+pub fn Guide.between(self, from: TrackId, to: TrackId) -> Int {
+  min(@reach_from(pose(from, :west, true), to), @reach_from(pose(from, :east, true), to))
+}
+
+// The effort of delivering a car that's on one side of the engine.
+pub fn Guide.to_deliver(self, sketch: Sketch, side: Direction, track: TrackId) -> Int {
+  least_along(sketch, from => @targets[track].deliver[load(from, side)])
+}
+
+// The effort of getting a standing car and taking it to a place.
+pub fn Guide.to_fetch(self, sketch: Sketch, track: TrackId, place: Place) -> Int {
+  var least = unreachable
+  for heading in Direction.all {
+    there = least_along(sketch, from => @targets[track].approach[Int(heading)][from])
+    onward = match place {
+      :train => 0
+      :track(to) => @targets[to].deliver[load(pose(track, heading, false), heading)]
+    }
+
+    least = min(least, there + effort.coupling + onward)
+  }
+
+  least
+}
+
+// Adds up the work on each block of cars that are next to each other and have the same goal.
+type Tally { sum: Int = 0, largest: Int = 0, longest: Int, cuts: Int = 0 }
+
+fn Tally.add(edit self, work: Int, afterward: Int) {
+  @sum += work
+  @largest = max(@largest, work)
+  @longest = max(@longest, work + afterward)
+}
+
+pub fn Guide.estimate(self, sketch: Sketch, goal: Goal) -> Int {
+  var tally = Tally { longest: least_along(sketch, from => @reach_from(from, goal.finish)) }
+
+  engine_index = sketch.engine_index()
+  for index, car in sketch.string {
+    place = goal.places[car]
+    if index > 0 {
+      if goal.places[sketch.string[index - 1]] == place { continue }
+      tally.cuts += 1
+    }
+
+    :track(track) = place else continue
+    side = if index < engine_index { sketch.heading.opposite() } else { sketch.heading }
+    tally.add(@to_deliver(sketch, side, track), @between(track, goal.finish))
+  }
+
+  for index, spot in sketch.standing {
+    place = goal.places[spot.car]
+    if index > 0 and sketch.standing[index - 1].track == spot.track {
+      if goal.places[sketch.standing[index - 1].car] == place { continue }
+      tally.cuts += 1
+    }
+
+    if place == :track(spot.track) { continue }
+    last_track = if place is :track(track) { track } else { spot.track }
+    tally.add(@to_fetch(sketch, spot.track, place), @between(last_track, goal.finish))
+  }
+
+  // The blocks share much of their running, so only the longest trip counts in full.
+  tally.longest + (tally.sum - tally.largest) / 2 + tally.cuts * effort.extra_cut
+}
