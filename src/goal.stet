@@ -3,8 +3,12 @@ import ./diagram { TrackId }
 import ./job { CarId, Job, Place }
 import ./sketch { Sketch }
 
-// There's a place for each car. The train ends in the clear on `finish`.
-pub data Goal { places: List<Place>, finish: TrackId }
+pub type Ending =
+  | at_finish                // The train is in the clear on the last track of the job.
+  | anywhere_on(List<Bool>)  // There's more to do, and from these tracks the train isn't shut in.
+
+// There's a place for each car.
+pub data Goal { places: List<Place>, finish: TrackId, ending: Ending = :at_finish }
 
 // Every car stays where it is, and the train goes to `finish`.
 pub fn Goal.nothing_delivered(job: Job, finish: TrackId) -> Goal {
@@ -14,8 +18,13 @@ pub fn Goal.nothing_delivered(job: Job, finish: TrackId) -> Goal {
 pub fn Goal.is_in_train(self, car: CarId) -> Bool { @places[car] is :train }
 
 pub fn Goal.is_met(self, sketch: Sketch) -> Bool {
-  if sketch.path != [@finish] { return false }
   if not sketch.standing.all(spot => @places[spot.car] == :track(spot.track)) { return false }
+
+  if @ending is :anywhere_on(is_open) {
+    return is_open[sketch.front_track()] and sketch.string.all(car => @is_in_train(car))
+  }
+
+  if sketch.path != [@finish] { return false }
 
   // Cars for this track can be uncoupled from either end of the train, but not from its middle.
   string = sketch.string

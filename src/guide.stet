@@ -189,8 +189,12 @@ pub fn Guide.to_fetch(self, sketch: Sketch, track: TrackId, place: Place) -> Int
   least
 }
 
+fn Guide.to_finish(self, from: TrackId, goal: Goal) -> Int {
+  if goal.ending is :at_finish { @between(from, goal.finish) } else { 0 }
+}
+
 // Adds up the work on each block of cars that are next to each other and have the same goal.
-type Tally { sum: Int = 0, largest: Int = 0, longest: Int, cuts: Int = 0 }
+type Tally { sum: Int = 0, largest: Int = 0, longest: Int = 0, cuts: Int = 0 }
 
 fn Tally.add(edit self, work: Int, afterward: Int) {
   @sum += work
@@ -199,9 +203,11 @@ fn Tally.add(edit self, work: Int, afterward: Int) {
 }
 
 pub fn Guide.estimate(self, sketch: Sketch, goal: Goal) -> Int {
-  var tally = Tally { longest: least_along(sketch, from => @reach_from(from, goal.finish)) }
+  var tally = Tally {}
+  if goal.ending is :at_finish {
+    tally.longest = least_along(sketch, from => @reach_from(from, goal.finish))
+  }
 
-  engine_index = sketch.engine_index()
   for index, car in sketch.string {
     place = goal.places[car]
     if index > 0 {
@@ -210,8 +216,7 @@ pub fn Guide.estimate(self, sketch: Sketch, goal: Goal) -> Int {
     }
 
     :track(track) = place else continue
-    side = if index < engine_index { sketch.heading.opposite() } else { sketch.heading }
-    tally.add(@to_deliver(sketch, side, track), @between(track, goal.finish))
+    tally.add(@to_deliver(sketch, sketch.side_of(index), track), @to_finish(track, goal))
   }
 
   for index, spot in sketch.standing {
@@ -223,7 +228,7 @@ pub fn Guide.estimate(self, sketch: Sketch, goal: Goal) -> Int {
 
     if place == :track(spot.track) { continue }
     last_track = if place is :track(track) { track } else { spot.track }
-    tally.add(@to_fetch(sketch, spot.track, place), @between(last_track, goal.finish))
+    tally.add(@to_fetch(sketch, spot.track, place), @to_finish(last_track, goal))
   }
 
   // The blocks share much of their running, so only the longest trip counts in full.

@@ -8,6 +8,7 @@ import ./railroad { Move }
 import ./room
 import ./search { Progress, Searcher }
 import ./sketch { Sketch }
+import ./stages { Staged }
 
 // The engine has an obstacle if the train can't finish where it should.
 pub data Plan { moves: List<Move>, obstacles: Map<CarId, Obstacle> }
@@ -27,7 +28,8 @@ pub fn plan(job: Job, budget: Int) -> Plan {
   Plan { moves, obstacles: draft.obstacles }
 }
 
-// Tries for all the cars together. It returns none if it can't get the train to `finish`.
+// Tries for all the cars, and leaves out any that get stuck. It returns none if it can't get the
+// train to `finish`.
 fn first_draft(job: Job, finish: TrackId, budget: Int) -> Draft? {
   searcher = Searcher.new(job, finish, budget)
   if Errand.new(job, engine, finish).track_obstacle(searcher) is not none { return none }
@@ -44,12 +46,27 @@ fn first_draft(job: Job, finish: TrackId, budget: Int) -> Draft? {
   loop {
     goal = room.admit(job, Goal.nothing_delivered(job, finish), wanted)
     if room.spare_feet(job, goal)[finish] < 0 { return none }
-    if searcher.find(Progress { sketch: Sketch.new(job) }, goal) is :found(progress) {
-      return Draft { searcher, goal, progress, obstacles }
+    match best_way(searcher, job, goal) {
+      :found(progress) => return Draft { searcher, goal, progress, obstacles }
+      :stuck([]) => return none
+      :stuck(cars) => wanted.retain(car => not cars.has(car))
     }
+  }
+}
 
-    if wanted.is_empty() { return none }
-    wanted.clear()
+// One search for the whole job does best on a small one, and stages do best on a long line.
+fn best_way(searcher: Searcher, job: Job, goal: Goal) -> Staged {
+  start = Progress { sketch: Sketch.new(job) }
+  match stages.work_through(searcher, job, goal) {
+    :found(staged) => {
+      whole = searcher.find_by_any(start, goal, [:careful, :hasty]) else return :found(staged)
+      :found(if whole.effort <= staged.effort { whole } else { staged })
+    }
+    :stuck(cars) => if searcher.find(start, goal) is :found(whole) {
+      :found(whole)
+    } else {
+      :stuck(cars)
+    }
   }
 }
 

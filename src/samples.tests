@@ -52,3 +52,22 @@ pub fn tangle(edit rng: Rng, most_cars: Int) -> Job {
 
   read(tracks, cars, waybills)
 }
+
+// A branch line with room for every delivery. Each station has two spurs that face either way, and
+// most have a runaround. Each spur has a car to be collected, and gets one from the train.
+pub fn branch_line(edit rng: Rng, stations: Int) -> Job {
+  var tracks = "Line0 - W0 5000;", train = "on Line0 at 0; CAB 30;", spurs = "", waybills = ""
+  for at in 0..stations {
+    next = if at + 1 < stations { "W{at + 1}" } else { "-" }
+    tracks += "Main{at} W{at} E{at} 300; Line{at + 1} E{at} {next} {rng.between(5000, 20_000)};"
+    if at == 0 or rng.chance(0.7) { tracks += "Siding{at} W{at} E{at} 300;" }
+    for name in ["{at}a", "{at}b"] {
+      tracks += if rng.chance(0.5) { "Spur{name} W{at} - 120;" } else { "Spur{name} - E{at} 120;" }
+      spurs += "on Spur{name} at 10; OUT{name} {rng.between(40, 60)};"
+      train += "IN{name} {rng.between(40, 60)};"
+      waybills += "OUT{name} to train; IN{name} to Spur{name};"
+    }
+  }
+
+  read(tracks, "{train} engine 60; {spurs}", "{waybills} engine to Line{stations}")
+}

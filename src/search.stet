@@ -17,9 +17,15 @@ data Candidate { priority: Int, effort: Int, parent: Size, step: Step }
 
 data Visit { sketch: Sketch, effort: Int, came_by: Candidate? }
 
-// How much more the effort that's left counts than the effort so far. A larger number finds a plan
-// sooner, and a smaller one finds a shorter plan.
-const greed = 2
+// `greed` is how much more the effort that's left counts than the effort so far. A larger one finds
+// a plan sooner, and a smaller one finds a shorter plan. A style that doesn't split the riders, the
+// cars that are only along for the ride, has far fewer steps to try but may miss a way.
+pub table Style | greed: Int | splits_riders: Bool | percent_of_budget: Int {
+  careful       | 1          | false               | 5
+  hasty         | 3          | false               | 5
+  persistent    | 2          | false               | 50
+  exhaustive    | 2          | true                | 100
+}
 
 fn is_better(a: Candidate, b: Candidate) -> Bool { a.priority < b.priority }
 
@@ -32,8 +38,21 @@ pub fn Searcher.new(job: Job, finish: TrackId, budget: Int) -> Searcher {
   Searcher { layout, guide: Frozen.of(Guide.new(job, layout, finish)), budget }
 }
 
-// Carries on from `start`.
-pub fn Searcher.find(self, start: Progress, goal: Goal) -> Outcome {
+// Carries on from `start`, in the first of these styles that finds a way.
+pub fn Searcher.find_by_any(self, start: Progress, goal: Goal, styles: [Style]) -> Progress? {
+  for style in styles {
+    if @find(start, goal, style) is :found(progress) { return progress }
+  }
+
+  none
+}
+
+pub fn Searcher.find(self, start: Progress, goal: Goal, style: Style = :exhaustive) -> Outcome {
+  var is_rider = List.filled(goal.places.size, false)
+  if not style.splits_riders {
+    for car in start.sketch.string { is_rider[car] = car != engine and goal.is_in_train(car) }
+  }
+
   twins = twins_of(@layout, goal)
   var visits = List<Visit>(), seen = Set<List<u32>>(), queue = Heap<Candidate>(), considered = 0
   var visit = Visit { sketch: start.sketch, effort: start.effort, came_by: none }
@@ -42,34 +61,32 @@ pub fn Searcher.find(self, start: Progress, goal: Goal) -> Outcome {
     if not seen.has(key) {
       seen.add(key)
       if goal.is_met(visit.sketch) { return :found(retrace(start, visits, visit)) }
-      if considered >= @budget { return :gave_up }
-      for candidate in @candidates_after(goal, visit, visits.size) {
-        queue.push(candidate, is_better)
+      if considered * 100 >= @budget * style.percent_of_budget { return :gave_up }
+      for step in visit.sketch.steps(@layout) {
+        if splits(visit.sketch, step, is_rider) { continue }
+        var after = copy visit.sketch
+        after.apply(@layout, step)
+        total = visit.effort + effort_of(@layout, visit.sketch, step)
+        priority = total + style.greed * @guide.estimate(after, goal)
+        queue.push(Candidate { priority, effort: total, parent: visits.size, step }, is_better)
         considered += 1
       }
 
       visits.push(visit)
     }
 
-    next = queue.pop(is_better) else return :impossible
+    next = queue.pop(is_better) else return if style.splits_riders { :impossible } else { :gave_up }
     var sketch = copy visits[next.parent].sketch
     sketch.apply(@layout, next.step)
     visit = Visit { sketch, effort: next.effort, came_by: next }
   }
 }
 
-fn Searcher.candidates_after(self, goal: Goal, visit: Visit, index: Size) -> List<Candidate> {
-  visit.sketch.steps(@layout).map(step => {
-    total = visit.effort + effort_of(@layout, visit.sketch, step)
-    var after = copy visit.sketch
-    after.apply(@layout, step)
-    Candidate {
-      priority: total + greed * @guide.estimate(after, goal),
-      effort: total,
-      parent: index,
-      step,
-    }
-  })
+// Whether a step uncouples one rider from another.
+fn splits(sketch: Sketch, step: Step, is_rider: [Bool]) -> Bool {
+  drop = step.drop else return false
+  at = if step.motion is :reverse { sketch.string.size - drop.count } else { drop.count }
+  is_rider[sketch.string[at - 1]] and is_rider[sketch.string[at]]
 }
 
 fn effort_of(layout: Layout, sketch: Sketch, step: Step) -> Int {

@@ -91,6 +91,11 @@ pub fn Sketch.engine_index(self) -> Size {
   @string.find(engine) else panic("the engine is never dropped")
 }
 
+// Which side of the engine a car of the string is on.
+pub fn Sketch.side_of(self, index: Size) -> Direction {
+  if index < @engine_index() { @heading.opposite() } else { @heading }
+}
+
 pub fn Sketch.motions(self, layout: Layout) -> List<Motion> {
   [Motion.reverse] + layout.beyond(@front_track(), @heading).map(track => Motion.enter(track))
 }

@@ -1,0 +1,151 @@
+// Works a long job a station at a time, as a conductor would. Each stage pulls the outbound cars
+// from a few tracks and spots the inbound ones, and ends with the train back in one piece.
+import ./diagram { TrackId }
+import ./goal { Goal }
+import ./job { CarId, Job, Place }
+import ./search { Progress, Searcher, Style }
+import ./sketch { Sketch }
+
+// `stuck` has the cars to leave out before trying again.
+pub type Staged = found(Progress) | stuck(List<CarId>)
+
+// Tracks count as one station if the engine can get between them with this much effort.
+const station_effort = 8000
+const most_tracks_at_once = 4
+
+type Shift {
+  goal: Goal,
+  places: List<Place>,  // Where the cars are now.
+  progress: Progress,
+  stuck: List<CarId> = [],
+}
+
+pub fn work_through(searcher: Searcher, job: Job, goal: Goal) -> Staged {
+  places = job.shipments.map(each => each.origin)
+  var shift = Shift { goal, places, progress: Progress { sketch: Sketch.new(job) } }
+  loop {
+    waiting = job.car_ids().filter(car => shift.track_to_serve(searcher, car) is not none)
+    if waiting.is_empty() { break }
+    shift.serve_next_station(searcher, waiting)
+  }
+
+  if not shift.stuck.is_empty() { return :stuck(shift.stuck) }
+  if searcher.find_by_any(shift.progress, goal, Style.all) is some(progress) {
+    return :found(progress)
+  }
+
+  // The cars that go to the finish are the likeliest to keep the train from it.
+  moved = job.car_ids().filter(car => goal.places[car] != places[car])
+  aboard = moved.filter(car => shift.places[car] is :train)
+  :stuck(if aboard.is_empty() { moved } else { aboard })
+}
+
+// The track that a car has to be pulled from, or that it can be spotted on now. Cars for the last
+// track ride in the train until the end.
+fn Shift.track_to_serve(self, searcher: Searcher, car: CarId) -> TrackId? {
+  if @places[car] == @goal.places[car] or @stuck.has(car) { return none }
+  if @places[car] is :track(track) { return track }
+  @track_with_room(searcher, @places, car)
+}
+
+fn Shift.track_with_room(self, searcher: Searcher, places: [Place], car: CarId) -> TrackId? {
+  :track(track) = @goal.places[car] else return none
+  var spare = searcher.layout.track_lengths[track] - searcher.layout.car_lengths[car]
+  for other, place in places {
+    if place == :track(track) { spare -= searcher.layout.car_lengths[other] }
+  }
+
+  if spare >= 0 and track != @goal.finish { track } else { none }
+}
+
+// Tries for a whole station, then for one track, and then for one car.
+fn Shift.serve_next_station(edit self, searcher: Searcher, waiting: [CarId]) {
+  by_urgency = waiting.sorted_by(car => @detour(searcher, car))
+  var tracks = List<TrackId>()
+  for track in by_urgency.filter_map(car => @track_to_serve(searcher, car)) {
+    if tracks.is_empty() or searcher.guide.between(tracks[0], track) <= station_effort {
+      tracks.push_unique(track)
+    }
+  }
+
+  car = @first_to_pull(searcher, tracks[0]) else by_urgency[0]
+  one_car = @after_moving(searcher, car)
+  var stages =
+    [most_tracks_at_once, 2, 1].map(count => @after_serving(searcher, tracks.first_items(count)))
+  stages.extend(one_car)
+  stages.dedup()
+  for places in stages {
+    if @reach(searcher, places, [:careful, :hasty]) { return }
+  }
+
+  for places in one_car {
+    if @reach(searcher, places, [:persistent]) { return }
+  }
+
+  @stuck.push(car)
+}
+
+// Outbound cars come out before others are spotted in front of them, starting at the open end.
+fn Shift.first_to_pull(self, searcher: Searcher, track: TrackId) -> CarId? {
+  outbound = @progress.sketch.standing
+    .filter(spot => spot.track == track and @track_to_serve(searcher, spot.car) is not none)
+    .map(spot => spot.car)
+  if searcher.layout.beyond(track, :west).is_empty() { outbound.last() } else { outbound.first() }
+}
+
+// The effort of handling a car next. Work that's far from the finish counts for less, so that the
+// train doesn't have to come back for it.
+fn Shift.detour(self, searcher: Searcher, car: CarId) -> Int {
+  track = @track_to_serve(searcher, car) else panic("only waiting cars are compared")
+  sketch = @progress.sketch
+  work = match sketch.string.find(car) {
+    some(index) => searcher.guide.to_deliver(sketch, sketch.side_of(index), track)
+    none => searcher.guide.to_fetch(sketch, track, :train)
+  }
+
+  work - searcher.guide.between(track, @goal.finish) * 3 / 4
+}
+
+// Where the cars would be after these tracks had been served.
+fn Shift.after_serving(self, searcher: Searcher, tracks: [TrackId]) -> List<Place> {
+  var places = copy @places
+  for car, place in @places {
+    if place is :track(track) and tracks.has(track) and place != @goal.places[car] {
+      if not @stuck.has(car) { places[car] = :train }
+    }
+  }
+
+  for car in 0..places.size {
+    if places[car] is not :train or @stuck.has(car) { continue }
+    if @track_with_room(searcher, places, car) is some(track) and tracks.has(track) {
+      places[car] = :track(track)
+    }
+  }
+
+  places
+}
+
+// The ways to move just one car on: into the train, or to its destination.
+fn Shift.after_moving(self, searcher: Searcher, car: CarId) -> List<List<Place>> {
+  var next = List<Place>()
+  if @places[car] is not :train { next.push(:train) }
+  if @track_with_room(searcher, @places, car) is some(track) { next.push(:track(track)) }
+  next.map(place => {
+    var places = copy @places
+    places[car] = place
+    places
+  })
+}
+
+fn Shift.reach(edit self, searcher: Searcher, places: [Place], styles: [Style]) -> Bool {
+  var spotted = List<TrackId>()
+  for car, place in places {
+    if place is :track(track) and place != @places[car] { spotted.push(track) }
+  }
+
+  open_tracks = searcher.layout.joined_to(@goal.finish, avoiding: spotted)
+  stage = Goal { places: copy places, finish: @goal.finish, ending: :anywhere_on(open_tracks) }
+  progress = searcher.find_by_any(@progress, stage, styles) else return false
+  (@places, @progress) = (stage.places, progress)
+  true
+}
