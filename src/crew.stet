@@ -162,7 +162,14 @@ fn Crew.run(edit self, leg: Leg, feet: Int) {
 fn Crew.make(edit self, move: Move) {
   if @direction_to_run_before(move) is some(direction) { @make(:run(direction, [])) }
   @railroad.apply(move) catch refusal { panic("a planned move was refused: {refusal}") }
-  @moves.push(move)
+  if move is :run(direction, more)
+      and edit @moves.last() is some(:run(toward, ahead))
+      and toward == direction {
+    ahead.extend(more)
+  } else {
+    @moves.push(move)
+  }
+
   @end_on_switch = if move is :uncouple(side, _)
       and @railroad.last_cut().span.track != @railroad.footprint.end(side).track {
     side

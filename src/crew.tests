@@ -71,10 +71,15 @@ test "any steps at all can be carried out, and leave the cars as the sketch has 
 }
 
 fn expect_same_cars(job: Job, steps: [Step], sketch: Sketch, also_kept: CarId) {
-  var railroad = job.start
-  for move in moves_for(job, steps, car => car == engine or car == also_kept) {
-    railroad.apply(move)
+  moves = moves_for(job, steps, car => car == engine or car == also_kept)
+  for index in 1..moves.size {
+    if moves[index - 1] is :run(first, _) and moves[index] is :run(second, _) {
+      expect first != second
+    }
   }
+
+  var railroad = job.start
+  for move in moves { railroad.apply(move) }
 
   string = if sketch.heading is :east { sketch.string } else { sketch.string.reversed() }
   for track in 0..job.start.diagram.tracks.size {

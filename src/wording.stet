@@ -52,6 +52,7 @@ fn route(before: Railroad, direction: Direction, ahead: [Span], next: Move?) -> 
   tracks = before.diagram.tracks
   first = before.footprint.end(direction).track
   var reached = ahead.map(span => span.track)
+  reached.dedup()
   if next is some(:couple(side, track)) and side == direction { reached.push_unique(track) }
   entered = reached.filter(track => track != first).map(track => tracks[track].name)
   match entered {
