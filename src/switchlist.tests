@@ -1,4 +1,7 @@
+import random
+import ./conductor
 import ./footprint { Span }
+import ./model
 import ./planner
 import ./railroad { Move }
 import ./samples
@@ -42,4 +45,17 @@ test "a bad plan is never printed" {
   expect write_moves([:uncouple(:west, 1)]) fails :car_astray
   expect write_moves([:couple(:west, 0)]) fails :impossible_move
   expect write_moves([:run(:east, [Span { track: 1, west: 0, east: 1 }])]) fails :train_fouls_switch
+}
+
+test "a crew can follow any switchlist to the letter" (seed: u32) {
+  var rng = random.new(seed)
+  job = samples.tangle(edit rng, 7)
+  _ = conductor.follow(job, write(job, planner.plan(job, 2000)).text)
+}
+
+test "a crew can follow the switchlist for a long line, and it delivers every car" {
+  var rng = random.new(each(1, 2))
+  job = samples.branch_line(edit rng, 4)
+  expect conductor.follow(job, write(job, planner.plan(job, 200_000)).text)
+    == model.wanted_places(job)
 }
