@@ -1,5 +1,10 @@
+import random
+import ./conductor
+import ./job { Place }
+import ./model
 import ./obstacles { Blockers }
 import ./samples
+import ./switchlist
 
 const budget = 200_000
 
@@ -43,4 +48,47 @@ test "a train that can't finish where it should does its work and comes back" {
 test "a search that runs out of budget says so" {
   job = samples.read(samples.station, "on West at 0; A 50; engine 50", "A to Dock")
   expect plan(job, 3).obstacles.get(1) is some(:gave_up(_))
+}
+
+// Compares a plan with every way that the job could have ended.
+fn expect_true_obstacles(job: Job) {
+  result = plan(job, budget)
+  places = conductor.follow(job, switchlist.write(job, result).text)
+  wanted = model.wanted_places(job)
+  endings = model.all_endings(job)
+  if endings.has(wanted) { expect places == wanted }
+
+  for car, obstacle in result.obstacles {
+    var with_car = copy places
+    with_car[car] = wanted[car]
+    expect not endings.has(with_car)
+    match obstacle {
+      // The track alone is to blame, wherever the other cars go.
+      :not_joined(_, _) | :no_runaround | :too_short(_) => expect not endings.any(
+        ending => ending[engine] == with_car[engine] and ending[car] == wanted[car]
+      )
+      :no_room(Shortfall { track, needed }) => {
+        ends_there = job.car_ids().filter(
+          other => with_car[if with_car[other] is :train { engine } else { other }] == :track(track)
+        )
+        expect needed == ends_there.sum(other => job.shipments[other].car.length)
+        expect needed > job.start.diagram.tracks[track].length
+      }
+      :blocked(blockers) => expect not blockers.is_empty()
+      :gave_up(_) => panic("a job this small is searched in full")
+    }
+  }
+}
+
+test "a car is reported only if no moves at all could add its delivery" (seed: u32) {
+  var rng = random.new(seed)
+  expect_true_obstacles(samples.tangle(edit rng, 2))
+}
+
+test "the same holds with three cars, for which the model is too slow to try many jobs" {
+  set_time_limit(120s)
+  for seed in 0..30 {
+    var rng = random.new(seed)
+    expect_true_obstacles(samples.tangle(edit rng, 3))
+  }
 }
