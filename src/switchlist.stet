@@ -100,8 +100,7 @@ fn explanation(job: Job, obstacle: Obstacle) -> Text {
       "{tracks[each.track].name} is too short ({tracks[each.track].length} ft, needs {each.needed} ft)"
     }))
     :no_room(Shortfall { track, needed }) => "{tracks[track].name} has no room ({tracks[track].length} ft, needs {needed} ft with the other cars that end there)"
-    :blocked(blockers) =>
-      "there's no way to move {blocker_names(job, blockers)} aside and finish the other work"
+    :blocked(blockers) => "no order of moves gets it past {blocker_names(job, blockers)}"
     :gave_up(blockers) => {
       past = if blockers.is_empty() { "" } else { " past {blocker_names(job, blockers)}" }
       "the search gave up before it found a way{past} (try a larger --effort)"
