@@ -1,6 +1,6 @@
 on West at 900
-  TANK2   40
   BOX7    50
+  FLAT5   70
   engine  60
 on Mill at 20
   HOP4    45

@@ -3,5 +3,5 @@ West    -     A     1200
 Main    A     B      300
 Siding  A     B      300
 East    B     -     1200
-Mill    -     B      160
-Dock    A     -      120
+Mill    -     B      110
+Dock    A     -       80

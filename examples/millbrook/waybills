@@ -1,4 +1,4 @@
 BOX7    to Dock
-TANK2   to Mill
+FLAT5   to Dock
 HOP4    to train
 engine  to East

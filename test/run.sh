@@ -1,0 +1,39 @@
+#!/bin/sh
+# Runs the built program on the example, and on a line much longer than a local freight works.
+set -eu
+
+example=$(dirname "$0")/../examples/millbrook
+code=0
+"$PROGRAM" "$example/tracks" "$example/cars" "$example/waybills" > out || code=$?
+test "$code" = 1
+diff "$example/switchlist" out
+
+# Fifty stations, each with a trailing and a facing spur that both have a car to swap.
+stations=50
+echo "Line0 - W0 9000" > tracks
+echo "on Line0 at 0" > train
+: > standing
+echo "engine to Line$stations" > waybills
+at=0
+while [ $at -lt $stations ]; do
+  next=$((at + 1))
+  if [ $next -lt $stations ]; then east=W$next; else east=-; fi
+  cat >> tracks <<END
+Main$at W$at E$at 400
+Siding$at W$at E$at 400
+Trailing$at - E$at 100
+Facing$at W$at - 100
+Line$next E$at $east 9000
+END
+  for spur in Trailing$at Facing$at; do
+    echo "IN-$spur 55" >> train
+    printf 'on %s at 20\nOUT-%s 50\n' $spur $spur >> standing
+    printf 'IN-%s to %s\nOUT-%s to train\n' $spur $spur $spur >> waybills
+  done
+  at=$next
+done
+echo "engine 60" | cat train - standing > cars
+
+"$PROGRAM" tracks cars waybills > out
+grep -q "^Finish on Line$stations " out
+test "$(grep '^Finish' out | grep -o 'OUT-' | wc -l)" -eq $((2 * stations))
