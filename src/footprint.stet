@@ -19,6 +19,10 @@ pub spec fn Span.contains(self, other: Span) -> Bool {
   @track == other.track and @west <= other.west and other.east <= @east
 }
 
+pub spec fn Span.ends_with(self, other: Span, side: Direction) -> Bool {
+  @track == other.track and @end(side) == other.end(side)
+}
+
 // Whether it lies on a real track, clear of the switches at both ends.
 pub fn Span.is_on(self, diagram: Diagram) -> Bool {
   @track < diagram.tracks.size and @east <= diagram.tracks[@track].length
@@ -63,6 +67,7 @@ pub fn Footprint.overlaps(self, other: Span) -> Bool { @spans.any(span => span.o
 // Adds a span at one end. It returns false if the span doesn't begin there.
 pub fn Footprint.grow(edit self, diagram: Diagram, side: Direction, span: Span) -> Bool {
   claim if result { (old self).end(side).meets(diagram, side, span) } else { self == old self }
+  claim if result { @end(side).ends_with(span, side) }
   claim if result { @length() == (old self).length() + span.length() }
   claim if (old self).follows(diagram) { @follows(diagram) }
   claim every other: Span {
@@ -96,6 +101,7 @@ pub fn Footprint.split_off(edit self, side: Direction, feet: Int) -> Span? {
   }
 
   claim if result is some(part) { (old self).end(side).contains(part) }
+  claim @end(side.opposite()).ends_with((old self).end(side.opposite()), side.opposite())
   claim every diagram: Diagram {
     if (old self).follows(diagram) { @follows(diagram) }
   }
@@ -121,6 +127,7 @@ pub fn Footprint.split_off(edit self, side: Direction, feet: Int) -> Span? {
 // Moves over the span ahead, without changing length. It returns false if the span isn't ahead.
 pub fn Footprint.roll(edit self, diagram: Diagram, direction: Direction, ahead: Span) -> Bool {
   claim if result { (old self).end(direction).meets(diagram, direction, ahead) }
+  claim if result { @end(direction).ends_with(ahead, direction) }
   claim @length() == (old self).length()
   claim if (old self).follows(diagram) { @follows(diagram) }
   claim every other: Span {
@@ -132,6 +139,7 @@ pub fn Footprint.roll(edit self, diagram: Diagram, direction: Direction, ahead: 
   rear = direction.opposite()
   var left = ahead.length()
   while left > 0 {
+    invariant @end(direction).ends_with(ahead, direction)
     invariant left >= 0 and @length() == (old self).length() + left
     invariant if (old self).follows(diagram) { @follows(diagram) }
     invariant every other: Span {

@@ -46,6 +46,11 @@ spec fn are_apart(cuts: [Cut]) -> Bool {
   }
 }
 
+spec fn follows_on(diagram: Diagram, first: Span, direction: Direction, ahead: [Span]) -> Bool {
+  (ahead.is_empty() or first.meets(diagram, direction, ahead[0]))
+    and every i in 1..ahead.size { ahead[i - 1].meets(diagram, direction, ahead[i]) }
+}
+
 // How many times a car appears, standing or in the train.
 pub spec fn Railroad.count_of(self, car: Car) -> Int {
   @train.count(each => each == car) + @standing.sum(cut => cut.cars.count(each => each == car))
@@ -85,6 +90,19 @@ pub fn Railroad.apply(edit self, move: Move) {
     }
   }
 
+  // A run follows unbroken track from the train's leading end, and ends on what it has passed over.
+  claim if succeeds and move is :run(direction, ahead) {
+    follows_on(@diagram, (old @footprint).end(direction), direction, ahead)
+  }
+
+  claim if move is :run(_, ahead) {
+    every other: Span {
+      if @footprint.overlaps(other) {
+        (old @footprint).overlaps(other) or any span in ahead { span.overlaps(other) }
+      }
+    }
+  }
+
   // A standing car stays where it is, unless the train is touching it and couples to it.
   claim every cut in old @standing {
     @standing.has(cut)
@@ -107,7 +125,16 @@ pub fn Railroad.apply(edit self, move: Move) {
 }
 
 fn Railroad.run(edit self, direction: Direction, ahead: [Span]) {
-  for span in ahead {
+  for done, span in ahead {
+    invariant if done == 0 {
+      @footprint == old @footprint
+    } else {
+      @footprint.end(direction).ends_with(ahead[done - 1], direction)
+        and ahead[done - 1].is_on(@diagram)
+    }
+
+    invariant follows_on(@diagram, (old @footprint).end(direction), direction, ahead[..done])
+
     if @has_cars_on(span) { fail Refusal.cars_in_the_way }
     if not @footprint.roll(@diagram, direction, span) { fail Refusal.no_track }
   }
