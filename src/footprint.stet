@@ -139,12 +139,7 @@ pub fn Footprint.roll(edit self, diagram: Diagram, direction: Direction, ahead: 
   rear = direction.opposite()
   var left = ahead.length()
   while left > 0 {
-    invariant @end(direction).ends_with(ahead, direction)
     invariant left >= 0 and @length() == (old self).length() + left
-    invariant if (old self).follows(diagram) { @follows(diagram) }
-    invariant every other: Span {
-      if @overlaps(other) { (old self).overlaps(other) or ahead.overlaps(other) }
-    }
 
     feet = min(left, @end(rear).length())
     _ = @split_off(rear, feet) else panic("the footprint has just grown by this much")

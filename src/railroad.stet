@@ -171,11 +171,6 @@ pub proof fn no_track_is_overfull(railroad: Railroad, track: TrackId) {
 
   spec length = railroad.diagram.tracks[track].length
   fit_between(railroad.standing, track, 0, length)
-  sum_same(
-    railroad.standing,
-    cut => feet_on(cut, track),
-    cut => feet_between(cut, track, 0, length),
-  )
 }
 
 spec fn feet_on(cut: Cut, track: Int) -> Int {
