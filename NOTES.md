@@ -18,3 +18,22 @@
 5. Every car ends where its waybill says, or is reported with the obstacle.
 6. No car is left astray: one that isn't delivered ends on the track where it began, or in the
    train if it began there.
+
+## Other rules
+- Cars are never left across a switch, even for a moment. The train itself may reach across any
+  number of them while it works, but it starts and finishes in the clear on one track.
+- Nothing can be turned, so a diagram can't have a wye or a reversing loop, and one in which going
+  east leads back to the same track is refused.
+- A switch with no track on one of its sides is refused, since it's probably misspelled.
+- A track can't be named `train`, and a car can't be named `on`. Names are case-sensitive.
+- A length or a position is at most 1,000,000,000 ft, so that sums can't overflow.
+- A waybill names a track and not a spot on it. A car that's put back may stand elsewhere on its
+  track, or in another order.
+- When a track hasn't room for all its cars, those listed later in the cars file are turned away
+  first, with the train's cars counting as the first listed. A car whose staying put would crowd
+  out another is turned away last.
+- If the train can't get to its finishing track, it does the work that it can, ends on the track
+  where it began, and the engine is reported with the obstacle.
+- Any car may be shoved for any distance or used to reach another, and the engine may finish in the
+  middle of its train.
+- The same input always gives the same switchlist.

@@ -1,3 +1,119 @@
 # Switchlist
 
-Turns a track diagram, the cars standing on it and their waybills into a list of switching moves.
+Turns a track diagram, the cars standing on it and their waybills into the couplings, pulls, shoves
+and uncouplings that a local freight crew can carry out, in working order. A car that can't be
+delivered is reported with the obstacle.
+
+    stet build
+    tmp/main examples/millbrook/tracks examples/millbrook/cars examples/millbrook/waybills
+
+It exits with 0 if everything is delivered, 1 if something isn't, 2 for a mistake in the input, and
+3 if the output can't be written.
+
+## The three files
+Names are single words, lengths are whole feet, and a word that begins with `#` starts a comment.
+
+**Tracks** has a line for each track. It runs from west to east, and each end is at a named switch
+or is a dead end (`-`). A train can pass from any track on one side of a switch to any on the other.
+The length is what a car can stand on without fouling a switch.
+
+    # name  west  east  clear length in feet
+    West    -     A     1200
+    Main    A     B      300
+    Siding  A     B      300
+    East    B     -     1200
+    Mill    -     B      110
+    Dock    A     -       80
+
+That's this station. Main and Siding make a runaround.
+
+                   /-- Dock --|
+    |-- West -- A ---- Main ------ B -- East --|
+                   \-- Siding --/
+                     |-- Mill --/
+
+**Cars** lists each cut of coupled cars from west to east, with their lengths. `at` is the distance
+from the track's west end to the cut's. The cut with `engine` in it is the train.
+
+    on West at 900
+      BOX7    50
+      FLAT5   70
+      engine  60
+    on Mill at 20
+      HOP4    45
+      HOP9    45
+
+**Waybills** send a car to a track, or to `train` to be taken along. A car with no waybill may be
+moved, and is put back. The engine finishes on the track where it began, unless it has a waybill.
+
+    BOX7    to Dock
+    FLAT5   to Dock
+    HOP4    to train
+    engine  to East
+
+## The switchlist
+Cars are named from west to east, and `at` means what it does in the cars file.
+
+    Start on West at 900 ft. Train, west to east: BOX7 FLAT5 engine
+
+     1. Pull east through Main onto East, to spot BOX7 on Main at 250 ft.
+     2. Uncouple FLAT5 from BOX7, leaving BOX7 on Main at 250 ft.
+     3. Pull east along East, until clear of switch B.
+     4. Shove west onto Mill, up to HOP9.
+     5. Couple FLAT5 to HOP9, picking up HOP4 HOP9.
+     6. Pull east along East, until clear of switch B.
+     7. Shove west through Siding onto West, to spot HOP4 on West at 980 ft.
+     8. Uncouple HOP9 from HOP4, leaving HOP4 on West at 980 ft.
+     9. Pull east onto Main, up to BOX7.
+    10. Couple engine to BOX7.
+    11. Shove east onto East, until clear of switch B.
+    12. Shove west onto Mill, to spot HOP9 on Mill at 65 ft.
+    13. Uncouple FLAT5 from HOP9, leaving HOP9 on Mill at 65 ft.
+    14. Shove east along East, until clear of switch B.
+    15. Shove west through Main onto West, up to HOP4.
+    16. Couple FLAT5 to HOP4.
+    17. Shove west along West, until clear of switch A.
+    18. Shove east onto Dock, to spot BOX7 on Dock at 0 ft.
+    19. Uncouple engine from BOX7, leaving BOX7 on Dock at 0 ft.
+    20. Shove west along West, until clear of switch A.
+    21. Pull east through Main onto East, until clear of switch B.
+
+    Finish on East at 0 ft. Train, west to east: HOP4 FLAT5 engine
+
+    Not delivered:
+      FLAT5 to Dock stays in the train: Dock has no room (80 ft, needs 120 ft with the other cars that end there).
+
+| Obstacle | Meaning |
+|-|-|
+| no track joins A to B | The diagram is in separate pieces. |
+| there's no runaround | The engine is on the wrong end of the car, and can't get around it anywhere. |
+| T is too short | Even with no other cars about, T would have to be longer. |
+| T has no room | The car doesn't fit with the others that end up on T. |
+| no order of moves gets it past … | Everything was tried, with the other cars ending where this list leaves them. The cars named are those on its route. |
+| the search gave up | There may be a way. `--effort 10` searches ten times as long, and takes more memory. |
+
+The search favors few moves and little running, but doesn't promise the fewest. An ordinary day's
+work takes a second or so, and a line with 50 stations and 200 waybills about four. Sorting dozens
+of cars over a short lead can take a minute or more.
+
+## What's proved, and what isn't
+A referee (src/railroad.stet) keeps every car's position to the foot. It's **proved** that, whatever
+moves it's given:
+- A standing car stays where it is until the train touches it and couples to it, and cars are only
+  left where the end of the train was.
+- A run that it accepts follows unbroken track from the train's leading end, and never passes
+  through a standing car.
+- Standing cars are clear of the switches and don't overlap each other or the train, and those on a
+  track never add up to more than its length.
+- No car is lost or appears twice.
+
+**Checked on every run,** before anything is printed: the referee accepts each move, and each car
+ends at its destination, or else is back where it began and has an obstacle. A plan that fails is a
+bug, and stops the program.
+
+**Only tested:**
+- Reading the files, and the helpers that say what touches, overlaps and joins, which the proofs
+  share with the code.
+- The wording. A separate model carries out printed lists a foot at a time.
+- That a plan is found, and that obstacles are true. Small jobs are compared with every way that
+  they could end.
