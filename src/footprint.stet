@@ -7,6 +7,19 @@ pub data Span { track: TrackId, west: Feet, east: Feet } where west < east
 
 pub fn Span.length(self) -> Int { @east - @west }
 
+// One foot of track, counted from the track's west end.
+pub spec data Foot { track: Int, at: Int }
+
+// Each foot of it, from west to east.
+pub spec fn Span.feet(self) -> [Foot] {
+  range_list(@west, @east).map(at => Foot { track: @track, at })
+}
+
+// A list that runs from west to east, with more on one end.
+pub spec fn extended<T: Exact>(items: [T], side: Direction, more: [T]) -> [T] {
+  if side is :west { more + items } else { items + more }
+}
+
 pub fn Span.end(self, side: Direction) -> Feet {
   if side is :west { @west } else { @east }
 }
@@ -49,6 +62,9 @@ pub fn Footprint.new(span: Span) -> Footprint { Footprint { spans: [span] } }
 
 pub spec fn Footprint.length(self) -> Int { @spans.sum(span => span.east - span.west) }
 
+// Each foot of track under the train, from west to east.
+pub spec fn Footprint.feet(self) -> [Foot] { @spans.flat_map(span => span.feet()) }
+
 // Whether it's one unbroken stretch of the diagram's track.
 pub spec fn Footprint.follows(self, diagram: Diagram) -> Bool {
   (every span in @spans { span.is_on(diagram) }) and every i in 1..@spans.size {
@@ -67,6 +83,7 @@ pub fn Footprint.overlaps(self, other: Span) -> Bool { @spans.any(span => span.o
 // Adds a span at one end. It returns false if the span doesn't begin there.
 pub fn Footprint.grow(edit self, diagram: Diagram, side: Direction, span: Span) -> Bool {
   claim if result { (old self).end(side).meets(diagram, side, span) } else { self == old self }
+  claim if result { @feet() == extended((old self).feet(), side, span.feet()) }
   claim if result { @end(side).ends_with(span, side) }
   claim if result { @length() == (old self).length() + span.length() }
   claim if (old self).follows(diagram) { @follows(diagram) }
@@ -100,6 +117,7 @@ pub fn Footprint.split_off(edit self, side: Direction, feet: Int) -> Span? {
     part.length() == feet and @length() == (old self).length() - feet and not @overlaps(part)
   }
 
+  claim if result is some(part) { (old self).feet() == extended(@feet(), side, part.feet()) }
   claim if result is some(part) { (old self).end(side).contains(part) }
   claim @end(side.opposite()).ends_with((old self).end(side.opposite()), side.opposite())
   claim every diagram: Diagram {

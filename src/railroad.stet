@@ -1,7 +1,7 @@
 // Where every car is, to the foot, and the three things that a crew can do about it. This is the
 // referee: it refuses any move that couldn't be made, and knows nothing about planning.
 import ./diagram { Diagram, Direction, TrackId }
-import ./footprint { Footprint, Span }
+import ./footprint { Footprint, Span, extended }
 import ./lines { Length }
 
 // The engine is listed among the cars, under the name `engine`.
@@ -54,6 +54,12 @@ spec fn follows_on(diagram: Diagram, first: Span, direction: Direction, ahead: [
 // How many times a car appears, standing or in the train.
 pub spec fn Railroad.count_of(self, car: Car) -> Int {
   @train.count(each => each == car) + @standing.sum(cut => cut.cars.count(each => each == car))
+}
+
+// Whether this train is a shorter one with a cut on one end, and stands just where those two do.
+spec fn Railroad.is_joined_from(self, shorter: Railroad, side: Direction, cut: Cut) -> Bool {
+  @train == extended(shorter.train, side, cut.cars)
+    and @footprint.feet() == extended(shorter.footprint.feet(), side, cut.span.feet())
 }
 
 pub fn Railroad.new(diagram: Diagram, train: Cut) -> Railroad {
@@ -113,6 +119,23 @@ pub fn Railroad.apply(edit self, move: Move) {
   claim every cut in @standing {
     (old @standing).has(cut)
       or (move is :uncouple(side, _) and (old @footprint).end(side).contains(cut.span))
+  }
+
+  // A coupling adds one standing cut to that end of the train, and an uncoupling leaves that many
+  // cars from that end. All the cars keep their order and their place on the track.
+  claim if succeeds and move is :couple(side, track) {
+    any index, cut in old @standing {
+      cut.span.track == track
+        and @standing == (old @standing).without(index)
+        and @is_joined_from(old self, side, cut)
+    }
+  }
+
+  claim if succeeds and move is :uncouple(side, count) {
+    @standing.last() is some(cut)
+      and cut.cars.size == count
+      and @standing == old @standing + [cut]
+      and (old self).is_joined_from(self, side, cut)
   }
 
   claim @diagram == old @diagram
