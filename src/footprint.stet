@@ -63,7 +63,17 @@ pub fn Footprint.new(span: Span) -> Footprint { Footprint { spans: [span] } }
 pub spec fn Footprint.length(self) -> Int { @spans.sum(span => span.east - span.west) }
 
 // Each foot of track under the train, from west to east.
-pub spec fn Footprint.feet(self) -> [Foot] { @spans.flat_map(span => span.feet()) }
+pub spec fn Footprint.feet(self) -> [Foot] {
+  claim result.size == @length() by { feet_add_up(@spans) }
+
+  @spans.flat_map(span => span.feet())
+}
+
+proof fn feet_add_up(spans: [Span]) {
+  claim spans.flat_map(span => span.feet()).size == spans.sum(span => span.east - span.west)
+
+  if not spans.is_empty() { feet_add_up(spans[..spans.size - 1]) }
+}
 
 // Whether it's one unbroken stretch of the diagram's track.
 pub spec fn Footprint.follows(self, diagram: Diagram) -> Bool {

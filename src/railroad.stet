@@ -1,7 +1,7 @@
 // Where every car is, to the foot, and the three things that a crew can do about it. This is the
 // referee: it refuses any move that couldn't be made, and knows nothing about planning.
 import ./diagram { Diagram, Direction, TrackId }
-import ./footprint { Footprint, Span, extended }
+import ./footprint { Foot, Footprint, Span, extended }
 import ./lines { Length }
 
 // The engine is listed among the cars, under the name `engine`.
@@ -54,6 +54,23 @@ spec fn follows_on(diagram: Diagram, first: Span, direction: Direction, ahead: [
 // How many times a car appears, standing or in the train.
 pub spec fn Railroad.count_of(self, car: Car) -> Int {
   @train.count(each => each == car) + @standing.sum(cut => cut.cars.count(each => each == car))
+}
+
+// Whether some part of a car, standing or in the train, is over this foot of track.
+spec fn Railroad.has_car_over(self, car: Car, foot: Foot) -> Bool {
+  is_over(@train, @footprint.feet(), car, foot)
+    or any cut in @standing { is_over(cut.cars, cut.span.feet(), car, foot) }
+}
+
+// The same, of cars that are coupled in a row on these feet.
+spec fn is_over(cars: [Car], feet: [Foot], car: Car, foot: Foot) -> Bool {
+  opaque
+  any i in 0..feet.size { feet[i] == foot and by_foot(cars).get(i) == car }
+}
+
+// Lists each car once for each foot of its length.
+spec fn by_foot(cars: [Car]) -> [Car] {
+  cars.flat_map(car => range_list(0, car.length).map(_ => car))
 }
 
 // Whether this train is a shorter one with a cut on one end, and stands just where those two do.
@@ -136,6 +153,15 @@ pub fn Railroad.apply(edit self, move: Move) {
       and cut.cars.size == count
       and @standing == old @standing + [cut]
       and (old self).is_joined_from(self, side, cut)
+  }
+
+  // No car moves by so much as a foot, unless it's in the train during a run.
+  claim if move is not :run(_, _) {
+    every car: Car {
+      every foot: Foot {
+        @has_car_over(car, foot) == (old self).has_car_over(car, foot)
+      }
+    }
   }
 
   claim @diagram == old @diagram
@@ -222,4 +248,47 @@ proof fn fit_between(cuts: [Cut], track: Int, west: Int, east: Int) {
           + rest.sum(cut => feet_between(cut, track, last.span.east, east))
     }
   }
+}
+
+proof fn lengths_add_up(cars: [Car]) {
+  claim by_foot(cars).size == cars.sum(car => car.length)
+
+  if not cars.is_empty() { lengths_add_up(cars[..cars.size - 1]) }
+}
+
+// Joining two rows of cars end to end leaves each car on the feet that it had.
+proof fn rows_join_in_place(
+  west: [Car],
+  west_feet: [Foot],
+  east: [Car],
+  east_feet: [Foot],
+  car: Car,
+  foot: Foot,
+) {
+  require west_feet.size == west.sum(each => each.length)
+  claim is_over(west + east, west_feet + east_feet, car, foot)
+    == (is_over(west, west_feet, car, foot) or is_over(east, east_feet, car, foot))
+
+  lengths_add_up(west)
+  prove by_foot(west + east) == by_foot(west) + by_foot(east)
+}
+
+proof fn cuts_join_in_place(
+  longer: Railroad,
+  shorter: Railroad,
+  side: Direction,
+  cut: Cut,
+  car: Car,
+  foot: Foot,
+) {
+  about longer.is_joined_from(shorter, side, cut), longer.has_car_over(car, foot)
+
+  require longer.is_joined_from(shorter, side, cut), is_parked(shorter.diagram, cut)
+
+  claim is_over(longer.train, longer.footprint.feet(), car, foot)
+    == (is_over(shorter.train, shorter.footprint.feet(), car, foot)
+      or is_over(cut.cars, cut.span.feet(), car, foot))
+
+  rows_join_in_place(shorter.train, shorter.footprint.feet(), cut.cars, cut.span.feet(), car, foot)
+  rows_join_in_place(cut.cars, cut.span.feet(), shorter.train, shorter.footprint.feet(), car, foot)
 }
