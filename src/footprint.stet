@@ -20,6 +20,13 @@ pub spec fn extended<T: Exact>(items: [T], side: Direction, more: [T]) -> [T] {
   if side is :west { more + items } else { items + more }
 }
 
+// The items at one end of such a list.
+pub spec fn outermost<T: Exact>(items: [T], side: Direction, count: Int) -> [T] {
+  if count <= 0 { return [] }
+  if count >= items.size { return items }
+  if side is :west { items[..count] } else { items[items.size - count..] }
+}
+
 pub fn Span.end(self, side: Direction) -> Feet {
   if side is :west { @west } else { @east }
 }
@@ -156,6 +163,10 @@ pub fn Footprint.split_off(edit self, side: Direction, feet: Int) -> Span? {
 pub fn Footprint.roll(edit self, diagram: Diagram, direction: Direction, ahead: Span) -> Bool {
   claim if result { (old self).end(direction).meets(diagram, direction, ahead) }
   claim if result { @end(direction).ends_with(ahead, direction) }
+  claim if result {
+    @feet() == outermost(extended((old self).feet(), direction, ahead.feet()), direction, @length())
+  }
+
   claim @length() == (old self).length()
   claim if (old self).follows(diagram) { @follows(diagram) }
   claim every other: Span {
@@ -168,6 +179,8 @@ pub fn Footprint.roll(edit self, diagram: Diagram, direction: Direction, ahead: 
   var left = ahead.length()
   while left > 0 {
     invariant left >= 0 and @length() == (old self).length() + left
+    invariant @feet()
+      == outermost(extended((old self).feet(), direction, ahead.feet()), direction, @length())
 
     feet = min(left, @end(rear).length())
     _ = @split_off(rear, feet) else panic("the footprint has just grown by this much")

@@ -1,7 +1,7 @@
 // Where every car is, to the foot, and the three things that a crew can do about it. This is the
 // referee: it refuses any move that couldn't be made, and knows nothing about planning.
 import ./diagram { Diagram, Direction, TrackId }
-import ./footprint { Foot, Footprint, Span, extended }
+import ./footprint { Foot, Footprint, Span, extended, outermost }
 import ./lines { Length }
 
 // The engine is listed among the cars, under the name `engine`.
@@ -49,6 +49,14 @@ spec fn are_apart(cuts: [Cut]) -> Bool {
 spec fn follows_on(diagram: Diagram, first: Span, direction: Direction, ahead: [Span]) -> Bool {
   (ahead.is_empty() or first.meets(diagram, direction, ahead[0]))
     and every i in 1..ahead.size { ahead[i - 1].meets(diagram, direction, ahead[i]) }
+}
+
+// The feet under a train and all that it's about to run over, from west to east.
+spec fn way(start: [Foot], direction: Direction, ahead: [Span]) -> [Foot] {
+  claim result.size >= start.size
+
+  last = ahead.last() else return start
+  extended(way(start, direction, ahead[..ahead.size - 1]), direction, last.feet())
 }
 
 // How many times a car appears, standing or in the train.
@@ -118,6 +126,12 @@ pub fn Railroad.apply(edit self, move: Move) {
     follows_on(@diagram, (old @footprint).end(direction), direction, ahead)
   }
 
+  // The whole train follows its leading end, and stops where the run ends.
+  claim if succeeds and move is :run(direction, ahead) {
+    @footprint.feet()
+      == outermost(way((old @footprint).feet(), direction, ahead), direction, @footprint.length())
+  }
+
   claim if move is :run(_, ahead) {
     every other: Span {
       if @footprint.overlaps(other) {
@@ -183,6 +197,11 @@ fn Railroad.run(edit self, direction: Direction, ahead: [Span]) {
     }
 
     invariant follows_on(@diagram, (old @footprint).end(direction), direction, ahead[..done])
+    invariant @footprint.feet() == outermost(
+      way((old @footprint).feet(), direction, ahead[..done]),
+      direction,
+      @footprint.length(),
+    )
 
     if @has_cars_on(span) { fail Refusal.cars_in_the_way }
     if not @footprint.roll(@diagram, direction, span) { fail Refusal.no_track }
