@@ -189,3 +189,36 @@ pub fn Footprint.roll(edit self, diagram: Diagram, direction: Direction, ahead: 
 
   true
 }
+
+// The referee's code and its claims both use `overlaps` and `meets`, so a slip in either would go
+// unnoticed there. These say what the two mean, a foot at a time.
+pub proof fn overlapping_is_sharing_a_foot(a: Span, b: Span) {
+  claim a.overlaps(b) == any foot in a.feet() { b.feet().has(foot) }
+
+  spec first = max(a.west, b.west)
+  prove if first < min(a.east, b.east) {
+    a.feet()[first - a.west].at == first and b.feet()[first - b.west].at == first
+  }
+}
+
+pub proof fn meeting_is_having_no_gap(diagram: Diagram, west: Span, east: Span) {
+  claim west.meets(diagram, :east, east) == east.meets(diagram, :west, west)
+  claim west.meets(diagram, :east, east)
+    == ((every foot in west.feet() + east.feet() { foot.is_on(diagram) })
+      and west.feet()[west.length() - 1].is_just_west_of(diagram, east.feet()[0]))
+
+  prove (west.feet() + east.feet())[west.length() - 1].at == west.east - 1
+  prove (west.feet() + east.feet())[west.length() + east.length() - 1].at == east.east - 1
+}
+
+spec fn Foot.is_on(self, diagram: Diagram) -> Bool {
+  diagram.tracks.get(@track) is some(track) and 0 <= @at < track.length
+}
+
+// Whether a wheel can roll east from one foot to the other, along a track or through a switch.
+spec fn Foot.is_just_west_of(self, diagram: Diagram, next: Foot) -> Bool {
+  if @track == next.track { return next.at == @at + 1 }
+  from = diagram.tracks.get(@track) else return false
+  to = diagram.tracks.get(next.track) else return false
+  @at == from.length - 1 and next.at == 0 and from.east is not none and from.east == to.west
+}
