@@ -9,6 +9,14 @@ pub fn Place.name(self, diagram: Diagram) -> Str {
   if self is :track(track) { diagram.tracks[track].name } else { "the train" }
 }
 
+// Whether the car is in this place. A car that's coupled to the engine isn't on any track.
+pub spec fn Place.holds(self, railroad: Railroad, car: Car) -> Bool {
+  match self {
+    :train => any each in railroad.train { each == car }
+    :track(track) => any cut in railroad.standing { cut.span.track == track and cut.cars.has(car) }
+  }
+}
+
 // A car that has no waybill has its origin as its destination.
 pub data Shipment { car: Car, origin: Place, destination: Place }
 
@@ -17,8 +25,25 @@ pub type CarId = Size
 
 pub const engine = 0
 
-// There's a shipment for every car, and the engine's is first. The train ends on `finish`.
-pub data Job { start: Railroad, shipments: List<Shipment>, finish: TrackId }
+// The train ends on `finish`.
+pub type Job {
+  pub readonly start: Railroad,
+  pub readonly shipments: List<Shipment>,
+  pub readonly finish: TrackId,
+}
+  // There's a shipment for every car, so a rule about all the shipments leaves no car out.
+  claim every car in @start.train {
+    any each in @shipments { each.car == car }
+  }
+  claim every cut in @start.standing {
+    every car in cut.cars {
+      any each in @shipments { each.car == car }
+    }
+  }
+
+  // A shipment's origin is where its car really starts.
+  claim every each in @shipments { each.origin.holds(@start, each.car) }
+  claim @shipments.size > 0 and @shipments[engine].car.is_engine()
 
 pub fn Job.find(self, name: Str) -> CarId? { @shipments.find_where(each => each.car.name == name) }
 

@@ -88,6 +88,12 @@ spec fn Railroad.is_joined_from(self, shorter: Railroad, side: Direction, cut: C
 }
 
 pub fn Railroad.new(diagram: Diagram, train: Cut) -> Railroad {
+  claim if succeeds {
+    result.train == train.cars
+      and result.footprint.spans == [train.span]
+      and result.standing.is_empty()
+  }
+
   if not fits(diagram, train) { fail Refusal.not_in_the_clear }
   if not train.cars.any(car => car.is_engine()) { fail Refusal.needs_engine }
   Railroad { diagram, standing: [], train: train.cars, footprint: Footprint.new(train.span) }
@@ -95,6 +101,9 @@ pub fn Railroad.new(diagram: Diagram, train: Cut) -> Railroad {
 
 // Puts cars on the diagram, before any move is made.
 pub fn Railroad.place(edit self, cut: Cut) {
+  claim @standing == if succeeds { old @standing + [cut] } else { old @standing }
+  claim @train == old @train and @footprint == old @footprint
+
   if not fits(@diagram, cut) { fail Refusal.not_in_the_clear }
   if @has_cars_on(cut.span) or @footprint.overlaps(cut.span) { fail Refusal.cars_in_the_way }
   @standing.push(cut)
