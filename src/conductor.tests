@@ -2,7 +2,8 @@
 import ./job { Job, Place }
 import ./model { Cell, World, number_of }
 
-// Returns where the cars end up, having checked that the list reports the undelivered ones.
+// Returns where the cars end up, having checked that the undelivered ones are reported and are back
+// where they began. That goes for the engine too.
 pub fn follow(job: Job, switchlist: Str) -> List<Place> {
   var world = World.new(job), reported = List<Int>(), was_east = false
   for line in switchlist.lines() {
@@ -28,9 +29,10 @@ pub fn follow(job: Job, switchlist: Str) -> List<Place> {
   }
 
   places = world.places()
+  starts = World.new(job).places()
   for car, wanted in model.wanted_places(job) {
     expect reported.has(car) == (places[car] != wanted)
-    if car > 0 and places[car] != wanted { expect places[car] == job.shipments[car].origin }
+    if places[car] != wanted { expect places[car] == starts[car] }
   }
 
   places

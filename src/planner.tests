@@ -42,7 +42,8 @@ test "a train that can't finish where it should does its work and comes back" {
   result = plan(job, budget)
   expect result.obstacles
     == Map.of_pairs([(engine, Obstacle.no_room(Shortfall { track: 5, needed: 150 }))])
-  expect not result.moves.is_empty()
+  expect conductor.follow(job, switchlist.write(job, result).text)
+    == [Place.track(0), :track(4), :train, :train]
 }
 
 test "a search that runs out of budget says so" {

@@ -9,7 +9,12 @@ import ./wording { consist, listed }
 pub data Switchlist { text: Text, is_complete: Bool }
 
 // These are all bugs in the planner.
-pub type BadPlan = impossible_move | car_astray | car_unexplained | train_fouls_switch
+pub type BadPlan =
+  | impossible_move
+  | car_astray
+  | car_unexplained
+  | train_fouls_switch
+  | train_astray
 
 pub fn write(job: Job, plan: Plan) -> Switchlist {
   end = check(job, plan)
@@ -44,6 +49,9 @@ fn check(job: Job, plan: Plan) -> Railroad {
   }
 
   if railroad.footprint.spans.size > 1 { fail BadPlan.train_fouls_switch }
+  last_track = railroad.footprint.end(:west).track
+  if last_track != job.finish and last_track != job.start_track() { fail BadPlan.train_astray }
+
   for each in job.shipments {
     if not (is_at(railroad, each.car, each.destination) or is_at(railroad, each.car, each.origin)) {
       fail BadPlan.car_astray

@@ -46,6 +46,17 @@ test "a bad plan is never printed" {
   expect write_moves([:run(:east, [Span { track: 1, west: 0, east: 1 }])]) fails :train_fouls_switch
 }
 
+test "a train that doesn't get to its finishing track has to end where it began" {
+  job = samples.read(samples.station, "on West at 440; engine 60", "engine to East")
+  var obstacles = Map<CarId, Obstacle>()
+  obstacles[engine] = :gave_up(Blockers { cars: [], has_train: false })
+  halfway: Move = :run(:east, [Span { track: 1, west: 0, east: 60 }])
+  back: Move = :run(:west, [Span { track: 0, west: 440, east: 500 }])
+  expect write(job, Plan { moves: [halfway], obstacles }) fails :train_astray
+  expect not write(job, Plan { moves: [halfway, back], obstacles }).is_complete
+  expect write(job, Plan { moves: [], obstacles: Map() }) fails :car_unexplained
+}
+
 test "a crew can follow any switchlist to the letter" (seed: u32) {
   var rng = random.new(seed)
   job = samples.tangle(edit rng, 7)
