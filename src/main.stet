@@ -48,9 +48,9 @@ fn main() -> u8 {
 
   plan = planner.plan(work, options.effort * steps_per_effort)
   list = switchlist.write(work, plan) catch fault { panic("the plan failed its check: {fault}") }
-  io.with_stdout(add => add(list.text)) catch e {
+  io.with_stdout(add => add(list.text())) catch e {
     return io.report(3, "switchlist: the output is incomplete: {e}")
   }
 
-  if list.is_complete { 0 } else { 1 }
+  if list.is_complete() { 0 } else { 1 }
 }

@@ -42,7 +42,7 @@ test "a train that can't finish where it should does its work and comes back" {
   result = plan(job, budget)
   expect result.obstacles
     == Map.of_pairs([(engine, Obstacle.no_room(Shortfall { track: 5, needed: 150 }))])
-  expect conductor.follow(job, switchlist.write(job, result).text)
+  expect conductor.follow(job, switchlist.write(job, result).text())
     == [Place.track(0), :track(4), :train, :train]
 }
 
@@ -54,7 +54,7 @@ test "a search that runs out of budget says so" {
 // Compares a plan with every way that the job could have ended.
 fn expect_true_obstacles(job: Job) {
   result = plan(job, budget)
-  places = conductor.follow(job, switchlist.write(job, result).text)
+  places = conductor.follow(job, switchlist.write(job, result).text())
   wanted = model.wanted_places(job)
   endings = model.all_endings(job)
   if endings.has(wanted) { expect places == wanted }

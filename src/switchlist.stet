@@ -3,10 +3,19 @@
 import ./job { CarId, Job, Place, engine }
 import ./obstacles { Blockers, Obstacle, Shortfall }
 import ./planner { Plan }
-import ./railroad { Car, Railroad }
+import ./railroad { Car, Move, Railroad }
 import ./wording { consist, listed }
 
-pub data Switchlist { text: Text, is_complete: Bool }
+// `work` has the moves. `report` has a line for each car that isn't delivered, or for the engine.
+pub type Switchlist { pub readonly work: Text, pub readonly report: List<Text> }
+
+pub fn Switchlist.is_complete(self) -> Bool { @report.is_empty() }
+
+pub fn Switchlist.text(self) -> Text {
+  claim result.starts_with(@work) and result.ends_with(@report.join(""))
+
+  if @is_complete() { @work } else { "{@work}\nNot delivered:\n{@report.join("")}" }
+}
 
 // These are all bugs in the planner.
 pub type BadPlan =
@@ -17,36 +26,68 @@ pub type BadPlan =
   | train_astray
 
 pub fn write(job: Job, plan: Plan) -> Switchlist {
-  end = check(job, plan)
-  instructions = wording.instructions(job.start, plan.moves) catch _ {
-    fail BadPlan.impossible_move
+  // The report has a line with the obstacle for each car that isn't delivered, and no others.
+  claim if succeeds {
+    replay(job.start, plan.moves) returns end
+      and result.report.size == missed_cars(job, end).size
+      and every line, car in missed_cars(job, end) {
+        plan.obstacles.get(car) is some(obstacle)
+          and result.report[line] == report_line(job, car, obstacle)
+      }
   }
 
-  var text = "Start {train_line(job.start)}\n\n"
-  width = "{instructions.size}".size
-  for index, instruction in instructions {
-    text += "{"{index + 1}".pad_start(width)}. {instruction}\n"
+  // No car is left astray, and nor is the train, which ends in the clear.
+  claim if succeeds {
+    replay(job.start, plan.moves) returns end and is_tidy(job, end)
   }
 
-  if instructions.is_empty() { text += "No moves.\n" }
-  text += "\nFinish {train_line(end)}\n"
-
-  missed = undelivered(job, end)
-  if not missed.is_empty() { text += "\nNot delivered:\n" }
-  for car in missed {
-    obstacle = plan.obstacles.get(car) else fail BadPlan.car_unexplained
-    text += "  {errand_line(job, car)}: {explanation(job, obstacle)}.\n"
+  claim if succeeds {
+    replay(job.start, plan.moves) returns end
+      and result.is_complete() == every car in 0..job.shipments.size { is_delivered(job, end, car) }
   }
 
-  Switchlist { text, is_complete: missed.is_empty() }
+  end = replay(job.start, plan.moves)
+  check(job, end)
+  report = undelivered(job, end).map(car => {
+    report_line(job, car, plan.obstacles.get(car) else fail BadPlan.car_unexplained)
+  })
+
+  Switchlist { work: work_text(job, plan, end), report }
 }
 
-// Returns the railroad as the plan leaves it.
-fn check(job: Job, plan: Plan) -> Railroad {
-  var railroad = copy job.start
-  for move in plan.moves {
+spec fn missed_cars(job: Job, end: Railroad) -> [Int] {
+  range_list(0, job.shipments.size).filter(car => not is_delivered(job, end, car))
+}
+
+// Whether a car is where its waybill says. The engine is if the whole train is on its last track.
+pub spec fn is_delivered(job: Job, end: Railroad, car: Int) -> Bool {
+  if car == engine { return is_train_on(end, job.finish) }
+  job.shipments.get(car) is some(each) and each.destination.holds(end, each.car)
+}
+
+spec fn is_tidy(job: Job, end: Railroad) -> Bool {
+  (is_train_on(end, job.finish) or is_train_on(end, job.start.footprint.spans[0].track))
+    and every each in job.shipments {
+      each.destination.holds(end, each.car) or each.origin.holds(end, each.car)
+    }
+}
+
+spec fn is_train_on(railroad: Railroad, track: Int) -> Bool {
+  every span in railroad.footprint.spans { span.track == track }
+}
+
+// Returns the railroad as the moves leave it.
+pub fn replay(start: Railroad, moves: [Move]) -> Railroad {
+  var railroad = copy start
+  for move in moves {
     railroad.apply(move) catch _ { fail BadPlan.impossible_move }
   }
+
+  railroad
+}
+
+fn check(job: Job, railroad: Railroad) {
+  claim succeeds == is_tidy(job, railroad)
 
   if railroad.footprint.spans.size > 1 { fail BadPlan.train_fouls_switch }
   last_track = railroad.footprint.end(:west).track
@@ -57,8 +98,6 @@ fn check(job: Job, plan: Plan) -> Railroad {
       fail BadPlan.car_astray
     }
   }
-
-  railroad
 }
 
 fn is_at(railroad: Railroad, car: Car, place: Place) -> Bool {
@@ -70,25 +109,44 @@ fn is_at(railroad: Railroad, car: Car, place: Place) -> Bool {
 
 // The cars that aren't where their waybills say, including the engine.
 fn undelivered(job: Job, end: Railroad) -> List<CarId> {
-  claim every car in 1..job.shipments.size {
-    result.has(car) == not match job.shipments[car].destination {
-      :train => any each in end.train { each == job.shipments[car].car }
-      :track(track) => any cut in end.standing {
-        cut.span.track == track and cut.cars.has(job.shipments[car].car)
-      }
-    }
+  proved require end.footprint.spans.size == 1
+  claim result == missed_cars(job, end)
+
+  prove job.car_ids() == range_list(0, job.shipments.size)
+
+  job.car_ids().filter(car => not has_arrived(job, end, car))
+}
+
+fn has_arrived(job: Job, end: Railroad, car: CarId) -> Bool {
+  claim if end.footprint.spans.size == 1 { result == is_delivered(job, end, car) }
+
+  if car == engine { return end.footprint.end(:west).track == job.finish }
+  is_at(end, job.shipments[car].car, job.shipments[car].destination)
+}
+
+fn work_text(job: Job, plan: Plan, end: Railroad) -> Text {
+  instructions = wording.instructions(job.start, plan.moves) catch _ {
+    fail BadPlan.impossible_move
   }
 
-  job.car_ids().filter(car => {
-    if car == engine { return end.footprint.end(:west).track != job.finish }
-    not is_at(end, job.shipments[car].car, job.shipments[car].destination)
-  })
+  var text = "Start {train_line(job.start)}\n\n"
+  width = "{instructions.size}".size
+  for index, instruction in instructions {
+    text += "{"{index + 1}".pad_start(width)}. {instruction}\n"
+  }
+
+  if instructions.is_empty() { text += "No moves.\n" }
+  text + "\nFinish {train_line(end)}\n"
 }
 
 fn train_line(railroad: Railroad) -> Text {
   span = railroad.footprint.end(:west)
   track = railroad.diagram.tracks[span.track]
   "on {track.name} at {span.west} ft. Train, west to east: {consist(railroad.train)}"
+}
+
+fn report_line(job: Job, car: CarId, obstacle: Obstacle) -> Text {
+  "  {errand_line(job, car)}: {explanation(job, obstacle)}.\n"
 }
 
 fn errand_line(job: Job, car: CarId) -> Text {

@@ -10,8 +10,8 @@ import ./samples
 fn reported(tracks: Str, cars: Str, waybills: Str, budget: Int = 200_000) -> Text {
   job = samples.read(tracks, cars, waybills)
   switchlist = write(job, planner.plan(job, budget))
-  expect not switchlist.is_complete
-  (switchlist.text.lines().last() else panic("it has lines")).trim()
+  expect not switchlist.is_complete()
+  (switchlist.text().lines().last() else panic("it has lines")).trim()
 }
 
 const one_car = "on West at 0; BOX 50; engine 60"
@@ -53,19 +53,19 @@ test "a train that doesn't get to its finishing track has to end where it began"
   halfway: Move = :run(:east, [Span { track: 1, west: 0, east: 60 }])
   back: Move = :run(:west, [Span { track: 0, west: 440, east: 500 }])
   expect write(job, Plan { moves: [halfway], obstacles }) fails :train_astray
-  expect not write(job, Plan { moves: [halfway, back], obstacles }).is_complete
+  expect not write(job, Plan { moves: [halfway, back], obstacles }).is_complete()
   expect write(job, Plan { moves: [], obstacles: Map() }) fails :car_unexplained
 }
 
 test "a crew can follow any switchlist to the letter" (seed: u32) {
   var rng = random.new(seed)
   job = samples.tangle(edit rng, 7)
-  _ = conductor.follow(job, write(job, planner.plan(job, 2000)).text)
+  _ = conductor.follow(job, write(job, planner.plan(job, 2000)).text())
 }
 
 test "a crew can follow the switchlist for a long line, and it delivers every car" {
   var rng = random.new(each(1, 2))
   job = samples.branch_line(edit rng, 4)
-  expect conductor.follow(job, write(job, planner.plan(job, 200_000)).text)
+  expect conductor.follow(job, write(job, planner.plan(job, 200_000)).text())
     == model.wanted_places(job)
 }
