@@ -41,6 +41,16 @@ fn read_job(options: Options) -> Job {
 }
 
 fn main() -> u8 {
+  // Apart from --help, it exits with 0 or 1 only after printing the checked switchlist for the job
+  // that it read, and with 0 only if that list delivers everything.
+  claim if result <= 1 {
+    cli.read<Options> failed _ or any switchlist.write(checked, _) returned list {
+      (any read_job(_) returned given { identical(given, checked) })
+        and io.printed() == list.text()
+        and (result == 0) == list.is_complete()
+    }
+  }
+
   options = cli.read<Options>("switchlist") catch e { return cli.report(e) }
   work = read_job(options) catch e {
     return io.report(2, "switchlist: {system.unquoted_line(e.message)}")

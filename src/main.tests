@@ -7,6 +7,7 @@ fn with_files(scene: fn()) {
     ("cars", "on Main at 100\nengine 60\nBOX 50\n"),
     ("waybills", "BOX to Spur\n"),
     ("stranded", "on Main at 100\nBOX 50\nengine 60\n"),
+    ("overlong", "engine to Spur\n"),
     ("misspelled", "# today\nBOX to Spr\n"),
     ("empty", ""),
     ("binary", [0xff]),
@@ -44,6 +45,16 @@ test "an undelivered car exits with 1" with scenarios {
     """
   with_files(() => {
     expect run_command("tracks stranded waybills") == CommandResult { exit_code: 1, stdout }
+  })
+}
+
+test "an engine that can't finish where it should exits with 1" with scenarios {
+  with_files(() => {
+    result = run_command("tracks cars overlong")
+    expect result.exit_code == 1
+    expect result.stdout.ends_with(
+      "Not delivered:\n  engine to Spur: Spur has no room (100 ft, needs 110 ft with the other cars that end there).\n"
+    )
   })
 }
 

@@ -8,6 +8,13 @@ code=0
 test "$code" = 1
 diff "$example/switchlist" out
 
+# A list that can't be written isn't mistaken for one that was.
+if [ -w /dev/full ]; then
+  code=0
+  "$PROGRAM" "$example/tracks" "$example/cars" "$example/waybills" > /dev/full 2> error || code=$?
+  test "$code" = 3
+fi
+
 # Fifty stations, each with a trailing and a facing spur that both have a car to swap.
 stations=50
 echo "Line0 - W0 9000" > tracks
