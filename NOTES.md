@@ -34,6 +34,8 @@
   out another is turned away last.
 - If the train can't get to its finishing track, it does the work that it can, ends on the track
   where it began, and the engine is reported with the obstacle.
+- The cars named in an obstacle are those that begin or end on one route that would do for the car
+  alone, with no detours. If there are several routes, those on the others aren't named.
 - Any car may be shoved for any distance or used to reach another, and the engine may finish in the
   middle of its train.
 - The same input always gives the same switchlist.

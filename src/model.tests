@@ -117,8 +117,9 @@ pub fn wanted_places(job: Job) -> List<Place> {
   [Place.track(job.finish)] + job.shipments[1..].map(each => each.destination)
 }
 
-// Every way that the job could end, found by trying every foot of every move.
-pub fn all_endings(job: Job) -> Set<List<Place>> {
+// Every way that the job could end, found by trying every foot of every move that keeps off the
+// `closed` tracks.
+pub fn all_endings(job: Job, closed: [Int] = []) -> Set<List<Place>> {
   var endings = Set<List<Place>>(), seen = Set<World>(), waiting: List<World> = [World.new(job)]
   while waiting.pop() is some(world) {
     if seen.has(world) { continue }
@@ -128,6 +129,7 @@ pub fn all_endings(job: Job) -> Set<List<Place>> {
       var shorter = copy world
       if shorter.uncouple(job, is_east) { waiting.push(shorter) }
       for cell in world.cells_beyond(job, is_east) {
+        if closed.has(cell.track) { continue }
         var next = copy world
         match world.car_on(job, cell) {
           some(car) => next.couple(job, is_east, car)

@@ -21,11 +21,11 @@ pub type Obstacle =
   | blocked(Blockers)   // Every order of moves was tried.
   | gave_up(Blockers)
 
-// Whether there's no point in trying again after other cars have been delivered.
+// Whether it still holds, just as it is, after other cars have been delivered.
 pub fn Obstacle.is_final(self) -> Bool {
   match self {
-    :not_joined(_, _) | :no_runaround | :too_short(_) | :gave_up(_) => true
-    :no_room(_) | :blocked(_) => false
+    :not_joined(_, _) | :no_runaround | :too_short(_) => true
+    :no_room(_) | :blocked(_) | :gave_up(_) => false
   }
 }
 
@@ -95,15 +95,35 @@ fn Errand.shortfalls(self, real: [Int], take roomy: Searcher) -> List<Shortfall>
   shortfalls
 }
 
-// The other cars that the errand would meet. `end` has the places where the plan leaves them.
-pub fn Errand.blockers(self, searcher: Searcher, job: Job, end: Goal) -> Blockers {
-  var blockers = Blockers { cars: [], has_train: false }
-  :found(progress) = @attempt(searcher) else return blockers
+// The tracks that the errand runs over. A search may take a detour, whose cars aren't in the way,
+// so this leaves out each `occupied` track that the errand can do without.
+fn Errand.route(self, searcher: Searcher, occupied: Set<TrackId>) -> Set<TrackId>? {
+  :found(progress) = @attempt(searcher) else return none
   var route = Set.of(@start.path)
   for step in progress.steps {
     if step.motion is :enter(track) { route.add(track) }
   }
 
+  for track in route.keys() {
+    if not occupied.has(track) or @start.path.has(track) { continue }
+    shorter = route.difference(Set.of([track]))
+    if @attempt(Searcher { ..searcher, layout: searcher.layout.confined_to(shorter) })
+        is :found(_) {
+      route = shorter
+    }
+  }
+
+  route
+}
+
+// The other cars that the errand would meet. `end` has the places where the plan leaves them.
+pub fn Errand.blockers(self, searcher: Searcher, job: Job, end: Goal) -> Blockers {
+  var blockers = Blockers { cars: [], has_train: false }
+  occupied = (job.shipments.map(each => each.origin) + end.places).filter_map(place => {
+    if place is :track(track) { track } else { none }
+  })
+
+  route = @route(searcher, Set.of(occupied)) else return blockers
   for car, shipment in job.shipments {
     if car == engine or car == @car { continue }
     places: List<Place> = [shipment.origin, end.places[car]]

@@ -39,3 +39,12 @@ test "only cars on the route are blockers" {
       .blockers(Searcher.new(job, job.finish, 0), job, Goal.nothing_delivered(job, 0))
     == Blockers { cars: [(3, 4)], has_train: true }
 }
+
+test "a car on a track that the search only wandered into isn't a blocker" {
+  tracks = "T0 - S 3; T1 S - 2; T2 S - 3; T3 - S 4"
+  cars = "on T0 at 0; engine 2; on T1 at 0; ASIDE 1; on T3 at 0; A 1; B 1; C 2"
+  job = samples.read(tracks, cars, "B to T0")
+  expect Errand.new(job, 3, 0)
+      .blockers(Searcher.new(job, job.finish, 0), job, Goal.nothing_delivered(job, 0))
+    == Blockers { cars: [(2, 3), (4, 3)], has_train: false }
+}

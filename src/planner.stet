@@ -113,7 +113,10 @@ fn Draft.add_delivery(edit self, job: Job, car: CarId) -> Obstacle? {
     return :no_room(Shortfall { track, needed: job.start.diagram.tracks[track].length - spare })
   }
 
-  match @searcher.find(@progress, goal) {
+  // A search that gave up isn't repeated, but the cars in its way may have changed since.
+  has_given_up = @obstacles.get(car) is some(:gave_up(_))
+  outcome = if has_given_up { :gave_up } else { @searcher.find(@progress, goal) }
+  match outcome {
     :found(progress) => {
       (@goal, @progress) = (goal, progress)
       none

@@ -1,5 +1,6 @@
 import random
 import ./conductor
+import ./inspector
 import ./job { Place }
 import ./model
 import ./obstacles { Blockers }
@@ -51,6 +52,13 @@ test "a search that runs out of budget says so" {
   expect plan(job, 3).obstacles.get(1) is some(:gave_up(_))
 }
 
+test "when a search gives up, its blockers allow for the deliveries that are made after that" {
+  tracks = "T0 - A 2; T1 D - 5; T2 A B 4; T3 B C 3; T4 C D 4; T5 A D 6; T6 B C 3"
+  cars = "on T5 at 0; engine 1; on T1 at 0; W 2; X 2; on T6 at 0; Y 3; on T2 at 0; Z 1"
+  expect plan(samples.read(tracks, cars, "Y to train; Z to train"), 5000).obstacles.values()
+    == [:gave_up(Blockers { cars: [(1, 1), (2, 1)], has_train: true })]
+}
+
 // Compares a plan with every way that the job could have ended.
 fn expect_true_obstacles(job: Job) {
   result = plan(job, budget)
@@ -92,4 +100,38 @@ test "the same holds with three cars, for which the model is too slow to try man
     var rng = random.new(seed)
     expect_true_obstacles(samples.tangle(edit rng, 3))
   }
+}
+
+// Returns the obstacles that it has checked.
+fn inspect(job: Job, steps: Int) -> List<Obstacle> {
+  result = plan(job, steps)
+  ending = conductor.follow(job, switchlist.write(job, result).text())
+  for car, obstacle in result.obstacles {
+    inspector.expect_right_obstacle(job, ending, car, obstacle)
+  }
+
+  result.obstacles.values()
+}
+
+test "each obstacle is the right one, even if searches give up" (seed: u32) {
+  var rng = random.new(seed)
+  job = samples.tangle(edit rng, 5)
+  for steps in [200, 5000] { _ = inspect(job, steps) }
+}
+
+test "the drawn jobs meet every kind of obstacle" {
+  set_time_limit(120s)
+  var found = List<Obstacle>()
+  for seed in 0..600 {
+    var rng = random.new(seed)
+    found.append(inspect(samples.tangle(edit rng, 5), if seed % 10 == 0 { 20 } else { 5000 }))
+  }
+
+  expect found.count(each => each is :not_joined(_, _)) >= 5
+  expect found.count(each => each is :no_runaround) >= 5
+  expect found.count(each => each is :too_short([_])) >= 5
+  expect found.count(each => each is :too_short([_, _, ..])) >= 5
+  expect found.count(each => each is :no_room(_)) >= 5
+  expect found.count(each => each is :blocked(_)) >= 5
+  expect found.count(each => each is :gave_up(_)) >= 5
 }

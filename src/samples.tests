@@ -1,8 +1,10 @@
 // Jobs for the tests.
 import random { Rng }
 import ./diagram
-import ./job { Job }
+import ./job { Job, Place }
+import ./model { number_of }
 import ./positions
+import ./railroad { Cut }
 
 // Each argument is a file's text, with semicolons between its lines.
 pub fn read(tracks: Str, cars: Str, waybills: Str = "") -> Job {
@@ -26,6 +28,9 @@ pub fn tangle(edit rng: Rng, most_cars: Int) -> Job {
       if a != b { (min(a, b), max(a, b)) } else if rng.chance(0.5) { (a, none) } else { (none, a) }
     )
   }
+
+  // Now and then, one track is joined to nothing.
+  if rng.chance(0.1) { ends.push((none, none)) }
 
   lengths = ends.map(_ => rng.between(1, 8))
   var tracks = ""
@@ -70,4 +75,29 @@ pub fn branch_line(edit rng: Rng, stations: Int) -> Job {
   }
 
   read(tracks, "{train} engine 60; {spurs}", "{waybills} engine to Line{stations}")
+}
+
+// The same job on tracks of these lengths, with only the engine and the cars that it `keeps`. Each
+// of those is billed to its place in `places`.
+pub fn altered(job: Job, lengths: [Int], places: [Place], keeps: fn(Int) -> Bool) -> Job {
+  layout = job.start.diagram
+  var tracks = ""
+  for id, track in layout.tracks {
+    tracks += "{track.name} {track.west else "-"} {track.east else "-"} {lengths[id]};"
+  }
+
+  var cars = "", waybills = ""
+  train = Cut { span: job.start.footprint.spans[0], cars: job.start.train }
+  for cut in [train] + job.start.standing {
+    kept = cut.cars.filter(car => car.is_engine() or keeps(number_of(job, car.name)))
+    if kept.is_empty() { continue }
+    cars += "on {layout.tracks[cut.span.track].name} at {cut.span.west};"
+    for car in kept {
+      place = places[number_of(job, car.name)]
+      cars += "{car.name} {car.length};"
+      waybills += "{car.name} to {if place is :train { "train" } else { place.name(layout) }};"
+    }
+  }
+
+  read(tracks, cars, waybills)
 }

@@ -40,6 +40,15 @@ pub fn Layout.joined_to(self, start: TrackId, avoiding: [TrackId] = []) -> List<
   is_joined
 }
 
+// The same layout, with no way onto any other track.
+pub fn Layout.confined_to(self, tracks: Set<TrackId>) -> Layout {
+  Layout {
+    ..self,
+    west_of: @west_of.map(beyond => beyond.filter(track => tracks.has(track))),
+    east_of: @east_of.map(beyond => beyond.filter(track => tracks.has(track))),
+  }
+}
+
 pub fn Layout.length_of(self, cars: [CarId]) -> Int { cars.sum(car => @car_lengths[car]) }
 
 pub data Spot { track: TrackId, car: CarId }

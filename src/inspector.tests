@@ -1,0 +1,132 @@
+// Checks that an obstacle is the right one, by changing the job as it suggests and trying every
+// move on the model railroad.
+import ./job { Job, Place, engine }
+import ./model
+import ./obstacles { Blockers, Obstacle, Shortfall }
+import ./samples
+
+// `places` is the ending that the obstacle rules out: the plan's own, with this car delivered too.
+data Complaint { job: Job, car: Int, places: List<Place> }
+
+// `ending` is where the plan leaves everything. The model only has to move the engine and one car,
+// so this is quick however many cars the job has.
+pub fn expect_right_obstacle(job: Job, ending: [Place], car: Int, obstacle: Obstacle) {
+  var places = copy ending
+  places[car] = model.wanted_places(job)[car]
+  complaint = Complaint { job, car, places }
+  match obstacle {
+    :not_joined(from, to) => complaint.expect_not_joined(from, to)
+    :no_runaround => complaint.expect_no_runaround()
+    :too_short(shortfalls) => complaint.expect_too_short(shortfalls)
+    :no_room(Shortfall { track, needed }) => {
+      expect complaint.works_alone(complaint.lengths())
+      expect track == complaint.last_track(car)
+      expect needed == complaint.feet_ending_on(track) and needed > complaint.lengths()[track]
+    }
+    :blocked(blockers) | :gave_up(blockers) => {
+      complaint.expect_on_route(blockers)
+      expect complaint.works_alone(complaint.lengths())
+      for track, length in complaint.lengths() { expect complaint.feet_ending_on(track) <= length }
+    }
+  }
+}
+
+fn Complaint.lengths(self) -> List<Int> {
+  @job.start.diagram.tracks.map(track => Int(track.length))
+}
+
+fn Complaint.last_track(self, car: Int) -> Int {
+  if @places[car] is :track(track) { track } else { @last_track(engine) }
+}
+
+fn Complaint.feet_ending_on(self, track: Int) -> Int {
+  cars = @job.car_ids().filter(car => @last_track(car) == track)
+  cars.sum(car => @job.shipments[car].car.length)
+}
+
+// Whether the car could be delivered with no other cars about, on tracks of these lengths.
+fn Complaint.works_alone(self, lengths: [Int], closed: [Int] = []) -> Bool {
+  alone = samples.altered(@job, lengths, @places, car => car == @car)
+  model.all_endings(alone, closed).has(model.wanted_places(alone))
+}
+
+// The tracks that the engine could get to, if they were all empty.
+fn Complaint.tracks_in_reach(self) -> List<Int> {
+  length = @job.shipments[engine].car.length
+  light = samples.altered(@job, @lengths().map(feet => max(feet, length)), @places, _ => false)
+  model.all_endings(light)
+    .filter_map(ending => if ending[0] is :track(track) { track } else { none })
+}
+
+// Where the car begins and ends, and where the engine ends.
+fn Complaint.tracks_to_visit(self) -> List<Int> {
+  places = [@job.shipments[@car].origin, @places[@car], @places[engine]]
+  places.filter_map(place => if place is :track(track) { Int(track) } else { none })
+}
+
+fn Complaint.expect_not_joined(self, from: Int, to: Int) {
+  in_reach = @tracks_in_reach()
+  expect in_reach.has(from) and not in_reach.has(to) and @tracks_to_visit().has(to)
+}
+
+// Longer tracks wouldn't help, and a runaround would.
+fn Complaint.expect_no_runaround(self) {
+  in_reach = @tracks_in_reach()
+  expect @car != engine and @tracks_to_visit().all(track => in_reach.has(track))
+  plenty = @job.shipments[engine].car.length + @job.shipments[@car].car.length + 2
+  expect not @works_alone(@lengths().map(feet => max(feet, plenty)))
+
+  // With no second way between any two switches, there's one more switch than tracks that join two.
+  tracks = in_reach.map(track => @job.start.diagram.tracks[track])
+  switches = Set.of(tracks.filter_map(track => track.west) + tracks.filter_map(track => track.east))
+  links = tracks.count(track => track.west is not none and track.east is not none)
+  expect links == max(switches.size - 1, 0)
+}
+
+// It works with each track as long as it "needs", and not if any one of them is a foot shorter.
+fn Complaint.expect_too_short(self, shortfalls: [Shortfall]) {
+  expect not shortfalls.is_empty()
+  var lengths = @lengths()
+  for each in shortfalls {
+    expect each.needed > lengths[each.track]
+    lengths[each.track] = each.needed
+  }
+
+  expect @works_alone(lengths)
+  for each in shortfalls {
+    var shorter = copy lengths
+    shorter[each.track] -= 1
+    expect not @works_alone(shorter)
+  }
+}
+
+// A route is a set of tracks that would do for this car alone, with none to spare.
+fn Complaint.routes(self) -> List<List<Int>> {
+  lengths = @lengths()
+  tracks = List.filled_by(lengths.size, track => track)
+  var routes = List<List<Int>>()
+
+  // A set's subsets all come before it.
+  for bits in 0..1 << tracks.size {
+    open = tracks.filter(track => ((bits >> track) & 1) == 1)
+    if not open.has(@job.start_track()) { continue }
+    if routes.any(route => route.all(track => open.has(track))) { continue }
+    if @works_alone(lengths, tracks.filter(track => not open.has(track))) { routes.push(open) }
+  }
+
+  routes
+}
+
+// The cars that are named are all of those that begin or end on some one route.
+fn Complaint.expect_on_route(self, blockers: Blockers) {
+  others = @job.car_ids().filter(car => car != engine and car != @car)
+  named = blockers.cars.map(((car, _)) => car)
+  for (car, track) in blockers.cars { expect @ends(car).has(:track(track)) }
+  expect blockers.has_train == others.any(car => not named.has(car) and @ends(car).has(:train))
+  expect @routes().any(route => {
+    on_route = others.filter(car => route.any(track => @ends(car).has(:track(track))))
+    named == on_route and blockers.cars.all(((_, track)) => route.has(track))
+  })
+}
+
+fn Complaint.ends(self, car: Int) -> List<Place> { [@job.shipments[car].origin, @places[car]] }
