@@ -101,3 +101,38 @@ pub fn altered(job: Job, lengths: [Int], places: [Place], keeps: fn(Int) -> Bool
 
   read(tracks, cars, waybills)
 }
+
+// A branch line whose spurs are two to four cars deep. The car at the far end of each is collected,
+// so those in front have to come out, and most have no waybill and have to be put back. Every
+// station has a runaround, and there's room for every delivery. The train returns to where it began
+// if it's a `turn`.
+pub fn deep_line(edit rng: Rng, stations: Int, is_turn: Bool) -> Job {
+  var tracks = "Line0 - W0 1500;", train = "on Line0 at 0; CAB 30;", spurs = "", waybills = ""
+  for at in 0..stations {
+    next = if at + 1 < stations { "W{at + 1}" } else { "-" }
+    tracks += "Main{at} W{at} E{at} 300; Siding{at} W{at} E{at} 300;"
+    tracks += "Line{at + 1} E{at} {next} {rng.between(1500, 5000)};"
+    for name in ["{at}a", "{at}b"] {
+      depth = rng.between(2, 4)
+      var cars: List<Text> = ["OUT{name}"]
+      waybills += "OUT{name} to train;"
+      for index in 1..depth {
+        cars.push("C{name}{index}")
+        if index > 1 and rng.chance(0.3) { waybills += "C{name}{index} to train;" }
+      }
+
+      opens_east = rng.chance(0.5)
+      tracks += "Spur{name} {if opens_east { "- E{at}" } else { "W{at} -" }} {depth * 60};"
+      spurs += "on Spur{name} at 0;"
+      if not opens_east { cars.reverse() }
+      for car in cars { spurs += "{car} {rng.between(40, 60)};" }
+      if rng.chance(0.7) {
+        train += "IN{name} {rng.between(40, 60)};"
+        waybills += "IN{name} to Spur{name};"
+      }
+    }
+  }
+
+  if not is_turn { waybills += "engine to Line{stations}" }
+  read(tracks, "{train} engine 60; {spurs}", waybills)
+}

@@ -69,3 +69,11 @@ test "a crew can follow the switchlist for a long line, and it delivers every ca
   expect conductor.follow(job, write(job, planner.plan(job, 200_000)).text())
     == model.wanted_places(job)
 }
+
+test "buried cars come out of deep spurs, and the cars in front are put back" {
+  set_time_limit(120s)
+  var rng = random.new(each(0..4))
+  job = samples.deep_line(edit rng, 3, is_turn: each(false, true))
+  expect conductor.follow(job, write(job, planner.plan(job, 2_000_000)).text())
+    == model.wanted_places(job)
+}
