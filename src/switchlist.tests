@@ -77,3 +77,13 @@ test "buried cars come out of deep spurs, and the cars in front are put back" {
   expect conductor.follow(job, write(job, planner.plan(job, 2_000_000)).text())
     == model.wanted_places(job)
 }
+
+test "lengths may be as large as the limit, and what a track needs may be larger" {
+  (most, half) = (1_000_000_000, 500_000_000)
+  tracks = "West - A {most}; Main A B {most}; Siding A B 1; East B - {most}; Dock A - {most}"
+  cars = "on West at 0; A {half}; engine {half}; on East at 0; B 1"
+  job = samples.read(tracks, cars, "A to Dock")
+  expect write(job, planner.plan(job, 200_000)).is_complete()
+  expect reported(tracks, "{cars}; on Dock at 0; C {most}", "C to Main")
+    == "C to Main stays on Dock: West is too short ({most} ft, needs {most + half} ft)."
+}
