@@ -89,7 +89,7 @@ Cars are named from west to east, and `at` means what it does in the cars file.
 | there's no runaround | The engine is on the wrong end of the car, and can't get around it anywhere. |
 | T is too short | Even with no other cars about, T would have to be longer. |
 | T has no room | The car doesn't fit with the others that end up on T. |
-| no order of moves gets it past … | Everything was tried, with the other cars ending where this list leaves them. The cars named are those on its route. |
+| no order of moves gets it past … | Everything was tried, with the other cars ending where this list leaves them. The cars named are those on one route that it could take. |
 | the search gave up | There may be a way. `--effort 10` searches ten times as long, and takes more memory. |
 
 The search favors few moves and little running, but doesn't promise the fewest. An ordinary day's
@@ -99,21 +99,35 @@ of cars over a short lead can take a minute or more.
 ## What's proved, and what isn't
 A referee (src/railroad.stet) keeps every car's position to the foot. It's **proved** that, whatever
 moves it's given:
-- A standing car stays where it is until the train touches it and couples to it, and cars are only
-  left where the end of the train was.
-- A run that it accepts follows unbroken track from the train's leading end, and never passes
-  through a standing car.
+- A standing car stays where it is until the train touches it and couples to it. No car moves at all
+  while cars are coupled or uncoupled.
+- Cars keep their order. A coupling adds one standing cut to the end of the train that touches it,
+  and an uncoupling leaves just the cars at that end. So a trapped car comes out only after those in
+  front of it.
+- A run that it accepts follows unbroken track from the train's leading end, never passes through a
+  standing car, and leaves the whole train on the last of the track that it ran over.
 - Standing cars are clear of the switches and don't overlap each other or the train, and those on a
   track never add up to more than its length.
 - No car is lost or appears twice.
 
-**Checked on every run,** before anything is printed: the referee accepts each move, and each car
-ends at its destination, or else is back where it began and has an obstacle. A plan that fails is a
-bug, and stops the program.
+The planner isn't proved. Its plan is **checked on every run,** before anything is printed, and one
+that fails is a bug and stops the program. The referee has to accept each move, and then:
+- Every car is where its waybill says, or else is back where it began and is reported with an
+  obstacle. Nothing that was delivered is reported.
+- The train is in the clear on its finishing track, or else on the track where it began, and then
+  the engine is reported.
+
+It's **proved** that no switchlist is made unless the ending meets those two rules, for every car
+that was read. It's also proved that, apart from `--help`, the command exits with 0 or 1 only after
+printing that list, and with 0 just when every car and the engine are delivered.
 
 **Only tested:**
-- Reading the files, and the helpers that say what touches, overlaps and joins, which the proofs
-  share with the code.
-- The wording. A separate model carries out printed lists a foot at a time.
-- That a plan is found, and that obstacles are true. Small jobs are compared with every way that
-  they could end.
+- Reading the files. The proofs start from the tracks, cars and waybills as they were read.
+- That the referee accepts the moves that a crew could make, and the loop that hands it each move.
+- The wording of moves and obstacles. A separate model carries out printed lists a foot at a time.
+- That a plan is found. Small jobs are compared with every way that they could end. Longer lines,
+  with spurs up to four cars deep and trains that run through or come back, have to be delivered in
+  full.
+- That an obstacle is true, and is the right one. On small jobs, the model confirms that a track
+  which is too short would do at the length given and not at a foot less, that longer tracks wouldn't
+  make up for a missing runaround, and that the cars named are on a route with no detours.
