@@ -179,6 +179,8 @@ pub fn Footprint.roll(edit self, diagram: Diagram, direction: Direction, ahead: 
   var left = ahead.length()
   while left > 0 {
     invariant left >= 0 and @length() == (old self).length() + left
+
+    // Only the rear is given up.
     invariant @feet()
       == outermost(extended((old self).feet(), direction, ahead.feet()), direction, @length())
 
@@ -206,9 +208,6 @@ pub proof fn meeting_is_having_no_gap(diagram: Diagram, west: Span, east: Span) 
   claim west.meets(diagram, :east, east)
     == ((every foot in west.feet() + east.feet() { foot.is_on(diagram) })
       and west.feet()[west.length() - 1].is_just_west_of(diagram, east.feet()[0]))
-
-  prove (west.feet() + east.feet())[west.length() - 1].at == west.east - 1
-  prove (west.feet() + east.feet())[west.length() + east.length() - 1].at == east.east - 1
 }
 
 spec fn Foot.is_on(self, diagram: Diagram) -> Bool {

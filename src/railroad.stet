@@ -298,7 +298,6 @@ proof fn rows_join_in_place(
     == (is_over(west, west_feet, car, foot) or is_over(east, east_feet, car, foot))
 
   lengths_add_up(west)
-  prove by_foot(west + east) == by_foot(west) + by_foot(east)
 }
 
 proof fn cuts_join_in_place(
@@ -317,6 +316,9 @@ proof fn cuts_join_in_place(
     == (is_over(shorter.train, shorter.footprint.feet(), car, foot)
       or is_over(cut.cars, cut.span.feet(), car, foot))
 
+  // The cut may be east of the train.
   rows_join_in_place(shorter.train, shorter.footprint.feet(), cut.cars, cut.span.feet(), car, foot)
+
+  // Or it may be west of it.
   rows_join_in_place(cut.cars, cut.span.feet(), shorter.train, shorter.footprint.feet(), car, foot)
 }

@@ -112,8 +112,6 @@ fn undelivered(job: Job, end: Railroad) -> List<CarId> {
   proved require end.footprint.spans.size == 1
   claim result == missed_cars(job, end)
 
-  prove job.car_ids() == range_list(0, job.shipments.size)
-
   job.car_ids().filter(car => not has_arrived(job, end, car))
 }
 
