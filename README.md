@@ -118,11 +118,11 @@ that fails is a bug and stops the program. The referee has to accept each move, 
   the engine is reported.
 
 It's **proved** that no switchlist is made unless the ending meets those two rules, for every car
-that was read. It's also proved that, apart from `--help`, the command exits with 0 or 1 only after
-printing that list, and with 0 just when every car and the engine are delivered.
+that was read. It's also proved that, once it has been given its three files, the command exits with
+0 or 1 only after printing that list, and with 0 just when every car and the engine are delivered.
 
 **Only tested:**
-- Reading the files. The proofs start from the tracks, cars and waybills as they were read.
+- Reading the command line and the files. The proofs start from the job as it was read.
 - That the referee accepts the moves that a crew could make, and the loop that hands it each move.
 - The wording of moves and obstacles. A separate model carries out printed lists a foot at a time.
 - That a plan is found. Small jobs are compared with every way that they could end. Longer lines,
