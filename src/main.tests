@@ -9,6 +9,7 @@ fn with_files(scene: fn()) {
     ("stranded", "on Main at 100\nBOX 50\nengine 60\n"),
     ("overlong", "engine to Spur\n"),
     ("misspelled", "# today\nBOX to Spr\n"),
+    ("old_mac", "# today\rBOX to Spur\r"),
     ("empty", ""),
     ("binary", [0xff]),
   ]
@@ -55,6 +56,12 @@ test "an engine that can't finish where it should exits with 1" with scenarios {
     expect result.stdout.ends_with(
       "Not delivered:\n  engine to Spur: Spur has no room (100 ft, needs 110 ft with the other cars that end there).\n"
     )
+  })
+}
+
+test "a comment doesn't hide the waybills below it when lines end in CR alone" with scenarios {
+  with_files(() => {
+    expect run_command("tracks cars old_mac") == run_command("tracks cars waybills")
   })
 }
 
