@@ -13,3 +13,20 @@ test "a length is a whole number of feet in range" {
   ) fails Mistake { line: 7, .. }
   expect line.feet(each("-1", "1000000001")) fails Mistake { line: 7, .. }
 }
+
+// Every line ending that Unicode has. An editor may show any of them as one.
+const endings: List<Text> = ["\n", "\r\n", "\r", "\u{b}", "\u{c}", "\u{85}", "\u{2028}", "\u{2029}"]
+
+data Written { words: u8, has_comment: Bool, ending: u8 }
+
+test "every line is read with its number, however the others end" (written: List<Written>) {
+  var text = "", expected = List<Line>()
+  for index, line in written {
+    words: List<Text> = List.filled_by(line.words % 4, word => "w{index}.{word}")
+    comment = if line.has_comment { "# a note" } else { "" }
+    text += "{words.join(" ")} {comment}{endings[Int(line.ending) % endings.size]}"
+    if not words.is_empty() { expected.push(Line { number: index + 1, words }) }
+  }
+
+  expect split(text) == expected
+}
