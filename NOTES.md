@@ -26,6 +26,7 @@
   east leads back to the same track is refused.
 - A switch with no track on one of its sides is refused, since it's probably misspelled.
 - A track can't be named `train`, and a car can't be named `on`. Names are case-sensitive.
+- A line, and so a comment, ends at LF, CR LF, CR or any other of Unicode's line endings.
 - A length or a position is at most 1,000,000,000 ft, so that sums can't overflow.
 - A waybill names a track and not a spot on it. A car that's put back may stand elsewhere on its
   track, or in another order.

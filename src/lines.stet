@@ -26,7 +26,7 @@ pub fn Line.length(self, word: Str) -> Length {
 // Returns the lines that have words. A word that begins with # starts a comment.
 pub fn split(text: Str) -> List<Line> {
   var lines = List<Line>()
-  for index, content in text.trim_prefix("\u{feff}").lines() {
+  for index, content in with_plain_endings(text).lines() {
     var line = Line { number: index + 1, words: [] }
     for word in content.words() {
       if word.starts_with("#") { break }
@@ -43,4 +43,15 @@ pub fn split(text: Str) -> List<Line> {
   }
 
   lines
+}
+
+// Whatever an editor may show as the end of a line has to end a comment, or the comment would hide
+// the lines below it.
+fn with_plain_endings(text: Str) -> Text {
+  var plain: Text = text
+  for ending in ["\r\n", "\r", "\u{b}", "\u{c}", "\u{85}", "\u{2028}", "\u{2029}"] {
+    plain = plain.replace(ending, "\n")
+  }
+
+  plain
 }
