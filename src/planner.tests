@@ -37,6 +37,13 @@ test "a car is trapped if there's nowhere to put the cars in front of it" {
   expect obstacles_of(switchback, cars, "C to Pocket").is_empty()
 }
 
+test "a car behind one that can never come out is trapped, however many others there are" {
+  tracks = "{samples.station}; Lead A C 100; Tail C - 115; Pit - C 150"
+  train = "on West at 0; D 41; E 42; F 43; G 44; H 45; engine 60"
+  expect obstacles_of(tracks, "{train}; on Pit at 0; A 50; LONG 70", "A to train; H to Mill")
+    == [("A", :blocked(Blockers { cars: [(7, 8)], has_train: true }))]
+}
+
 test "a train that can't finish where it should does its work and comes back" {
   cars = "on West at 0; A 50; B 50; C 50; engine 50"
   job = samples.read(samples.station, cars, "A to Mill; engine to Dock")
