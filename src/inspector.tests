@@ -9,7 +9,7 @@ import ./samples
 data Complaint { job: Job, car: Int, places: List<Place> }
 
 // `ending` is where the plan leaves everything. The model only has to move the engine and one car,
-// so this is quick however many cars the job has.
+// or two, so this is quick however many cars the job has.
 pub fn expect_right_obstacle(job: Job, ending: [Place], car: Int, obstacle: Obstacle) {
   var places = copy ending
   places[car] = model.wanted_places(job)[car]
@@ -27,6 +27,11 @@ pub fn expect_right_obstacle(job: Job, ending: [Place], car: Int, obstacle: Obst
       complaint.expect_on_route(blockers)
       expect complaint.works_alone(complaint.lengths())
       for track, length in complaint.lengths() { expect complaint.feet_ending_on(track) <= length }
+
+      // More effort is only worth a try if none of the cars named would stop it single-handed.
+      if obstacle is :gave_up(_) {
+        for (other, _) in blockers.cars { expect complaint.works_beside(other) }
+      }
     }
   }
 }
@@ -48,6 +53,12 @@ fn Complaint.feet_ending_on(self, track: Int) -> Int {
 fn Complaint.works_alone(self, lengths: [Int], closed: [Int] = []) -> Bool {
   alone = samples.altered(@job, lengths, @places, car => car == @car)
   model.all_endings(alone, closed).has(model.wanted_places(alone))
+}
+
+// Whether the car could be delivered with just one other car about.
+fn Complaint.works_beside(self, other: Int) -> Bool {
+  pair = samples.altered(@job, @lengths(), @places, car => car == @car or car == other)
+  model.all_endings(pair).has(model.wanted_places(pair))
 }
 
 // The tracks that the engine could get to, if they were all empty.

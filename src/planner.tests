@@ -142,3 +142,15 @@ test "the drawn jobs meet every kind of obstacle" {
   expect found.count(each => each is :blocked(_)) >= 5
   expect found.count(each => each is :gave_up(_)) >= 5
 }
+
+test "more effort is never advised where one other car is enough to stop a delivery" {
+  set_time_limit(120s)
+  var found = List<Obstacle>()
+  for seed in 0..400 {
+    var rng = random.new(seed)
+    found.append(inspect(samples.tangle(edit rng, 5), 3))
+  }
+
+  expect found.count(each => each is :blocked(_)) >= 5
+  expect found.count(each => each is :gave_up(_)) >= 5
+}

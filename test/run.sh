@@ -44,3 +44,17 @@ echo "engine 60" | cat train - standing > cars
 "$PROGRAM" tracks cars waybills > out
 grep -q "^Finish on Line$stations " out
 test "$(grep '^Finish' out | grep -o 'OUT-' | wc -l)" -eq $((2 * stations))
+
+# Five more cars are each behind one that's too long for its switchback. They're known to be
+# trapped, without a search of the whole line, and the rest of the work is still done.
+for at in 0 10 20 30 40; do
+  printf 'Lead%s W%s X%s 100\nTail%s X%s - 115\nPit%s - X%s 150\n' $at $at $at $at $at $at $at >> tracks
+  printf 'on Pit%s at 0\nDEEP%s 50\nLONG%s 70\n' $at $at $at >> cars
+  echo "DEEP$at to train" >> waybills
+done
+
+code=0
+"$PROGRAM" tracks cars waybills > out || code=$?
+test "$code" = 1
+test "$(grep -c '^  DEEP.*: no order of moves gets it past LONG' out)" -eq 5
+test "$(grep -c ' stays ' out)" -eq 5
