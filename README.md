@@ -89,7 +89,7 @@ Cars are named from west to east, and `at` means what it does in the cars file.
 | there's no runaround | The engine is on the wrong end of the car, and can't get around it anywhere. |
 | T is too short | Even with no other cars about, T would have to be longer. |
 | T has no room | The car doesn't fit with the others that end up on T. |
-| no order of moves gets it past … | Everything was tried, with the other cars ending where this list leaves them. The cars named are those on one route that it could take. |
+| no order of moves gets it past … | It can't be done with the other cars ending where this list leaves them. The cars named are those on one route that it could take. |
 | the search gave up | There may be a way. `--effort 10` searches ten times as long, and takes more memory. |
 
 The search favors few moves and little running, but doesn't promise the fewest. An ordinary day's
@@ -130,4 +130,5 @@ that was read. It's also proved that, once it has been given its three files, th
   full.
 - That an obstacle is true, and is the right one. On small jobs, the model confirms that a track
   which is too short would do at the length given and not at a foot less, that longer tracks wouldn't
-  make up for a missing runaround, and that the cars named are on a route with no detours.
+  make up for a missing runaround, that the cars named are on a route with no detours, and that more
+  effort isn't advised where one of them alone makes the delivery impossible.

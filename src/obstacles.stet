@@ -18,7 +18,7 @@ pub type Obstacle =
   | no_runaround
   | too_short(List<Shortfall>)
   | no_room(Shortfall)  // What it needs includes the other cars that end up there.
-  | blocked(Blockers)   // Every order of moves was tried.
+  | blocked(Blockers)   // No order of moves would do.
   | gave_up(Blockers)
 
 // Whether it still holds, just as it is, after other cars have been delivered.
@@ -37,11 +37,17 @@ pub data Errand { car: CarId, start: Sketch, goal: Goal }
 const errand_budget = 5_000_000
 
 pub fn Errand.new(job: Job, car: CarId, finish: TrackId) -> Errand {
-  var start = Sketch.new(job), goal = Goal.nothing_delivered(job, finish)
-  start.string.retain(each => each == engine or each == car)
-  start.standing.retain(spot => spot.car == car)
+  var goal = Goal.nothing_delivered(job, finish)
   goal.places[car] = job.shipments[car].destination
-  Errand { car, start, goal }
+  Errand { car, start: start_with(job, [car]), goal }
+}
+
+// The start of the job, with only the engine and these cars.
+fn start_with(job: Job, cars: [CarId]) -> Sketch {
+  var start = Sketch.new(job)
+  start.string.retain(car => car == engine or cars.has(car))
+  start.standing.retain(spot => cars.has(spot.car))
+  start
 }
 
 fn Errand.attempt(self, searcher: Searcher) -> Outcome {
@@ -136,4 +142,17 @@ pub fn Errand.blockers(self, searcher: Searcher, job: Job, end: Goal) -> Blocker
   }
 
   blockers
+}
+
+// Two cars have many more sketches than one, but few if one is shut in, which is the case to find.
+const pair_budget = 100_000
+
+// A car on the route that rules out `goal` even when it's the only other car. A search of the whole
+// job would seldom live to find that out.
+pub fn Errand.sole_blocker(self, searcher: Searcher, job: Job, goal: Goal) -> CarId? {
+  brief = Searcher { ..searcher, budget: pair_budget }
+  others = @blockers(searcher, job, goal).cars.map(((other, _)) => other)
+  others.first_where(other => {
+    brief.find(Progress { sketch: start_with(job, [@car, other]) }, goal) is :impossible
+  })
 }

@@ -46,12 +46,21 @@ fn first_draft(job: Job, finish: TrackId, budget: Int) -> Draft? {
   loop {
     goal = room.admit(job, Goal.nothing_delivered(job, finish), wanted)
     if room.spare_feet(job, goal)[finish] < 0 { return none }
-    match best_way(searcher, job, goal) {
+    if is_trapped(searcher, job, goal, engine) { return none }
+    trapped = wanted.filter(car => {
+      goal.places[car] != job.shipments[car].origin and is_trapped(searcher, job, goal, car)
+    })
+
+    match if trapped.is_empty() { best_way(searcher, job, goal) } else { Staged.stuck(trapped) } {
       :found(progress) => return Draft { searcher, goal, progress, obstacles }
       :stuck([]) => return none
       :stuck(cars) => wanted.retain(car => not cars.has(car))
     }
   }
+}
+
+fn is_trapped(searcher: Searcher, job: Job, goal: Goal, car: CarId) -> Bool {
+  Errand.new(job, car, goal.finish).sole_blocker(searcher, job, goal) is not none
 }
 
 // One search for the whole job does best on a small one, and stages do best on a long line.
@@ -111,6 +120,10 @@ fn Draft.add_delivery(edit self, job: Job, car: CarId) -> Obstacle? {
   spare = room.spare_feet(job, goal)[track]
   if spare < 0 {
     return :no_room(Shortfall { track, needed: job.start.diagram.tracks[track].length - spare })
+  }
+
+  if is_trapped(@searcher, job, goal, car) {
+    return :blocked(errand.blockers(@searcher, job, @goal))
   }
 
   // A search that gave up isn't repeated, but the cars in its way may have changed since.
