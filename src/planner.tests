@@ -19,6 +19,31 @@ test "cars change places on full spurs that face opposite ways" {
   expect obstacles_of(samples.station, cars, "A to Dock; B to Mill").is_empty()
 }
 
+fn undelivered(tracks: Str, cars: Str, waybills: Str) -> List<Text> {
+  obstacles_of(tracks, cars, waybills).map(((name, _)) => name).sorted()
+}
+
+test "two cars change places, though others want the same track" {
+  tracks = "Lead - A 200; Stub A - 100; Yard A - 200; Mill A - 100"
+  cars = "on Yard at 0; engine 50; BIG 100; IN 50; on Mill at 0; OUT 50; B 50; on Stub at 0; C 50"
+  expect undelivered(tracks, cars, "BIG to Mill; IN to Mill; C to Mill; OUT to Yard")
+    == ["BIG", "C"]
+}
+
+test "two cars change places, when one lacks room and the other is in its way" {
+  tracks = "West - A 100; East B - 100; Main A B 200; Siding A B 100; Shed A - 50; Mill - B 50"
+  cars = "on Shed at 0; engine 50; on East at 0; A 50; on Mill at 0; B 50; on West at 0; C 50"
+  waybills = "A to Shed; B to West; C to Mill; D to West"
+  expect undelivered(tracks, "{cars}; on Main at 0; D 50", waybills) == ["A", "D"]
+}
+
+test "the engine gets to its finish, when a car has to take its place for that" {
+  tracks = "Lead - A 150; Start A - 100; Finish A - 100; Mill A - 100"
+  cars = "on Start at 0; engine 50; A 50; on Mill at 0; B 100; on Finish at 0; C 100"
+  waybills = "engine to Finish; A to Mill; B to Start; C to Start"
+  expect not undelivered(tracks, cars, waybills).has("engine")
+}
+
 test "one car's obstacle doesn't hold up the others" {
   cars = "on West at 0; A 60; B 60; C 110; engine 50"
   expect obstacles_of(samples.station, cars, "A to Mill; B to Mill; C to Dock") == [
