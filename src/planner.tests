@@ -134,6 +134,39 @@ test "the same holds with three cars, for which the model is too slow to try man
   }
 }
 
+// Searches in full for each way of adding some of the reported cars to what the plan delivers.
+fn expect_nothing_more_to_deliver(job: Job) {
+  result = plan(job, 2_000_000)
+  ending = conductor.follow(job, switchlist.write(job, result).text())
+  wanted = model.wanted_places(job)
+  reported = result.obstacles.keys()
+  for bits in 1..1 << reported.size {
+    var places = copy ending
+    for index, car in reported {
+      if ((bits >> index) & 1) == 1 { places[car] = wanted[car] }
+    }
+
+    :track(finish) = replace(edit places[engine], :train) else panic("the engine ends on a track")
+    goal = Goal { places, finish }
+    if room.spare_feet(job, goal).any(feet => feet < 0) { continue }
+    expect Searcher.new(job, finish, 2_000_000).find(Progress { sketch: Sketch.new(job) }, goal)
+      is :impossible
+  }
+}
+
+test "no cars are reported that could have been delivered together" (seed: u32) {
+  var rng = random.new(seed)
+  expect_nothing_more_to_deliver(samples.tangle(edit rng, 4))
+}
+
+test "the same holds in crowded yards, where most cars need another's room" {
+  set_time_limit(120s)
+  for seed in 0..300 {
+    var rng = random.new(seed)
+    expect_nothing_more_to_deliver(samples.crowded_yard(edit rng))
+  }
+}
+
 // Returns the obstacles that it has checked.
 fn inspect(job: Job, steps: Int) -> List<Obstacle> {
   result = plan(job, steps)

@@ -136,3 +136,25 @@ pub fn deep_line(edit rng: Rng, stations: Int, is_turn: Bool) -> Job {
   if not is_turn { waybills += "engine to Line{stations}" }
   read(tracks, "{train} engine 60; {spurs}", waybills)
 }
+
+// Spurs off one lead, nearly full of cars that are all billed to other spurs. Few can be delivered
+// unless others are too.
+pub fn crowded_yard(edit rng: Rng) -> Job {
+  var tracks = "Lead - A {rng.between(2, 4)};", cars = "", waybills = "", count = 0
+  spurs = rng.between(3, 4)
+  for spur in 0..spurs {
+    var feet = 0
+    cars += "on S{spur} at 0;"
+    for _ in 0..if count < 4 { rng.between(1, 2) } else { 1 } {
+      (name, length) = if count == 0 { ("engine", 1) } else { ("C{count}", rng.between(1, 2)) }
+      cars += "{name} {length};"
+      waybills += "{name} to S{(spur + rng.between(min(count, 1), spurs - 1)) % spurs};"
+      feet += length
+      count += 1
+    }
+
+    tracks += "S{spur} A - {feet + rng.below(2)};"
+  }
+
+  read(tracks, cars, waybills)
+}
