@@ -125,9 +125,9 @@ that was read. It's also proved that, once it has been given its three files, th
 - Reading the command line and the files. The proofs start from the job as it was read.
 - That the referee accepts the moves that a crew could make, and the loop that hands it each move.
 - The wording of moves and obstacles. A separate model carries out printed lists a foot at a time.
-- That a plan is found. Small jobs are compared with every way that they could end. Longer lines,
-  with spurs up to four cars deep and trains that run through or come back, have to be delivered in
-  full.
+- That a plan is found. Small jobs are compared with every way that they could end, and no set of
+  their reported cars may be one that could have been delivered as well. Longer lines, with spurs up
+  to four cars deep and trains that run through or come back, have to be delivered in full.
 - That an obstacle is true, and is the right one. On small jobs, the model confirms that a track
   which is too short would do at the length given and not at a foot less, that longer tracks wouldn't
   make up for a missing runaround, that the cars named are on a route with no detours, and that more

@@ -1,6 +1,6 @@
 // Where a search has to get the cars and the engine.
 import ./diagram { TrackId }
-import ./job { CarId, Job, Place }
+import ./job { CarId, Job, Place, engine }
 import ./sketch { Sketch }
 
 pub type Ending =
@@ -13,6 +13,14 @@ pub data Goal { places: List<Place>, finish: TrackId, ending: Ending = :at_finis
 // Every car stays where it is, and the train goes to `finish`.
 pub fn Goal.nothing_delivered(job: Job, finish: TrackId) -> Goal {
   Goal { places: job.shipments.map(each => each.origin), finish }
+}
+
+// The same goal, with these cars delivered too. The engine is delivered at the job's finish.
+pub fn Goal.delivering(self, job: Job, cars: [CarId]) -> Goal {
+  var goal = copy self
+  for car in cars { goal.places[car] = job.shipments[car].destination }
+  if cars.has(engine) { goal.finish = job.finish }
+  goal
 }
 
 pub fn Goal.is_in_train(self, car: CarId) -> Bool { @places[car] is :train }

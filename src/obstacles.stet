@@ -54,7 +54,9 @@ fn Errand.attempt(self, searcher: Searcher) -> Outcome {
   Searcher { ..searcher, budget: errand_budget }.find(Progress { sketch: @start }, @goal)
 }
 
-fn Errand.is_impossible(self, searcher: Searcher) -> Bool { @attempt(searcher) is :impossible }
+pub fn Errand.is_impossible(self, searcher: Searcher) -> Bool {
+  @attempt(searcher) is :impossible(_)
+}
 
 // What in the track diagram rules the errand out, if anything does.
 pub fn Errand.track_obstacle(self, searcher: Searcher) -> Obstacle? {
@@ -153,6 +155,6 @@ pub fn Errand.sole_blocker(self, searcher: Searcher, job: Job, goal: Goal) -> Ca
   brief = Searcher { ..searcher, budget: pair_budget }
   others = @blockers(searcher, job, goal).cars.map(((other, _)) => other)
   others.first_where(other => {
-    brief.find(Progress { sketch: start_with(job, [@car, other]) }, goal) is :impossible
+    brief.find(Progress { sketch: start_with(job, [@car, other]) }, goal) is :impossible(_)
   })
 }

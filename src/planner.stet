@@ -2,6 +2,7 @@
 import ./crew
 import ./diagram { TrackId }
 import ./goal { Goal }
+import ./groups
 import ./job { CarId, Job, engine }
 import ./obstacles { Errand, Obstacle, Shortfall }
 import ./railroad { Move }
@@ -96,23 +97,15 @@ fn Draft.add_deliveries(edit self, job: Job) -> Bool {
     if @add_delivery(job, car) is some(obstacle) {
       @obstacles[car] = obstacle
     } else {
-      // Every obstacle was found for the old finish.
-      @obstacles.retain((other, _) => other != car and car != engine)
       has_added = true
     }
   }
 
-  has_added or @add_exchange(job)
+  has_added or @add_group(job)
 }
 
 fn Draft.add_delivery(edit self, job: Job, car: CarId) -> Obstacle? {
-  var goal = copy @goal
-  if car == engine {
-    goal.finish = job.finish
-  } else {
-    goal.places[car] = job.shipments[car].destination
-  }
-
+  goal = @goal.delivering(job, [car])
   errand = Errand.new(job, car, goal.finish)
   if errand.track_obstacle(@searcher) is some(obstacle) { return obstacle }
 
@@ -131,22 +124,25 @@ fn Draft.add_delivery(edit self, job: Job, car: CarId) -> Obstacle? {
   outcome = if has_given_up { :gave_up } else { @searcher.find(@progress, goal) }
   match outcome {
     :found(progress) => {
-      (@goal, @progress) = (goal, progress)
+      @advance(goal, progress)
       none
     }
-    :impossible => :blocked(errand.blockers(@searcher, job, @goal))
+    :impossible(_) => :blocked(errand.blockers(@searcher, job, @goal))
     :gave_up => :gave_up(errand.blockers(@searcher, job, @goal))
   }
 }
 
-// Cars that each need another's room can only be delivered together.
-fn Draft.add_exchange(edit self, job: Job) -> Bool {
-  waiting = job.car_ids().filter(car => car != engine and @obstacles.get(car) is some(:no_room(_)))
-  goal = room.admit(job, @goal, waiting)
-  if goal == @goal { return false }
-  :found(progress) = @searcher.find(@progress, goal) else return false
-
-  @obstacles.retain((car, _) => goal.places[car] == @goal.places[car])
-  (@goal, @progress) = (goal, progress)
+// Some cars can only be delivered together, such as two that each need the other's room.
+fn Draft.add_group(edit self, job: Job) -> Bool {
+  (goal, progress) = groups.find(@searcher, job, @goal, @progress, @obstacles) else return false
+  @advance(goal, progress)
   true
+}
+
+fn Draft.advance(edit self, take goal: Goal, take progress: Progress) {
+  // An obstacle holds only for the finish that it was found for.
+  @obstacles.retain(
+    (car, _) => goal.finish == @goal.finish and goal.places[car] == @goal.places[car]
+  )
+  (@goal, @progress) = (goal, progress)
 }

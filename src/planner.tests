@@ -38,7 +38,7 @@ test "two cars change places, when one lacks room and the other is in its way" {
 }
 
 test "the engine gets to its finish, when a car has to take its place for that" {
-  tracks = "Lead - A 150; Start A - 100; Finish A - 100; Mill A - 100"
+  tracks = "Lead - A 150; Start A - 100; Finish A - 100; Mill A - 100; Pocket A - 50"
   cars = "on Start at 0; engine 50; A 50; on Mill at 0; B 100; on Finish at 0; C 100"
   waybills = "engine to Finish; A to Mill; B to Start; C to Start"
   expect not undelivered(tracks, cars, waybills).has("engine")
@@ -150,7 +150,7 @@ fn expect_nothing_more_to_deliver(job: Job) {
     goal = Goal { places, finish }
     if room.spare_feet(job, goal).any(feet => feet < 0) { continue }
     expect Searcher.new(job, finish, 2_000_000).find(Progress { sketch: Sketch.new(job) }, goal)
-      is :impossible
+      is :impossible(_)
   }
 }
 

@@ -9,8 +9,9 @@ import ./sketch { Layout, Sketch, Step }
 // Steps from the start of the job, and where they lead.
 pub data Progress { sketch: Sketch, steps: List<Step> = [], effort: Int = 0 }
 
-// A search is `impossible` only if it has tried everything that the train can do.
-pub type Outcome = found(Progress) | impossible | gave_up
+// A search is `impossible` only if it has tried everything that the train can do, in this many
+// steps.
+pub type Outcome = found(Progress) | impossible(steps: Int) | gave_up
 
 // Most of the steps that are queued are never taken, so their sketches aren't kept.
 data Candidate { priority: Int, effort: Int, parent: Size, step: Step }
@@ -75,7 +76,8 @@ pub fn Searcher.find(self, start: Progress, goal: Goal, style: Style = :exhausti
       visits.push(visit)
     }
 
-    next = queue.pop(is_better) else return if style.splits_riders { :impossible } else { :gave_up }
+    next = queue.pop(is_better)
+      else return if style.splits_riders { :impossible(considered) } else { :gave_up }
     var sketch = copy visits[next.parent].sketch
     sketch.apply(@layout, next.step)
     visit = Visit { sketch, effort: next.effort, came_by: next }

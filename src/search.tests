@@ -29,7 +29,7 @@ test "a trailing spur is served by backing in" {
 
 test "a facing spur can't be served without a runaround" {
   expect solve(samples.read("West - A 500; East A - 500; Dock A - 100", one_car, "BOX to Dock"))
-    == :impossible
+    is :impossible(_)
   expect solve(samples.read(samples.station, one_car, "BOX to Dock")) is :found(_)
 }
 

@@ -1,0 +1,90 @@
+// Finds cars that can be delivered together, though none of them can be by itself. A group starts
+// as one car, and grows by each car whose delivery could remove what's in its way.
+import ./goal { Goal }
+import ./job { CarId, Job, engine }
+import ./obstacles { Errand, Obstacle }
+import ./room
+import ./search { Progress, Searcher }
+
+// Groups can be very many, so looking one over is charged to the budget, as this many steps.
+const steps_to_measure = 100
+const steps_to_inspect = 10_000
+
+// Every search carries on from `progress`.
+type Hunt { searcher: Searcher, progress: Progress, steps_left: Int }
+
+type Attempt = found(Progress) | needs_one_of(List<CarId>)
+
+// Carries on from `progress`, which meets `goal`, to a goal that delivers more. `obstacles` has why
+// each of the other cars can't be added alone. It spends about as much as two searches in all.
+pub fn find(
+  searcher: Searcher,
+  job: Job,
+  goal: Goal,
+  progress: Progress,
+  obstacles: Map<CarId, Obstacle>,
+) -> (Goal, Progress)? {
+  // A car that was too hard to search for alone would use up the budget of any group.
+  reported =
+    job.car_ids().filter(car => obstacles.get(car) is some(each) and each is not :gave_up(_))
+  hopeful = reported.filter(car => obstacles.get(car) is some(each) and not each.is_final())
+
+  // What the track diagram rules out depends on where the train finishes.
+  with_engine = reported.filter(car => {
+    hopeful.has(engine) and not Errand.new(job, car, job.finish).is_impossible(searcher)
+  })
+
+  without_engine = hopeful.filter(car => car != engine)
+  var hunt = Hunt { searcher, progress, steps_left: 2 * searcher.budget }
+  var queue = Deque.of(hopeful.map(car => List.filled(1, car))), seen = Set<List<CarId>>()
+  while hunt.steps_left > 0 and queue.pop_front() is some(group) {
+    better = goal.delivering(job, group)
+    helpers = match hunt.attempt(job, group, better) {
+      :found(further) => return (better, further)
+      :needs_one_of(cars) => cars
+    }
+
+    may_join = if group.has(engine) { with_engine } else { without_engine }
+    for car in may_join.filter(car => helpers.has(car) and not group.has(car)) {
+      larger = (group + [car]).sorted()
+      if seen.has(larger) { continue }
+      seen.add(larger)
+      queue.push_back(larger)
+    }
+  }
+
+  none
+}
+
+fn Hunt.attempt(edit self, job: Job, group: [CarId], goal: Goal) -> Attempt {
+  @steps_left -= steps_to_measure
+  if room.spare_feet(job, goal).find_where(feet => feet < 0) is some(track) {
+    return :needs_one_of(
+      job.car_ids().filter(car => room.track_of(goal, goal.places[car]) == track)
+    )
+  }
+
+  @steps_left -= steps_to_inspect
+  for car in group {
+    if Errand.new(job, car, goal.finish).sole_blocker(@searcher, job, goal) is some(other) {
+      return :needs_one_of([other])
+    }
+  }
+
+  // A car that has room, and is reported, has already been searched for in full.
+  if group.size == 1 { return :needs_one_of(job.car_ids()) }
+
+  // One hard group leaves half of the budget for the rest.
+  budget = @steps_left / 2
+  match Searcher { ..@searcher, budget }.find(@progress, goal) {
+    :found(progress) => :found(progress)
+    :impossible(steps) => {
+      @steps_left -= steps
+      :needs_one_of(job.car_ids())
+    }
+    :gave_up => {
+      @steps_left -= budget
+      :needs_one_of([])
+    }
+  }
+}
