@@ -79,6 +79,14 @@ test "a train that can't finish where it should does its work and comes back" {
     == [Place.track(0), :track(4), :train, :train]
 }
 
+test "a car that's in the engine's way is given room on the finishing track" {
+  tracks = "Start - A 100; Tail C - 50; Main A B 100; Lead B C 100; Mill - A 100; Finish - B 150"
+  cars =
+    "on Start at 0; engine 50; on Mill at 0; A 50; B 50; on Finish at 0; C 50; on Main at 0; D 50"
+  waybills = "engine to Finish; A to train; B to Finish; D to Finish"
+  expect undelivered(tracks, cars, waybills) == ["A", "B"]
+}
+
 test "a search that runs out of budget says so" {
   job = samples.read(samples.station, "on West at 0; A 50; engine 50", "A to Dock")
   expect plan(job, 3).obstacles.get(1) is some(:gave_up(_))
