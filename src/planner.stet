@@ -47,12 +47,7 @@ fn first_draft(job: Job, finish: TrackId, budget: Int) -> Draft? {
   loop {
     goal = room.admit(job, Goal.nothing_delivered(job, finish), wanted)
     if room.spare_feet(job, goal)[finish] < 0 { return none }
-    if is_trapped(searcher, job, goal, engine) { return none }
-    trapped = wanted.filter(car => {
-      goal.places[car] != job.shipments[car].origin and is_trapped(searcher, job, goal, car)
-    })
-
-    match if trapped.is_empty() { best_way(searcher, job, goal) } else { Staged.stuck(trapped) } {
+    match best_way(searcher, job, goal) {
       :found(progress) => return Draft { searcher, goal, progress, obstacles }
       :stuck([]) => return none
       :stuck(cars) => wanted.retain(car => not cars.has(car))
@@ -66,6 +61,12 @@ fn is_trapped(searcher: Searcher, job: Job, goal: Goal, car: CarId) -> Bool {
 
 // One search for the whole job does best on a small one, and stages do best on a long line.
 fn best_way(searcher: Searcher, job: Job, goal: Goal) -> Staged {
+  // Leaving out the cars that move may make room for one that's standing in the engine's way.
+  moving = job.car_ids().filter(car => goal.places[car] != job.shipments[car].origin)
+  if is_trapped(searcher, job, goal, engine) { return :stuck(moving) }
+  trapped = moving.filter(car => is_trapped(searcher, job, goal, car))
+  if not trapped.is_empty() { return :stuck(trapped) }
+
   start = Progress { sketch: Sketch.new(job) }
   match stages.work_through(searcher, job, goal) {
     :found(staged) => {
