@@ -7,6 +7,14 @@
   dead end and be trapped behind it. It finishes on the track where it began, unless it has a
   waybill of its own.
 - May a car with no waybill be moved? Yes, to get at another, and it's then put back on its track.
+- Should a car with two obstacles be reported with both? It gets one, and lack of room comes before
+  being trapped. So if two cars are to change places on full tracks and one is trapped, or the
+  search for the swap gives up, both are reported as having no room.
+- When not everything can be done, what matters most? The list does all that it can without giving
+  up a delivery that it has chosen, but another choice might deliver more cars, or get the engine to
+  its finish.
+- Should an obstacle name the cars on every route, or only those that have to go? It names all the
+  cars on one route, so some may be harmless, and clearing another route may do as well.
 
 ## Rules that must always hold
 1. A car moves only while it's coupled to the engine.
@@ -33,8 +41,8 @@
 - When a track hasn't room for all its cars, those listed later in the cars file are turned away
   first, with the train's cars counting as the first listed. A car whose staying put would crowd
   out another is turned away last.
-- If the train can't get to its finishing track, it does the work that it can, ends on the track
-  where it began, and the engine is reported with the obstacle.
+- If no way is found to get the train to its finishing track, it does the work that it can, ends on
+  the track where it began, and the engine is reported with the obstacle.
 - The cars named in an obstacle are those that begin or end on one route that would do for the car
   alone, with no detours. If there are several routes, those on the others aren't named.
 - Any car may be shoved for any distance or used to reach another, and the engine may finish in the

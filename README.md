@@ -90,11 +90,11 @@ Cars are named from west to east, and `at` means what it does in the cars file.
 | T is too short | Even with no other cars about, T would have to be longer. |
 | T has no room | The car doesn't fit with the others that end up on T. |
 | no order of moves gets it past … | It can't be done with the other cars ending where this list leaves them. The cars named are those on one route that it could take. |
-| the search gave up | There may be a way. `--effort 10` searches ten times as long, and takes more memory. |
+| the search gave up | There may be a way. `--effort 10` searches ten times as long, and can take ten times the memory: about 4 GB. |
 
 The search favors few moves and little running, but doesn't promise the fewest. An ordinary day's
-work takes a second or so, and a line with 50 stations and 200 waybills about four. Sorting dozens
-of cars over a short lead can take a minute or more.
+work takes a second or so, and a line with 50 stations and 200 waybills about five. Sorting dozens
+of cars over a short lead can take a minute or more, and so can a job in which the search gives up.
 
 ## What's proved, and what isn't
 A referee (src/railroad.stet) keeps every car's position to the foot. It's **proved** that, whatever
@@ -124,7 +124,8 @@ that was read. It's also proved that, once it has been given its three files, th
 **Only tested:**
 - Reading the command line and the files. The proofs start from the job as it was read.
 - That the referee accepts the moves that a crew could make, and the loop that hands it each move.
-- The wording of moves and obstacles. A separate model carries out printed lists a foot at a time.
+- That the printed moves are the ones that were checked, and the wording of moves and obstacles. A
+  separate model carries out printed lists a foot at a time.
 - That a plan is found. Small jobs are compared with every way that they could end, and no set of
   their reported cars may be one that could have been delivered as well. Longer lines, with spurs up
   to four cars deep and trains that run through or come back, have to be delivered in full.
