@@ -15,6 +15,8 @@
   its finish.
 - Should an obstacle name the cars on every route, or only those that have to go? It names all the
   cars on one route, so some may be harmless, and clearing another route may do as well.
+- Do crews write car numbers as `#12`? That starts a comment, so such a car and its waybill are
+  both ignored, with no warning.
 
 ## Rules that must always hold
 1. A car moves only while it's coupled to the engine.
