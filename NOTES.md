@@ -10,9 +10,9 @@
 - Should a car with two obstacles be reported with both? It gets one, and lack of room comes before
   being trapped. So if two cars are to change places on full tracks and one is trapped, or the
   search for the swap gives up, both are reported as having no room.
-- When not everything can be done, what matters most? The list does all that it can without giving
-  up a delivery that it has chosen, but another choice might deliver more cars, or get the engine to
-  its finish.
+- When not everything can be done, what matters most? The planner adds deliveries for as long as it
+  finds any, and never trades one for another. Another choice might deliver more cars, or get the
+  engine to its finish.
 - Should an obstacle name the cars on every route, or only those that have to go? It names all the
   cars on one route, so some may be harmless, and clearing another route may do as well.
 - Do crews write car numbers as `#12`? That starts a comment, so such a car and its waybill are

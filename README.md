@@ -90,7 +90,7 @@ Cars are named from west to east, and `at` means what it does in the cars file.
 | T is too short | Even with no other cars about, T would have to be longer. |
 | T has no room | The car doesn't fit with the others that end up on T. |
 | no order of moves gets it past … | It can't be done with the other cars ending where this list leaves them. The cars named are those on one route that it could take. |
-| the search gave up | There may be a way. `--effort 10` searches ten times as long, and can take ten times the memory: about 4 GB. |
+| the search gave up | There may be a way. `--effort 10` searches ten times as long, and can take ten times the memory, which is several GB. |
 
 The search favors few moves and little running, but doesn't promise the fewest. An ordinary day's
 work takes a second or so, and a line with 50 stations and 200 waybills about five. Sorting dozens
