@@ -80,3 +80,45 @@ test "bad input exits with 2, and names the file" with scenarios {
     expect run_command("tracks cars waybills --effort 0").exit_code == 2
   })
 }
+
+// Runs the command on three files, each given with semicolons between its lines.
+fn expect_result(tracks: Str, cars: Str, waybills: Str, expected: CommandResult) {
+  texts = [tracks, cars, waybills].map(text => text.replace("; ", "\n"))
+  files: List<(Str, [u8])> = [("tracks", texts[0]), ("cars", texts[1]), ("waybills", texts[2])]
+  scenarios.run(main, autostart: false, files: files, () => {
+    expect run_command("tracks cars waybills") == expected
+  })
+}
+
+const town = "West - A 1200; Main A B 300; Siding A B 300; East B - 1200; Mill - B 110; Dock A - 80"
+const town_cars = "on East at 100; BOX7 50; engine 60; on Mill at 0; HOP4 45"
+
+test "a name that begins with # and a digit is refused, in any of the files" with scenarios {
+  advice = "a word can't begin with # and a digit (drop the # for a name, or put a space after it for a comment)"
+  (tracks, cars, waybills, line) = each(
+    ("{town}", "{town_cars}; #12 50", "BOX7 to Mill", "cars:6"),
+    ("{town}", "{town_cars}; 12 50", "#12 to train", "waybills:1"),
+    ("{town} #2 door", "{town_cars}", "", "tracks:6"),
+  )
+  expect_result(tracks, cars, waybills, refused("{line}: {advice}"))
+}
+
+test "other comments, and names with # inside them, are read as they're written" with scenarios {
+  stdout = """
+    Start on East at 100 ft. Train, west to east: BOX7 engine
+
+    No moves.
+
+    Finish on East at 100 ft. Train, west to east: BOX7 engine
+
+    Not delivered:
+      BOX7 to Mill stays in the train: Mill has no room (110 ft, needs 145 ft with the other cars that end there).
+
+    """
+  expect_result(
+    "{town} # door #2",
+    "{town_cars}; No#2 50; # 12 50",
+    "#HOP4 to train; BOX7 to Mill",
+    CommandResult { exit_code: 1, stdout },
+  )
+}
