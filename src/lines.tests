@@ -30,3 +30,40 @@ test "every line is read with its number, however the others end" (written: List
 
   expect split(text) == expected
 }
+
+// Crews write # before a number, to name a car, a track or a door.
+type Word = plain | numbered(u16) | with_number(u16)
+
+fn Word.text(self) -> Text {
+  match self {
+    :plain => "BOX"
+    :numbered(number) => "#{number}{if number % 2 == 0 { "" } else { "A" }}"
+    :with_number(number) => "No#{number}"
+  }
+}
+
+// Among these are the characters on each side of the digits, and a digit of another script.
+const comment_starts: List<Text> = ["#", "#note", "##1", "#/", "#:", "#-1", "#\u{661}"]
+
+data Typed { words: List<Word>, comment: (u8, List<Word>)? }
+
+fn Typed.text(self) -> Text {
+  var words = @words.map(word => word.text())
+  if @comment is some((start, rest)) {
+    words.push(comment_starts[Int(start) % comment_starts.size])
+    words.append(rest.map(word => word.text()))
+  }
+
+  words.join(" ")
+}
+
+test "every word before a comment is read, or else its line is refused" (line: Typed) {
+  text = "# today\n{line.text()}"
+  if line.words.any(word => word is :numbered(_)) {
+    expect split(text) fails Mistake { line: 2, .. }
+  } else {
+    expect split(text).flat_map(each => each.words) == line.words.map(word => word.text())
+  }
+}
+
+expect split("#{each(0..=9)}") fails Mistake { line: 1, .. }
