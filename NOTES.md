@@ -15,8 +15,6 @@
   engine to its finish.
 - Should an obstacle name the cars on every route, or only those that have to go? It names all the
   cars on one route, so some may be harmless, and clearing another route may do as well.
-- Do crews write car numbers as `#12`? That starts a comment, so such a car and its waybill are
-  both ignored, with no warning.
 
 ## Rules that must always hold
 1. A car moves only while it's coupled to the engine.
@@ -28,6 +26,7 @@
 5. Every car ends where its waybill says, or is reported with the obstacle.
 6. No car is left astray: one that isn't delivered ends on the track where it began, or in the
    train if it began there.
+7. No line is silently ignored because a name in it begins with `#` and a digit.
 
 ## Other rules
 - Cars are never left across a switch, even for a moment. The train itself may reach across any

@@ -12,6 +12,8 @@ It exits with 0 if everything is delivered, 1 if something isn't, 2 for a mistak
 
 ## The three files
 Names are single words, lengths are whole feet, and a word that begins with `#` starts a comment.
+But if a digit from 0 to 9 directly follows that `#`, as in `#12`, it's a mistake: write `12` for a
+name, or `# 12` for a comment. A name such as `No#2` is fine, and so is anything inside a comment.
 
 **Tracks** has a line for each track. It runs from west to east, and each end is at a named switch
 or is a dead end (`-`). A train can pass from any track on one side of a switch to any on the other.

@@ -29,7 +29,16 @@ pub fn split(text: Str) -> List<Line> {
   for index, content in with_plain_endings(text).lines() {
     var line = Line { number: index + 1, words: [] }
     for word in content.words() {
-      if word.starts_with("#") { break }
+      if word.starts_with("#") {
+        // Crews write numbers this way, and nothing tells #12 from a line that's commented out.
+        if word.get(1) is some('0'..='9') {
+          fail line.mistake(
+            "a word can't begin with # and a digit (drop the # for a name, or put a space after it for a comment)"
+          )
+        }
+
+        break
+      }
 
       // Names are printed in the switchlist, where such a character could hide or fake a move.
       if word.char_list().any(c => c.is_unsafe_to_print()) {
