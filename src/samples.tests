@@ -158,3 +158,36 @@ pub fn crowded_yard(edit rng: Rng) -> Job {
 
   read(tracks, cars, waybills)
 }
+
+// A line that's worked out and back, and whose last town has a runaround and a tail that are both
+// shorter than the train. The towns before it have no runaround, so the train gets there with cars
+// on both ends of the engine. Everything can be delivered, since the tail holds the engine and two
+// cars, the line into town holds the rest, and there's room on every spur.
+pub fn short_tail_turn(edit rng: Rng) -> Job {
+  var tracks = "Line0 - W0 3000; Pass2 W2 E2 400; Line3 E2 - 200;"
+  var train = "on Line0 at 0;", spurs = "", waybills = ""
+  for at in 0..3 {
+    tracks += "Main{at} W{at} E{at} 400;"
+    if at > 0 {
+      tracks += "Line{at} E{at - 1} W{at} {rng.between(5000, 20_000)};"
+    }
+
+    for name in ["{at}a", "{at}b", "{at}c"] {
+      depth = rng.between(2, 5)
+      opens_east = name == "{at}a" or (name == "{at}b" and rng.chance(0.5))
+      tracks += "Spur{name} {if opens_east { "- E{at}" } else { "W{at} -" }} {depth * 62};"
+      spurs += "on Spur{name} at 0;"
+      for index in 0..depth {
+        spurs += "C{name}{index} {rng.between(42, 60)};"
+        if at == 2 and rng.chance(0.5) { continue }
+        waybills += "C{name}{index} to train;"
+        if at == 2 and rng.chance(0.3) {
+          train += "IN{name}{index} {rng.between(42, 60)};"
+          waybills += "IN{name}{index} to Spur{name};"
+        }
+      }
+    }
+  }
+
+  read(tracks, "{train} engine 60; {spurs}", waybills)
+}

@@ -78,6 +78,14 @@ test "buried cars come out of deep spurs, and the cars in front are put back" {
     == model.wanted_places(job)
 }
 
+test "a town is worked in full, though its runaround and its tail are shorter than the train" {
+  set_time_limit(300s)
+  var rng = random.new(each(0..6))
+  job = samples.short_tail_turn(edit rng)
+  expect conductor.follow(job, write(job, planner.plan(job, 2_000_000)).text())
+    == model.wanted_places(job)
+}
+
 test "lengths may be as large as the limit, and what a track needs may be larger" {
   (most, half) = (1_000_000_000, 500_000_000)
   tracks = "West - A {most}; Main A B {most}; Siding A B 1; East B - {most}; Dock A - {most}"
