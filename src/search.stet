@@ -5,6 +5,7 @@ import ./goal { Goal }
 import ./guide { Guide }
 import ./job { Job, Place, engine }
 import ./sketch { Layout, Sketch, Step }
+import ./variety { Variety }
 
 // Steps from the start of the job, and where they lead.
 pub data Progress { sketch: Sketch, steps: List<Step> = [], effort: Int = 0 }
@@ -21,11 +22,13 @@ data Visit { sketch: Sketch, effort: Int, came_by: Candidate? }
 // `greed` is how much more the effort that's left counts than the effort so far. A larger one finds
 // a plan sooner, and a smaller one finds a shorter plan. A style that doesn't split the riders, the
 // cars that are only along for the ride, has far fewer steps to try but may miss a way.
-pub table Style | greed: Int | splits_riders: Bool | percent_of_budget: Int {
-  careful       | 1          | false               | 5
-  hasty         | 3          | false               | 5
-  persistent    | 2          | false               | 50
-  exhaustive    | 2          | true                | 100
+// One that seeks variety finds ways that have to get much worse before they get better.
+pub table Style | greed: Int | splits_riders: Bool | seeks_variety: Bool | percent_of_budget: Int {
+  careful       | 1          | false               | false               | 5
+  hasty         | 3          | false               | false               | 5
+  curious       | 2          | true                | true                | 10
+  persistent    | 2          | true                | true                | 50
+  exhaustive    | 2          | true                | false               | 100
 }
 
 fn is_better(a: Candidate, b: Candidate) -> Bool { a.priority < b.priority }
@@ -56,6 +59,7 @@ pub fn Searcher.find(self, start: Progress, goal: Goal, style: Style = :exhausti
 
   twins = twins_of(@layout, goal)
   var visits = List<Visit>(), seen = Set<List<u32>>(), queue = Heap<Candidate>(), considered = 0
+  var variety = if style.seeks_variety { Variety.new(start.sketch, goal) } else { none }
   var visit = Visit { sketch: start.sketch, effort: start.effort, came_by: none }
   loop {
     key = key_of(visit.sketch, twins)
@@ -68,7 +72,8 @@ pub fn Searcher.find(self, start: Progress, goal: Goal, style: Style = :exhausti
         var after = copy visit.sketch
         after.apply(@layout, step)
         total = visit.effort + effort_of(@layout, visit.sketch, step)
-        priority = total + style.greed * @guide.estimate(after, goal)
+        var priority = total + style.greed * @guide.estimate(after, goal)
+        if edit variety is some(counts) { priority += counts.charge(after, goal) }
         queue.push(Candidate { priority, effort: total, parent: visits.size, step }, is_better)
         considered += 1
       }

@@ -22,13 +22,8 @@ type Shift {
 
 pub fn work_through(searcher: Searcher, job: Job, goal: Goal) -> Staged {
   places = job.shipments.map(each => each.origin)
-  var shift = Shift { goal, places, progress: Progress { sketch: Sketch.new(job) } }
-  loop {
-    waiting = job.car_ids().filter(car => shift.track_to_serve(searcher, car) is not none)
-    if waiting.is_empty() { break }
-    shift.serve_next_station(searcher, waiting)
-  }
-
+  start = Shift { goal, places, progress: Progress { sketch: Sketch.new(job) } }
+  shift = serve_all(searcher, job, start)
   if not shift.stuck.is_empty() { return :stuck(shift.stuck) }
   if searcher.find_by_any(shift.progress, goal, Style.all) is some(progress) {
     return :found(progress)
@@ -38,6 +33,62 @@ pub fn work_through(searcher: Searcher, job: Job, goal: Goal) -> Staged {
   moved = job.car_ids().filter(car => goal.places[car] != places[car])
   aboard = moved.filter(car => shift.places[car] is :train)
   :stuck(if aboard.is_empty() { moved } else { aboard })
+}
+
+// The cars that are picked up on the way can leave the train too long to work a cramped station. So
+// when a car gets stuck, this starts again with its station first, and keeps that order if it
+// helps.
+fn serve_all(searcher: Searcher, job: Job, start: Shift) -> Shift {
+  var shift = copy start, head_start = copy start, retried = Set<CarId>()
+  while shift.serve(searcher, job.car_ids(), :curious) is some(car) {
+    cars = shift.cars_of_station(searcher, job, car)
+    has_worked_elsewhere = job.car_ids()
+      .any(other => not cars.has(other) and shift.places[other] != head_start.places[other])
+    if has_worked_elsewhere and not retried.has(car) {
+      retried.extend(cars)
+      var again = Shift { ..head_start, stuck: shift.stuck }
+      if again.serve(searcher, cars, :persistent) is none {
+        (shift, head_start) = (again, again)
+        continue
+      }
+    }
+
+    if not shift.move_on(searcher, car, :persistent) { shift.stuck.push(car) }
+  }
+
+  shift
+}
+
+// Works on these cars until there's no more to do, or until one gets stuck, which it returns.
+fn Shift.serve(edit self, searcher: Searcher, cars: [CarId], last_resort: Style) -> CarId? {
+  loop {
+    waiting = cars.filter(car => @track_to_serve(searcher, car) is not none)
+    if waiting.is_empty() { return none }
+    car = @serve_next_station(searcher, waiting) else continue
+    if not @move_on(searcher, car, last_resort) { return car }
+  }
+}
+
+fn Shift.move_on(edit self, searcher: Searcher, car: CarId, style: Style) -> Bool {
+  for places in @after_moving(searcher, car) {
+    if @reach(searcher, places, [style]) { return true }
+  }
+
+  false
+}
+
+fn is_same_station(searcher: Searcher, from: TrackId, to: TrackId) -> Bool {
+  searcher.guide.between(from, to) <= station_effort
+}
+
+// The cars that begin or end at the station where this one is waiting to be pulled or spotted.
+fn Shift.cars_of_station(self, searcher: Searcher, job: Job, car: CarId) -> List<CarId> {
+  here = @track_to_serve(searcher, car) else panic("only a waiting car gets stuck")
+  job.car_ids().filter(other => {
+    [job.shipments[other].origin, @goal.places[other]].any(place => {
+      place is :track(track) and is_same_station(searcher, here, track)
+    })
+  })
 }
 
 // The track that a car has to be pulled from, or that it can be spotted on now. Cars for the last
@@ -58,31 +109,27 @@ fn Shift.track_with_room(self, searcher: Searcher, places: [Place], car: CarId) 
   if spare >= 0 and track != @goal.finish { track } else { none }
 }
 
-// Tries for a whole station, then for one track, and then for one car.
-fn Shift.serve_next_station(edit self, searcher: Searcher, waiting: [CarId]) {
+// Makes quick searches for a whole station, then for one track, and then for one car. It returns
+// that car if they all fail.
+fn Shift.serve_next_station(edit self, searcher: Searcher, waiting: [CarId]) -> CarId? {
   by_urgency = waiting.sorted_by(car => @detour(searcher, car))
   var tracks = List<TrackId>()
   for track in by_urgency.filter_map(car => @track_to_serve(searcher, car)) {
-    if tracks.is_empty() or searcher.guide.between(tracks[0], track) <= station_effort {
+    if tracks.is_empty() or is_same_station(searcher, tracks[0], track) {
       tracks.push_unique(track)
     }
   }
 
   car = @first_to_pull(searcher, tracks[0]) else by_urgency[0]
-  one_car = @after_moving(searcher, car)
   var stages =
     [most_tracks_at_once, 2, 1].map(count => @after_serving(searcher, tracks.first_items(count)))
-  stages.extend(one_car)
+  stages.extend(@after_moving(searcher, car))
   stages.dedup()
   for places in stages {
-    if @reach(searcher, places, [:careful, :hasty]) { return }
+    if @reach(searcher, places, [:careful, :hasty]) { return none }
   }
 
-  for places in one_car {
-    if @reach(searcher, places, [:persistent]) { return }
-  }
-
-  @stuck.push(car)
+  car
 }
 
 // Outbound cars come out before others are spotted in front of them, starting at the open end.
