@@ -122,3 +122,35 @@ test "other comments, and names with # inside them, are read as they're written"
     CommandResult { exit_code: 1, stdout },
   )
 }
+
+// The result when a light engine on Tail can do nothing, with these lines in its report.
+fn stuck_on_tail(report: [Text]) -> CommandResult {
+  train = "on Tail at 0 ft. Train, west to east: engine"
+  work = "Start {train}\n\nNo moves.\n\nFinish {train}\n"
+  CommandResult { exit_code: 1, stdout: "{work}\nNot delivered:\n  {report.join("\n  ")}\n" }
+}
+
+const short_tail = "Dock - A 50; Pocket - A 200; Tail A - 100"
+
+test "a car that's trapped and has no room is reported with both" with scenarios {
+  expect_result(
+    "Mill - A 110; {short_tail}",
+    "on Tail at 0; engine 50; on Mill at 0; BOX1 50; FLAT2 60; on Dock at 0; BOX3 50",
+    "BOX1 to Dock; BOX3 to Mill",
+    stuck_on_tail([
+      "BOX1 to Dock stays on Mill: no order of moves gets it past FLAT2 on Mill, and Dock has no room (50 ft, needs 100 ft with the other cars that end there).",
+      "BOX3 to Mill stays on Dock: Mill has no room (110 ft, needs 160 ft with the other cars that end there).",
+    ]),
+  )
+}
+
+test "every car that traps another is named, and a harmless one isn't" with scenarios {
+  expect_result(
+    "Mill - A 220; {short_tail}",
+    "on Tail at 0; engine 50; on Mill at 0; BOX1 50; FLAT2 60; FLAT4 60; HOP5 50",
+    "BOX1 to Dock",
+    stuck_on_tail([
+      "BOX1 to Dock stays on Mill: no order of moves gets it past FLAT2 FLAT4 on Mill.",
+    ]),
+  )
+}
