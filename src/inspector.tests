@@ -8,12 +8,14 @@ import ./samples
 // `places` is the ending that the obstacle rules out: the plan's own, with this car delivered too.
 data Complaint { job: Job, car: Int, places: List<Place> }
 
-// `ending` is where the plan leaves everything. The model only has to move the engine and one car,
-// or two, so this is quick however many cars the job has.
-pub fn expect_right_obstacle(job: Job, ending: [Place], car: Int, obstacle: Obstacle) {
+// `ending` is where the plan leaves everything, and `line` is the car's line in the report. The
+// model only has to move the engine and one car, or two, so this is quick however many cars the job
+// has.
+pub fn expect_right_obstacle(job: Job, ending: [Place], car: Int, obstacle: Obstacle, line: Str) {
   var places = copy ending
   places[car] = model.wanted_places(job)[car]
   complaint = Complaint { job, car, places }
+  if complaint.works_alone(complaint.lengths()) { complaint.expect_traps_named(line) }
   match obstacle {
     :not_joined(from, to) => complaint.expect_not_joined(from, to)
     :no_runaround => complaint.expect_no_runaround()
@@ -59,6 +61,33 @@ fn Complaint.works_alone(self, lengths: [Int], closed: [Int] = []) -> Bool {
 fn Complaint.works_beside(self, other: Int) -> Bool {
   pair = samples.altered(@job, @lengths(), @places, car => car == @car or car == other)
   model.all_endings(pair).has(model.wanted_places(pair))
+}
+
+// The cars that would each stop the delivery with no others about, and not for lack of room.
+fn Complaint.traps(self) -> List<Int> {
+  @job.car_ids().filter(other => {
+    if other == engine or other == @car or @ends(other).all(place => place is :train) { return false }
+    three = @job.car_ids().filter(car => car == engine or car == @car or car == other)
+    for track, length in @lengths() {
+      there = three.filter(car => @last_track(car) == track)
+      if there.sum(car => @job.shipments[car].car.length) > length { return false }
+    }
+
+    not @works_beside(other)
+  })
+}
+
+// If any cars trap this one, its line names just those, and says whether it has no room as well.
+fn Complaint.expect_traps_named(self, line: Str) {
+  traps = @traps()
+  if traps.is_empty() { return }
+  reason = line.cut(':').1 else panic("the obstacle follows a colon")
+  words: List<Text> = reason.words().map(word => word.trim_chars(ascii_set(",.")))
+  expect reason.starts_with(" no order of moves gets it past ") and not words.has("train")
+  expect @job.car_ids().filter(car => words.has(@job.shipments[car].car.name)) == traps
+  track = @last_track(@car)
+  expect reason.contains(", and {@job.start.diagram.tracks[track].name} has no room (")
+    == (@feet_ending_on(track) > @lengths()[track])
 }
 
 // The tracks that the engine could get to, if they were all empty.

@@ -178,9 +178,12 @@ test "the same holds in crowded yards, where most cars need another's room" {
 // Returns the obstacles that it has checked.
 fn inspect(job: Job, steps: Int) -> List<Obstacle> {
   result = plan(job, steps)
-  ending = conductor.follow(job, switchlist.write(job, result).text())
+  list = switchlist.write(job, result)
+  ending = conductor.follow(job, list.text())
   for car, obstacle in result.obstacles {
-    inspector.expect_right_obstacle(job, ending, car, obstacle)
+    line = list.report.first_where(each => each.starts_with("  {job.shipments[car].car.name} to "))
+      else panic("a car with an obstacle is reported")
+    inspector.expect_right_obstacle(job, ending, car, obstacle, line)
   }
 
   result.obstacles.values()
