@@ -7,14 +7,9 @@
   dead end and be trapped behind it. It finishes on the track where it began, unless it has a
   waybill of its own.
 - May a car with no waybill be moved? Yes, to get at another, and it's then put back on its track.
-- Should a car with two obstacles be reported with both? It gets one, and lack of room comes before
-  being trapped. So if two cars are to change places on full tracks and one is trapped, or the
-  search for the swap gives up, both are reported as having no room.
 - When not everything can be done, what matters most? The planner adds deliveries for as long as it
   finds any, and never trades one for another. Another choice might deliver more cars, or get the
   engine to its finish.
-- Should an obstacle name the cars on every route, or only those that have to go? It names all the
-  cars on one route, so some may be harmless, and clearing another route may do as well.
 
 ## Rules that must always hold
 1. A car moves only while it's coupled to the engine.
@@ -27,6 +22,7 @@
 6. No car is left astray: one that isn't delivered ends on the track where it began, or in the
    train if it began there.
 7. No line is silently ignored because a name in it begins with `#` and a digit.
+8. Every obstacle is true, and a car that's named as trapping another is enough by itself to stop it.
 
 ## Other rules
 - Cars are never left across a switch, even for a moment. The train itself may reach across any
@@ -44,8 +40,12 @@
   out another is turned away last.
 - If no way is found to get the train to its finishing track, it does the work that it can, ends on
   the track where it began, and the engine is reported with the obstacle.
-- The cars named in an obstacle are those that begin or end on one route that would do for the car
-  alone, with no detours. If there are several routes, those on the others aren't named.
+- If no one car traps a car, those named in its obstacle are the ones that begin or end on one route
+  that would do for it alone, with no detours. Those on any other routes aren't named.
+- A trapping car is named with the track where it begins, or else where it ends, preferring one
+  that's on that route.
+- A car is said to trap another only once every move of the two has been tried. That stops at five
+  million steps, whatever the effort, so on a line of hundreds of tracks a trap could go unnamed.
 - Any car may be shoved for any distance or used to reach another, and the engine may finish in the
   middle of its train.
 - The same input always gives the same switchlist.

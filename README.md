@@ -91,8 +91,13 @@ Cars are named from west to east, and `at` means what it does in the cars file.
 | there's no runaround | The engine is on the wrong end of the car, and can't get around it anywhere. |
 | T is too short | Even with no other cars about, T would have to be longer. |
 | T has no room | The car doesn't fit with the others that end up on T. |
-| no order of moves gets it past … | It can't be done with the other cars ending where this list leaves them. The cars named are those on one route that it could take. |
+| no order of moves gets it past … | It can't be done with the other cars ending where this list leaves them. If any cars trap it (see below), just those are named, and a lack of room is added. Otherwise the cars named are those on one route that it could take. |
 | the search gave up | There may be a way. `--effort 10` searches ten times as long, and can take ten times the memory, which is several GB. |
+
+A car that begins or ends standing on a track *traps* a reported car if it's enough by itself to stop
+it: with no other cars about, the two and the engine would fit where they end, yet no order of moves
+makes the delivery and leaves that car and the engine where the list does. The engine's own waybill
+can be trapped too. The first three obstacles come before any other, and alone.
 
 The search favors few moves and little running, but doesn't promise the fewest. An ordinary day's
 work takes a second or so, and a line with 50 stations and 200 waybills about five. Sorting dozens
@@ -133,5 +138,5 @@ that was read. It's also proved that, once it has been given its three files, th
   to four cars deep and trains that run through or come back, have to be delivered in full.
 - That an obstacle is true, and is the right one. On small jobs, the model confirms that a track
   which is too short would do at the length given and not at a foot less, that longer tracks wouldn't
-  make up for a missing runaround, that the cars named are on a route with no detours, and that more
-  effort isn't advised where one of them alone makes the delivery impossible.
+  make up for a missing runaround, that a trapped car's line names just the cars that trap it, and
+  that the cars named on any other line are on a route with no detours.

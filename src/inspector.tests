@@ -20,11 +20,13 @@ pub fn expect_right_obstacle(job: Job, ending: [Place], car: Int, obstacle: Obst
     :not_joined(from, to) => complaint.expect_not_joined(from, to)
     :no_runaround => complaint.expect_no_runaround()
     :too_short(shortfalls) => complaint.expect_too_short(shortfalls)
-    :no_room(Shortfall { track, needed }) => {
+    :trapped(cars, no_room) => {
       expect complaint.works_alone(complaint.lengths())
-      expect track == complaint.last_track(car)
-      expect needed == complaint.feet_ending_on(track) and needed > complaint.lengths()[track]
+      expect not cars.is_empty() and cars.map(((other, _)) => other) == complaint.traps()
+      for (other, track) in cars { expect complaint.ends(other).has(:track(track)) }
+      if no_room is some(shortfall) { complaint.expect_no_room(shortfall) }
     }
+    :no_room(shortfall) => complaint.expect_no_room(shortfall)
     :blocked(blockers) | :gave_up(blockers) => {
       complaint.expect_on_route(blockers)
       expect complaint.works_alone(complaint.lengths())
@@ -66,7 +68,10 @@ fn Complaint.works_beside(self, other: Int) -> Bool {
 // The cars that would each stop the delivery with no others about, and not for lack of room.
 fn Complaint.traps(self) -> List<Int> {
   @job.car_ids().filter(other => {
-    if other == engine or other == @car or @ends(other).all(place => place is :train) { return false }
+    if other == engine or other == @car or @ends(other).all(place => place is :train) {
+      return false
+    }
+
     three = @job.car_ids().filter(car => car == engine or car == @car or car == other)
     for track, length in @lengths() {
       there = three.filter(car => @last_track(car) == track)
@@ -138,6 +143,13 @@ fn Complaint.expect_too_short(self, shortfalls: [Shortfall]) {
     shorter[each.track] -= 1
     expect not @works_alone(shorter)
   }
+}
+
+fn Complaint.expect_no_room(self, shortfall: Shortfall) {
+  Shortfall { track, needed } = shortfall
+  expect @works_alone(@lengths())
+  expect track == @last_track(@car)
+  expect needed == @feet_ending_on(track) and needed > @lengths()[track]
 }
 
 // A route is a set of tracks that would do for this car alone, with none to spare.

@@ -17,15 +17,16 @@ pub type Obstacle =
   | not_joined(from: TrackId, to: TrackId)
   | no_runaround
   | too_short(List<Shortfall>)
+  | trapped(cars: List<(CarId, TrackId)>, no_room: Shortfall?)  // Any one of them would stop it.
   | no_room(Shortfall)  // What it needs includes the other cars that end up there.
-  | blocked(Blockers)   // No order of moves would do.
+  | blocked(Blockers)  // No order of moves would do.
   | gave_up(Blockers)
 
 // Whether it still holds, just as it is, after other cars have been delivered.
 pub fn Obstacle.is_final(self) -> Bool {
   match self {
     :not_joined(_, _) | :no_runaround | :too_short(_) => true
-    :no_room(_) | :blocked(_) | :gave_up(_) => false
+    :trapped(_, _) | :no_room(_) | :blocked(_) | :gave_up(_) => false
   }
 }
 
@@ -39,15 +40,16 @@ const errand_budget = 5_000_000
 pub fn Errand.new(job: Job, car: CarId, finish: TrackId) -> Errand {
   var goal = Goal.nothing_delivered(job, finish)
   goal.places[car] = job.shipments[car].destination
-  Errand { car, start: start_with(job, [car]), goal }
+  Errand { car, start: with_only(Sketch.new(job), [car]), goal }
 }
 
-// The start of the job, with only the engine and these cars.
-fn start_with(job: Job, cars: [CarId]) -> Sketch {
-  var start = Sketch.new(job)
-  start.string.retain(car => car == engine or cars.has(car))
-  start.standing.retain(spot => cars.has(spot.car))
-  start
+// Takes away all but the engine and these cars, from a sketch whose train is in the clear.
+fn with_only(sketch: Sketch, cars: [CarId]) -> Sketch {
+  Sketch {
+    ..sketch,
+    string: sketch.string.filter(car => car == engine or cars.has(car)),
+    standing: sketch.standing.filter(spot => cars.has(spot.car)),
+  }
 }
 
 fn Errand.attempt(self, searcher: Searcher) -> Outcome {
@@ -146,15 +148,63 @@ pub fn Errand.blockers(self, searcher: Searcher, job: Job, end: Goal) -> Blocker
   blockers
 }
 
-// Two cars have many more sketches than one, but few if one is shut in, which is the case to find.
-const pair_budget = 100_000
+// Whether `other` rules out `goal` even when it's the only other car, and not for lack of room.
+// Every move can be undone, so `from` can be the start of the job or the end of any plan. Two cars
+// have many more sketches than one, but few if one is shut in, which is the case to find.
+fn Errand.is_trapped_by(self, searcher: Searcher, from: Sketch, goal: Goal, other: CarId) -> Bool {
+  var cars: List<CarId> = [engine, other]
+  cars.push_unique(@car)
+  for track, there in cars.group_by(car => room.track_of(goal, goal.places[car])) {
+    if searcher.layout.length_of(there) > searcher.layout.track_lengths[track] { return false }
+  }
 
-// A car on the route that rules out `goal` even when it's the only other car. A search of the whole
-// job would seldom live to find that out.
+  Errand { car: @car, start: with_only(from, cars), goal }.is_impossible(searcher)
+}
+
+// A car on the route that traps this one. A search of the whole job would seldom live to find that
+// out.
 pub fn Errand.sole_blocker(self, searcher: Searcher, job: Job, goal: Goal) -> CarId? {
-  brief = Searcher { ..searcher, budget: pair_budget }
+  start = Sketch.new(job)
   others = @blockers(searcher, job, goal).cars.map(((other, _)) => other)
-  others.first_where(other => {
-    brief.find(Progress { sketch: start_with(job, [@car, other]) }, goal) is :impossible(_)
-  })
+  others.first_where(other => @is_trapped_by(searcher, start, goal, other))
+}
+
+// All the cars that trap this one, on any route or none. The plan ends at `end`, which meets all of
+// `goal` but this errand.
+pub fn Errand.traps(
+  self,
+  searcher: Searcher,
+  job: Job,
+  goal: Goal,
+  end: Sketch,
+) -> List<(CarId, TrackId)> {
+  route = Errand { ..self, start: with_only(end, [@car]) }.route(searcher, Set())
+  var traps = List<(CarId, TrackId)>(), verdicts = Map<(Int, List<CarId?>), Bool>()
+  for other, shipment in job.shipments {
+    if other == @car { continue }
+    place = goal.places[other]
+    some(:track(track)) =
+      [shipment.origin, place].first_where(each => each is not :train) else continue
+    is_trap = match place {
+      // A car that's left off the route lets the errand be run after the rest of the plan.
+      :track(last) => route?.has(last) != false and @is_trapped_by(searcher, end, goal, other)
+      // A long train has many cars that are alike in their length and their order in this pair.
+      :train => {
+        order: List<CarId?> =
+          with_only(end, [@car, other]).string.map(car => if car == other { none } else { car })
+        verdicts.get_or_insert_by(
+          (shipment.car.length, order),
+          () => @is_trapped_by(searcher, end, goal, other),
+        )
+      }
+    }
+
+    if is_trap { traps.push((other, track)) }
+  }
+
+  if traps.is_empty() { return traps }
+
+  // A car that moves is named with the track where it's in the way, if there is one.
+  on_route = @blockers(searcher, job, goal).cars
+  traps.map(trap => on_route.first_where(each => each.0 == trap.0) else trap)
 }

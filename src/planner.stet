@@ -112,13 +112,11 @@ fn Draft.add_delivery(edit self, job: Job, car: CarId) -> Obstacle? {
 
   track = room.track_of(goal, goal.places[car])
   spare = room.spare_feet(job, goal)[track]
-  if spare < 0 {
-    return :no_room(Shortfall { track, needed: job.start.diagram.tracks[track].length - spare })
-  }
-
-  if is_trapped(@searcher, job, goal, car) {
-    return :blocked(errand.blockers(@searcher, job, @goal))
-  }
+  needed = job.start.diagram.tracks[track].length - spare
+  no_room = if spare < 0 { Shortfall { track, needed } } else { none }
+  traps = errand.traps(@searcher, job, goal, @progress.sketch)
+  if not traps.is_empty() { return :trapped(traps, no_room) }
+  if no_room is some(shortfall) { return :no_room(shortfall) }
 
   // A search that gave up isn't repeated, but the cars in its way may have changed since.
   has_given_up = @obstacles.get(car) is some(:gave_up(_))

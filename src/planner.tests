@@ -57,16 +57,19 @@ const switchback = "Mill - A 150; Pocket - A 50; Tail A - 100"
 
 test "a car is trapped if there's nowhere to put the cars in front of it" {
   cars = "on Tail at 0; engine 50; on Mill at 0; A 50; B 50; C 50"
-  expect obstacles_of(switchback, cars, "A to Pocket")
-    == [("A", :blocked(Blockers { cars: [(2, 0), (3, 0)], has_train: false }))]
+  expect obstacles_of(switchback, cars, "A to Pocket") == [("A", :trapped([(2, 0), (3, 0)], none))]
   expect obstacles_of(switchback, cars, "C to Pocket").is_empty()
+
+  // With a second pocket, it takes both cars to stop it.
+  expect obstacles_of("{switchback}; Dock - A 50", cars, "A to Pocket")
+    == [("A", :blocked(Blockers { cars: [(2, 0), (3, 0)], has_train: false }))]
 }
 
 test "a car behind one that can never come out is trapped, however many others there are" {
   tracks = "{samples.station}; Lead A C 100; Tail C - 115; Pit - C 150"
   train = "on West at 0; D 41; E 42; F 43; G 44; H 45; engine 60"
   expect obstacles_of(tracks, "{train}; on Pit at 0; A 50; LONG 70", "A to train; H to Mill")
-    == [("A", :blocked(Blockers { cars: [(7, 8)], has_train: true }))]
+    == [("A", :trapped([(7, 8)], none))]
 }
 
 test "a train that can't finish where it should does its work and comes back" {
@@ -116,13 +119,14 @@ fn expect_true_obstacles(job: Job) {
       :not_joined(_, _) | :no_runaround | :too_short(_) => expect not endings.any(
         ending => ending[engine] == with_car[engine] and ending[car] == wanted[car]
       )
-      :no_room(Shortfall { track, needed }) => {
+      :no_room(Shortfall { track, needed }) | :trapped(_, some(Shortfall { track, needed })) => {
         ends_there = job.car_ids().filter(
           other => with_car[if with_car[other] is :train { engine } else { other }] == :track(track)
         )
         expect needed == ends_there.sum(other => job.shipments[other].car.length)
         expect needed > job.start.diagram.tracks[track].length
       }
+      :trapped(cars, none) => expect not cars.is_empty()
       :blocked(blockers) => expect not blockers.is_empty()
       :gave_up(_) => panic("a job this small is searched in full")
     }
@@ -207,6 +211,8 @@ test "the drawn jobs meet every kind of obstacle" {
   expect found.count(each => each is :no_runaround) >= 5
   expect found.count(each => each is :too_short([_])) >= 5
   expect found.count(each => each is :too_short([_, _, ..])) >= 5
+  expect found.count(each => each is :trapped(_, none)) >= 5
+  expect found.count(each => each is :trapped(_, some(_))) >= 5
   expect found.count(each => each is :no_room(_)) >= 5
   expect found.count(each => each is :blocked(_)) >= 5
   expect found.count(each => each is :gave_up(_)) >= 5
@@ -220,6 +226,6 @@ test "more effort is never advised where one other car is enough to stop a deliv
     found.append(inspect(samples.tangle(edit rng, 5), 3))
   }
 
-  expect found.count(each => each is :blocked(_)) >= 5
+  expect found.count(each => each is :trapped(_, _)) >= 5
   expect found.count(each => each is :gave_up(_)) >= 5
 }

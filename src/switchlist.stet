@@ -163,13 +163,26 @@ fn explanation(job: Job, obstacle: Obstacle) -> Text {
     :too_short(shortfalls) => listed(shortfalls.map(each => {
       "{tracks[each.track].name} is too short ({tracks[each.track].length} ft, needs {each.needed} ft)"
     }))
-    :no_room(Shortfall { track, needed }) => "{tracks[track].name} has no room ({tracks[track].length} ft, needs {needed} ft with the other cars that end there)"
-    :blocked(blockers) => "no order of moves gets it past {blocker_names(job, blockers)}"
+    :trapped(cars, no_room) => {
+      also = if no_room is some(shortfall) { ", and {lack_of_room(job, shortfall)}" } else { "" }
+      no_way_past(job, Blockers { cars, has_train: false }) + also
+    }
+    :no_room(shortfall) => lack_of_room(job, shortfall)
+    :blocked(blockers) => no_way_past(job, blockers)
     :gave_up(blockers) => {
       past = if blockers.is_empty() { "" } else { " past {blocker_names(job, blockers)}" }
       "the search gave up before it found a way{past} (try a larger --effort)"
     }
   }
+}
+
+fn lack_of_room(job: Job, shortfall: Shortfall) -> Text {
+  track = job.start.diagram.tracks[shortfall.track]
+  "{track.name} has no room ({track.length} ft, needs {shortfall.needed} ft with the other cars that end there)"
+}
+
+fn no_way_past(job: Job, blockers: Blockers) -> Text {
+  "no order of moves gets it past {blocker_names(job, blockers)}"
 }
 
 fn blocker_names(job: Job, blockers: Blockers) -> Text {

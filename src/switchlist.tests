@@ -30,6 +30,12 @@ test "each obstacle has its words" {
     "on Tail at 0; engine 50; on Mill at 0; A 50; B 50; C 50",
     "A to train",
   ) == "A to the train stays on Mill: no order of moves gets it past B C on Mill."
+  expect reported(
+    "Mill - A 100; Pocket - A 50; Dock - A 50; Tail A - 100",
+    "on Tail at 0; C 50; engine 50; on Mill at 0; A 50; B 50",
+    "A to Dock",
+  )
+    == "A to Dock stays on Mill: no order of moves gets it past B on Mill and the other cars in the train."
   expect reported(samples.station, "{one_car}; on Dock at 0; HOP 50", "BOX to Dock", budget: 3)
     == "BOX to Dock stays in the train: the search gave up before it found a way past HOP on Dock (try a larger --effort)."
 }

@@ -56,5 +56,15 @@ done
 code=0
 "$PROGRAM" tracks cars waybills > out || code=$?
 test "$code" = 1
-test "$(grep -c '^  DEEP.*: no order of moves gets it past LONG' out)" -eq 5
+test "$(grep -c '^  DEEP.*: no order of moves gets it past LONG[0-9]* on Pit[0-9]*\.$' out)" -eq 5
 test "$(grep -c ' stays ' out)" -eq 5
+
+# A car in the train can be left anywhere on the line, so it takes far more steps to show that it
+# can't get past one of those long cars.
+sed 's/^Pit20 -/Pit20 Z/' tracks > deeper
+echo "Dock - Z 55" >> deeper
+echo "IN-Facing20 to Dock" > waybills
+code=0
+"$PROGRAM" deeper cars waybills > out || code=$?
+test "$code" = 1
+grep -q ': no order of moves gets it past LONG20 on Pit20\.$' out
