@@ -1,15 +1,7 @@
 # Notes
 
 ## Open questions about the spec
-- Where does a collected car go? A waybill may name a track, or `train` for a car that leaves with
-  the engine.
-- Where does the engine end up? The spec doesn't say, but without a rule it could pull a car into a
-  dead end and be trapped behind it. It finishes on the track where it began, unless it has a
-  waybill of its own.
-- May a car with no waybill be moved? Yes, to get at another, and it's then put back on its track.
-- When not everything can be done, what matters most? The planner adds deliveries for as long as it
-  finds any, and never trades one for another. Another choice might deliver more cars, or get the
-  engine to its finish.
+None.
 
 ## Rules that must always hold
 1. A car moves only while it's coupled to the engine.
@@ -25,6 +17,11 @@
 8. Every obstacle is true, and a car that's named as trapping another is enough by itself to stop it.
 
 ## Other rules
+- A waybill may name a track, or `train` for a collected car that leaves with the engine.
+- The engine finishes on the track where it began, unless it has a waybill of its own.
+- A car with no waybill may be moved, to get at another, and is then put back on its track.
+- The planner adds deliveries for as long as it finds any, and needn't trade one for another.
+  Another choice might deliver more cars, or get the engine to its finish.
 - Cars are never left across a switch, even for a moment. The train itself may reach across any
   number of them while it works, but it starts and finishes in the clear on one track.
 - Nothing can be turned, so a diagram can't have a wye or a reversing loop, and one in which going
@@ -46,6 +43,8 @@
   that's on that route.
 - A car is said to trap another only once every move of the two has been tried. That stops at five
   million steps, whatever the effort, so on a line of hundreds of tracks a trap could go unnamed.
-- Any car may be shoved for any distance or used to reach another, and the engine may finish in the
+- A town whose runaround and tail are shorter than the train is still worked in full. If the cars
+  picked up on the way would make that too hard, the train goes there first, past other work.
+ for any distance or used to reach another, and the engine may finish in the
   middle of its train.
 - The same input always gives the same switchlist.

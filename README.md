@@ -100,8 +100,9 @@ makes the delivery and leaves that car and the engine where the list does. The e
 can be trapped too. The first three obstacles come before any other, and alone.
 
 The search favors few moves and little running, but doesn't promise the fewest. An ordinary day's
-work takes a second or so, and a line with 50 stations and 200 waybills about five. Sorting dozens
-of cars over a short lead can take a minute or more, and so can a job in which the search gives up.
+work takes a second or so, and a line with 50 stations and 200 waybills about five. A day with a town
+whose runaround and tail are shorter than the train takes a few. Sorting dozens of cars over a short
+lead can take a minute or more, and so can a job in which the search gives up.
 
 ## What's proved, and what isn't
 A referee (src/railroad.stet) keeps every car's position to the foot. It's **proved** that, whatever
@@ -135,7 +136,8 @@ that was read. It's also proved that, once it has been given its three files, th
   separate model carries out printed lists a foot at a time.
 - That a plan is found. Small jobs are compared with every way that they could end, and no set of
   their reported cars may be one that could have been delivered as well. Longer lines, with spurs up
-  to four cars deep and trains that run through or come back, have to be delivered in full.
+  to four cars deep and trains that run through or come back, have to be delivered in full. So do
+  lines whose last town has a 400 ft runaround and a 200 ft tail.
 - That an obstacle is true, and is the right one. On small jobs, the model confirms that a track
   which is too short would do at the length given and not at a foot less, that longer tracks wouldn't
   make up for a missing runaround, that a trapped car's line names just the cars that trap it, and
