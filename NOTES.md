@@ -15,6 +15,8 @@ None.
    train if it began there.
 7. No line is silently ignored because a name in it begins with `#` and a digit.
 8. Every obstacle is true, and a car that's named as trapping another is enough by itself to stop it.
+9. No list crosses a road track with a car ahead of the engine, or while cars stand on another road
+   track.
 
 ## Other rules
 - A waybill may name a track, or `train` for a collected car that leaves with the engine.
@@ -45,6 +47,6 @@ None.
   million steps, whatever the effort, so on a line of hundreds of tracks a trap could go unnamed.
 - A town whose runaround and tail are shorter than the train is still worked in full. If the cars
   picked up on the way would make that too hard, the train goes there first, past other work.
- for any distance or used to reach another, and the engine may finish in the
-  middle of its train.
+- Any car may be shoved for any distance or used to reach another, subject to the road rules, and
+  the engine may finish in the middle of its train.
 - The same input always gives the same switchlist.
