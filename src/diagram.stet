@@ -13,7 +13,8 @@ pub fn Direction.opposite(self) -> Direction {
 pub type TrackId = Size
 
 // `west` and `east` name the switches at its ends. `length` is what's clear of those switches.
-pub data Track { name: Text, west: Text?, east: Text?, length: Length }
+// A road track is open line between towns, where the road rules apply.
+pub data Track { name: Text, west: Text?, east: Text?, length: Length, is_road: Bool = false }
 
 pub fn Track.switch_at(self, end: Direction) -> Str? {
   if end is :west { @west } else { @east }
@@ -38,7 +39,7 @@ pub fn Diagram.tracks_beyond(self, from: TrackId, direction: Direction) -> List<
 
 pub fn Diagram.find(self, name: Str) -> TrackId? { @tracks.find_where(track => track.name == name) }
 
-// Reads a line such as "Siding A B 400" for each track.
+// Reads a line such as "Siding A B 400" or "Line B C 9000 road" for each track.
 pub fn parse(text: Str) -> Diagram {
   rows = lines.split(text)
   var diagram = Diagram { tracks: [] }
@@ -60,7 +61,7 @@ pub fn parse(text: Str) -> Diagram {
 }
 
 fn parse_track(line: Line) -> Track {
-  [name, west, east, length] = line.words else fail line.mistake(
+  [name, west, east, length, ..] = line.words else fail line.mistake(
     "expected a track's name, its west switch, its east switch and its length"
   )
 
@@ -68,7 +69,26 @@ fn parse_track(line: Line) -> Track {
     fail line.mistake("a track can't be named train, which waybills use")
   }
 
-  Track { name, west: parse_end(west), east: parse_end(east), length: line.length(length) }
+  is_road = match line.words[4..] {
+    [] => false
+    ["road"] => true
+    ["road", word, ..] => fail line.mistake("expected nothing after `road`, but found {word}")
+    [word, ..] => fail line.mistake("expected `road` or nothing after the length, but found {word}")
+  }
+
+  track = Track {
+    name,
+    west: parse_end(west),
+    east: parse_end(east),
+    length: line.length(length),
+    is_road,
+  }
+
+  if is_road and (track.west is none or track.east is none) {
+    fail line.mistake("a road track can't have a dead end")
+  }
+
+  track
 }
 
 fn parse_end(word: Str) -> Text? {

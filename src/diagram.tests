@@ -37,3 +37,8 @@ expect parse("Up A B 9\nDown B A 9") fails Mistake {
 }
 
 expect parse("Ring A A 9") fails Mistake { line: 1, .. }
+
+test "a fifth word marks a road track" {
+  diagram = parse("road - A 9\nLine A B 9 road # to town\nEast B - 9 # road")
+  expect diagram.tracks.map(track => track.is_road) == [false, true, false]
+}

@@ -89,5 +89,10 @@ pub fn parse(text: Str, start: Railroad) -> Job {
 
 fn parse_place(line: Line, word: Str, diagram: Diagram) -> Place {
   if word == "train" { return :train }
-  :track(diagram.find(word) else fail line.mistake("there's no track named {word}"))
+  track = diagram.find(word) else fail line.mistake("there's no track named {word}")
+  if diagram.tracks[track].is_road {
+    fail line.mistake("{word} is a road track, so nothing can be sent to it")
+  }
+
+  :track(track)
 }

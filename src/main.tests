@@ -154,3 +154,35 @@ test "every car that traps another is named, and a harmless one isn't" with scen
     ]),
   )
 }
+
+const branch =
+  "Yard - A 500; Line A B 9000 road; Main B C 300; East C - 500; Dock B - 100; Mill - C 100"
+
+const eastbound = "on Yard at 0; BOX7 50; engine 60"
+
+test "a wrong road mark is refused" with scenarios {
+  (right, wrong, message) = each(
+    ("road", "raod", "2: expected `road` or nothing after the length, but found raod"),
+    ("road", "road 2", "2: expected nothing after `road`, but found 2"),
+    ("East C - 500", "East C - 500 road", "4: a road track can't have a dead end"),
+    ("Yard - A 500", "Yard - A 500 road", "1: a road track can't have a dead end"),
+  )
+  expect_result(
+    branch.replace(right, wrong),
+    eastbound,
+    "BOX7 to Mill",
+    refused("tracks:{message}"),
+  )
+}
+
+test "nothing begins or ends on a road track" with scenarios {
+  no_cut = "Line is a road track, so no cut can begin on it"
+  no_waybill = "Line is a road track, so nothing can be sent to it"
+  (cars, waybills, message) = each(
+    ("{eastbound}; on Line at 4000; HOP4 45", "BOX7 to Mill", "cars:4: {no_cut}"),
+    ("on Line at 0; engine 60", "", "cars:1: {no_cut}"),
+    ("{eastbound}", "BOX7 to Mill; engine to Line", "waybills:2: {no_waybill}"),
+    ("{eastbound}", "BOX7 to Line", "waybills:1: {no_waybill}"),
+  )
+  expect_result(branch, cars, waybills, refused(message))
+}

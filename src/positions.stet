@@ -31,6 +31,10 @@ fn parse_entries(text: Str, diagram: Diagram) -> List<Entry> {
     match line.words {
       ["on", name, "at", feet] => {
         track = diagram.find(name) else fail line.mistake("there's no track named {name}")
+        if diagram.tracks[track].is_road {
+          fail line.mistake("{name} is a road track, so no cut can begin on it")
+        }
+
         entries.push(Entry { heading: line, track, at: line.feet(feet) })
       }
       [name, length] if name != "on" => {
