@@ -12,7 +12,16 @@ pub fn follow(job: Job, switchlist: Str) -> List<Place> {
       [_, "Run", "light", way, ..] | [_, "Pull" | "Shove", way, ..] => {
         was_east = way == "east"
         expect (words[1] == "Shove") == (world.end_car(was_east) != 0)
+        before = world.end(was_east)
         run(edit world, job, was_east, words)
+
+        // It runs out on a road track only until it's clear of the switch, or up to some cars.
+        front = world.end(was_east)
+        if front != before
+            and world.is_in_the_clear()
+            and job.start.diagram.tracks[front.track].is_road {
+          expect rear_feet_in(world, job, was_east) == 0 or words.has("up")
+        }
       }
       [_, "Couple", ours, "to", ..] => {
         expect world.end_car(was_east) == number_of(job, ours)
@@ -67,14 +76,19 @@ fn run(edit world: World, job: Job, is_east: Bool, words: [Text]) {
     next = ahead else panic("the train ran off the track")
     expect world.car_on(job, next) is none
     if route.first() == next.track { route.remove(0) }
-    world.roll(is_east, next)
+    expect world.may_reach(job, is_east, next)
+    world.roll(job, is_east, next)
   }
 }
 
-fn has_arrived(world: World, job: Job, is_east: Bool, words: [Text]) -> Bool {
+fn rear_feet_in(world: World, job: Job, is_east: Bool) -> Int {
   rear = world.end(not is_east)
-  track = job.start.diagram.tracks[rear.track]
-  feet_in = if is_east { rear.foot } else { track.length - 1 - rear.foot }
+  if is_east { rear.foot } else { job.start.diagram.tracks[rear.track].length - 1 - rear.foot }
+}
+
+fn has_arrived(world: World, job: Job, is_east: Bool, words: [Text]) -> Bool {
+  track = job.start.diagram.tracks[world.end(not is_east).track]
+  feet_in = rear_feet_in(world, job, is_east)
   match words {
     ["until", "clear", "of", "switch", name] =>
       feet_in == 0 and (if is_east { track.west } else { track.east }) == name
@@ -92,7 +106,8 @@ fn has_arrived(world: World, job: Job, is_east: Bool, words: [Text]) -> Bool {
 fn couple(edit world: World, job: Job, is_east: Bool, names: [Text]) {
   for name in if is_east { copy names } else { names.reversed() } {
     car = number_of(job, name)
-    expect world.cells_beyond(job, is_east).any(cell => world.car_on(job, cell) == car)
+    cell = world.cells_beyond(job, is_east).first_where(cell => world.car_on(job, cell) == car)
+    expect cell is some(touching) and world.may_reach(job, is_east, touching)
     world.couple(job, is_east, car)
   }
 }

@@ -55,13 +55,13 @@ fn Complaint.feet_ending_on(self, track: Int) -> Int {
 
 // Whether the car could be delivered with no other cars about, on tracks of these lengths.
 fn Complaint.works_alone(self, lengths: [Int], closed: [Int] = []) -> Bool {
-  alone = samples.altered(@job, lengths, @places, car => car == @car)
+  alone = samples.altered(@job, lengths, [], @places, car => car == @car)
   model.all_endings(alone, closed).has(model.wanted_places(alone))
 }
 
 // Whether the car could be delivered with just one other car about.
 fn Complaint.works_beside(self, other: Int) -> Bool {
-  pair = samples.altered(@job, @lengths(), @places, car => car == @car or car == other)
+  pair = samples.altered(@job, @lengths(), [], @places, car => car == @car or car == other)
   model.all_endings(pair).has(model.wanted_places(pair))
 }
 
@@ -98,7 +98,7 @@ fn Complaint.expect_traps_named(self, line: Str) {
 // The tracks that the engine could get to, if they were all empty.
 fn Complaint.tracks_in_reach(self) -> List<Int> {
   length = @job.shipments[engine].car.length
-  light = samples.altered(@job, @lengths().map(feet => max(feet, length)), @places, _ => false)
+  light = samples.altered(@job, @lengths().map(feet => max(feet, length)), [], @places, _ => false)
   model.all_endings(light)
     .filter_map(ending => if ending[0] is :track(track) { track } else { none })
 }

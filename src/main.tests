@@ -186,3 +186,15 @@ test "nothing begins or ends on a road track" with scenarios {
   )
   expect_result(branch, cars, waybills, refused(message))
 }
+
+test "a train is pulled across a road track" with scenarios {
+  stdout = """
+    Start on Yard at 0 ft. Train, west to east: BOX7 engine
+
+    1. Pull east through Line and Main onto East, until clear of switch C.
+
+    Finish on East at 0 ft. Train, west to east: BOX7 engine
+
+    """
+  expect_result(branch, eastbound, "engine to East", CommandResult { stdout })
+}

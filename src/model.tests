@@ -5,7 +5,13 @@ import ./job { Job, Place }
 pub data Cell { track: Int, foot: Int }
 
 // `cells` and `train` run from west to east. `standing` has the west cell of each standing car.
-pub data World { cells: List<Cell>, train: List<Int>, standing: List<Cell?> }
+pub data World {
+  cells: List<Cell>,
+  train: List<Int>,
+  standing: List<Cell?>,
+  // The tracks under the train's west and east ends when it was last over a switch.
+  last_over: (Int, Int)? = none,
+}
 
 pub fn number_of(job: Job, name: Str) -> Int {
   job.shipments.find_where(each => each.car.name == name) else panic("no car is named {name}")
@@ -74,14 +80,32 @@ pub fn World.car_on(self, job: Job, cell: Cell) -> Int? {
   none
 }
 
-pub fn World.roll(edit self, is_east: Bool, onto: Cell) {
-  if is_east {
-    @cells.push(onto)
-    @cells.remove(0)
-  } else {
-    @cells.insert(0, onto)
-    @cells.pop()
+// Whether the road rules let one end of the train onto this cell, by rolling or by coupling.
+pub fn World.may_reach(self, job: Job, is_east: Bool, cell: Cell) -> Bool {
+  tracks = job.start.diagram.tracks
+  road = @end(is_east).track
+  if cell.track == road or not tracks[road].is_road { return true }
+  (west, east) = @last_over else panic("a train gets onto a road track over a switch")
+  was_over_other_end = (if is_east { west } else { east }) != road
+  has_cars_out =
+    @standing.any(car => car is some(at) and at.track != road and tracks[at.track].is_road)
+  not was_over_other_end or (@end_car(is_east) == 0 and not has_cars_out)
+}
+
+// It forgets the last switch where that doesn't matter, so that there are fewer worlds to try.
+fn World.note_switches(edit self, job: Job) {
+  if not @is_in_the_clear() {
+    @last_over = (@end(false).track, @end(true).track)
+  } else if not job.start.diagram.tracks[@cells[0].track].is_road {
+    @last_over = none
   }
+}
+
+pub fn World.roll(edit self, job: Job, is_east: Bool, onto: Cell) {
+  @cells.insert(if is_east { @cells.size } else { 0 }, onto)
+  @note_switches(job)
+  @cells.remove(if is_east { 0 } else { @cells.size - 1 })
+  @note_switches(job)
 }
 
 pub fn World.couple(edit self, job: Job, is_east: Bool, car: Int) {
@@ -89,6 +113,7 @@ pub fn World.couple(edit self, job: Job, is_east: Bool, car: Int) {
   cells = List.filled_by(feet(job, car), foot => Cell { ..west, foot: west.foot + foot })
   @cells = if is_east { @cells + cells } else { cells + @cells }
   @train.insert(if is_east { @train.size } else { 0 }, car)
+  @note_switches(job)
 }
 
 // Leaves the end car standing. It returns false if that's the engine, or is across a switch.
@@ -100,6 +125,7 @@ pub fn World.uncouple(edit self, job: Job, is_east: Bool) -> Bool {
   @standing[car] = @cells[first]
   @cells.remove_range(first, end)
   @train.retain(each => each != car)
+  @note_switches(job)
   true
 }
 
@@ -129,11 +155,11 @@ pub fn all_endings(job: Job, closed: [Int] = []) -> Set<List<Place>> {
       var shorter = copy world
       if shorter.uncouple(job, is_east) { waiting.push(shorter) }
       for cell in world.cells_beyond(job, is_east) {
-        if closed.has(cell.track) { continue }
+        if closed.has(cell.track) or not world.may_reach(job, is_east, cell) { continue }
         var next = copy world
         match world.car_on(job, cell) {
           some(car) => next.couple(job, is_east, car)
-          none => next.roll(is_east, cell)
+          none => next.roll(job, is_east, cell)
         }
 
         waiting.push(next)

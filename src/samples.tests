@@ -58,6 +58,25 @@ pub fn tangle(edit rng: Rng, most_cars: Int) -> Job {
   read(tracks, cars, waybills)
 }
 
+// A tangle with some road tracks, each of which holds all the cars.
+pub fn road_tangle(edit rng: Rng, most_cars: Int) -> Job {
+  loop {
+    job = tangle(edit rng, most_cars)
+    tracks = job.start.diagram.tracks
+    places = model.wanted_places(job)
+    used = places + model.World.new(job).places()
+    var lengths = tracks.map(track => Int(track.length)), roads = List<Int>()
+    for id, track in tracks {
+      if track.west is none or track.east is none or used.has(:track(id)) { continue }
+      if rng.chance(0.3) { continue }
+      roads.push(id)
+      lengths[id] = job.shipments.sum(each => each.car.length)
+    }
+
+    if not roads.is_empty() { return altered(job, lengths, roads, places, _ => true) }
+  }
+}
+
 // A branch line with room for every delivery. Each station has two spurs that face either way, and
 // most have a runaround. Each spur has a car to be collected, and gets one from the train.
 pub fn branch_line(edit rng: Rng, stations: Int) -> Job {
@@ -78,12 +97,19 @@ pub fn branch_line(edit rng: Rng, stations: Int) -> Job {
 }
 
 // The same job on tracks of these lengths, with only the engine and the cars that it `keeps`. Each
-// of those is billed to its place in `places`.
-pub fn altered(job: Job, lengths: [Int], places: [Place], keeps: fn(Int) -> Bool) -> Job {
+// of those is billed to its place in `places`. Just the `roads` are marked.
+pub fn altered(
+  job: Job,
+  lengths: [Int],
+  roads: [Int],
+  places: [Place],
+  keeps: fn(Int) -> Bool,
+) -> Job {
   layout = job.start.diagram
   var tracks = ""
   for id, track in layout.tracks {
-    tracks += "{track.name} {track.west else "-"} {track.east else "-"} {lengths[id]};"
+    mark = if roads.has(id) { "road" } else { "" }
+    tracks += "{track.name} {track.west else "-"} {track.east else "-"} {lengths[id]} {mark};"
   }
 
   var cars = "", waybills = ""

@@ -62,7 +62,7 @@ pub fn Searcher.find(self, start: Progress, goal: Goal, style: Style = :exhausti
   var variety = if style.seeks_variety { Variety.new(start.sketch, goal) } else { none }
   var visit = Visit { sketch: start.sketch, effort: start.effort, came_by: none }
   loop {
-    key = key_of(visit.sketch, twins)
+    key = key_of(@layout, visit.sketch, twins)
     if not seen.has(key) {
       seen.add(key)
       if goal.is_met(visit.sketch) { return :found(retrace(start, visits, visit)) }
@@ -119,8 +119,9 @@ fn twins_of(layout: Layout, goal: Goal) -> List<u32> {
 }
 
 // Sketches have the same key if the same things can be done from them.
-fn key_of(sketch: Sketch, twins: [u32]) -> List<u32> {
-  var key: List<u32> = [u32(Int(sketch.heading)), u32(sketch.path.size), u32(sketch.string.size)]
+fn key_of(layout: Layout, sketch: Sketch, twins: [u32]) -> List<u32> {
+  course = 2 * Int(sketch.is_crossing(layout)) + Int(sketch.heading)
+  var key: List<u32> = [u32(course), u32(sketch.path.size), u32(sketch.string.size)]
   for track in sketch.path { key.push(u32(track)) }
   for car in sketch.string { key.push(twins[car]) }
   for spot in sketch.standing { key.extend([u32(spot.track), twins[spot.car]]) }

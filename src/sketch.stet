@@ -12,6 +12,7 @@ pub data Layout {
   car_lengths: List<Int>,
   west_of: List<List<TrackId>>,
   east_of: List<List<TrackId>>,
+  is_road: List<Bool>,
 }
 
 pub fn Layout.new(job: Job) -> Layout {
@@ -21,6 +22,7 @@ pub fn Layout.new(job: Job) -> Layout {
     car_lengths: job.shipments.map(each => Int(each.car.length)),
     west_of: List.filled_by(diagram.tracks.size, track => diagram.tracks_beyond(track, :west)),
     east_of: List.filled_by(diagram.tracks.size, track => diagram.tracks_beyond(track, :east)),
+    is_road: diagram.tracks.map(track => track.is_road),
   }
 }
 
@@ -57,10 +59,10 @@ pub data Sketch {
   heading: Direction,
   path: List<TrackId>,  // The tracks under the string, from rear to front.
   string: List<CarId>,  // The train and all the cars on its front track, from rear to front.
-  // The other cars, by track and then from west to east. None is on the path.
   // The train is really at the end that it's heading for, having come in by it and reversed. This
-  // only affects how far it runs.
+  // affects how far it runs, and whether it crosses a road track by leaving it.
   is_at_exit: Bool = false,
+  // The other cars, by track and then from west to east. None is on the path.
   standing: List<Spot>,
 }
 
@@ -105,7 +107,18 @@ pub fn Sketch.side_of(self, index: Size) -> Direction {
   if index < @engine_index() { @heading.opposite() } else { @heading }
 }
 
+// Whether going on to another track would take the train across a road track.
+pub fn Sketch.is_crossing(self, layout: Layout) -> Bool {
+  layout.is_road[@front_track()] and not @is_at_exit
+}
+
+// The road rules. Any cars on the track that's being crossed are in the string.
+fn Sketch.may_cross(self, layout: Layout) -> Bool {
+  @string.last() == engine and not @standing.any(spot => layout.is_road[spot.track])
+}
+
 pub fn Sketch.motions(self, layout: Layout) -> List<Motion> {
+  if @is_crossing(layout) and not @may_cross(layout) { return [:reverse] }
   [Motion.reverse] + layout.beyond(@front_track(), @heading).map(track => Motion.enter(track))
 }
 

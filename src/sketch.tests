@@ -48,3 +48,32 @@ test "cars are dropped only once the rest of the train is clear of them" {
   expect drops_with(:enter(dock), sketch, layout)
     == [Drop { track: west, count: 2 }, Drop { track: west, count: 3 }]
 }
+
+const two_roads = "Yard - A 500; Line1 A B 900 road; Main B C 200; Line2 C D 900 road; East D - 500"
+
+// Whether the train can go on to another track after these steps.
+fn can_go_on(cars: Str, steps: [Step]) -> Bool {
+  job = samples.read(two_roads, cars)
+  layout = Layout.new(job)
+  var sketch = Sketch.new(job)
+  for step in steps {
+    expect sketch.steps(layout).has(step)
+    sketch.apply(layout, step)
+  }
+
+  sketch.motions(layout) != [:reverse]
+}
+
+fn enter(track: TrackId, drop: Drop? = none) -> Step { Step { motion: :enter(track), drop } }
+
+test "a train crosses a road track only with the engine leading, but can always come back" {
+  expect can_go_on("on Yard at 0; A 50; engine 50", [enter(1)])
+  expect not can_go_on("on Yard at 0; engine 50; A 50", [enter(1)])
+  expect can_go_on("on Yard at 0; A 50; engine 50", [enter(1), Step { motion: :reverse }])
+}
+
+test "cars that are left on one road track keep the train from crossing another" {
+  cars = "on Yard at 0; A 50; engine 50"
+  expect can_go_on(cars, [enter(1), enter(2), enter(3, Drop { track: 2, count: 1 })])
+  expect not can_go_on(cars, [enter(1), enter(2, Drop { track: 1, count: 1 }), enter(3)])
+}

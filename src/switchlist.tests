@@ -69,6 +69,12 @@ test "a crew can follow any switchlist to the letter" (seed: u32) {
   _ = conductor.follow(job, write(job, planner.plan(job, 2000)).text())
 }
 
+test "every switchlist keeps the road rules" (seed: u32) {
+  var rng = random.new(seed)
+  job = samples.road_tangle(edit rng, 7)
+  _ = conductor.follow(job, write(job, planner.plan(job, 2000)).text())
+}
+
 test "a crew can follow the switchlist for a long line, and it delivers every car" {
   var rng = random.new(each(1, 2))
   job = samples.branch_line(edit rng, 4)
