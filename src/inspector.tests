@@ -6,7 +6,8 @@ import ./obstacles { Blockers, Obstacle, Shortfall }
 import ./samples
 
 // `places` is the ending that the obstacle rules out: the plan's own, with this car delivered too.
-data Complaint { job: Job, car: Int, places: List<Place> }
+// `roads` has the tracks that count as marked.
+data Complaint { job: Job, car: Int, places: List<Place>, roads: List<Int> }
 
 // `ending` is where the plan leaves everything, and `line` is the car's line in the report. The
 // model only has to move the engine and one car, or two, so this is quick however many cars the job
@@ -14,12 +15,16 @@ data Complaint { job: Job, car: Int, places: List<Place> }
 pub fn expect_right_obstacle(job: Job, ending: [Place], car: Int, obstacle: Obstacle, line: Str) {
   var places = copy ending
   places[car] = model.wanted_places(job)[car]
-  complaint = Complaint { job, car, places }
+  tracks = job.start.diagram.tracks
+  roads = List.filled_by(tracks.size, track => track).filter(track => tracks[track].is_road)
+  complaint = Complaint { job, car, places, roads }
+  unmarked = Complaint { ..complaint, roads: [] }
   if complaint.works_alone(complaint.lengths()) { complaint.expect_traps_named(line) }
   match obstacle {
-    :not_joined(from, to) => complaint.expect_not_joined(from, to)
-    :no_runaround => complaint.expect_no_runaround()
-    :too_short(shortfalls) => complaint.expect_too_short(shortfalls)
+    :not_joined(from, to) => unmarked.expect_not_joined(from, to)
+    :no_runaround => unmarked.expect_no_runaround()
+    :too_short(shortfalls) => unmarked.expect_too_short(shortfalls)
+    :road_rules(blamed) => complaint.expect_road_rules(blamed)
     :trapped(cars, no_room) => {
       expect complaint.works_alone(complaint.lengths())
       expect not cars.is_empty() and cars.map(((other, _)) => other) == complaint.traps()
@@ -55,13 +60,13 @@ fn Complaint.feet_ending_on(self, track: Int) -> Int {
 
 // Whether the car could be delivered with no other cars about, on tracks of these lengths.
 fn Complaint.works_alone(self, lengths: [Int], closed: [Int] = []) -> Bool {
-  alone = samples.altered(@job, lengths, [], @places, car => car == @car)
+  alone = samples.altered(@job, lengths, @roads, @places, car => car == @car)
   model.all_endings(alone, closed).has(model.wanted_places(alone))
 }
 
 // Whether the car could be delivered with just one other car about.
 fn Complaint.works_beside(self, other: Int) -> Bool {
-  pair = samples.altered(@job, @lengths(), [], @places, car => car == @car or car == other)
+  pair = samples.altered(@job, @lengths(), @roads, @places, car => car == @car or car == other)
   model.all_endings(pair).has(model.wanted_places(pair))
 }
 
@@ -142,6 +147,17 @@ fn Complaint.expect_too_short(self, shortfalls: [Shortfall]) {
     var shorter = copy lengths
     shorter[each.track] -= 1
     expect not @works_alone(shorter)
+  }
+}
+
+// It works with the marks taken off these tracks, and not if any one of them is left on.
+fn Complaint.expect_road_rules(self, blamed: [Size]) {
+  expect not blamed.is_empty() and blamed.is_sorted()
+  others = @roads.filter(road => not blamed.has(road))
+  expect others.size + blamed.size == @roads.size
+  expect Complaint { ..self, roads: others }.works_alone(@lengths())
+  for road in blamed {
+    expect not Complaint { ..self, roads: others + [Int(road)] }.works_alone(@lengths())
   }
 }
 

@@ -125,7 +125,10 @@ test "other comments, and names with # inside them, are read as they're written"
 
 // The result when a light engine on Tail can do nothing, with these lines in its report.
 fn stuck_on_tail(report: [Text]) -> CommandResult {
-  train = "on Tail at 0 ft. Train, west to east: engine"
+  stuck("on Tail at 0 ft. Train, west to east: engine", report)
+}
+
+fn stuck(train: Str, report: [Text]) -> CommandResult {
   work = "Start {train}\n\nNo moves.\n\nFinish {train}\n"
   CommandResult { exit_code: 1, stdout: "{work}\nNot delivered:\n  {report.join("\n  ")}\n" }
 }
@@ -197,4 +200,32 @@ test "a train is pulled across a road track" with scenarios {
 
     """
   expect_result(branch, eastbound, "engine to East", CommandResult { stdout })
+}
+
+// The result when the train stays in the yard, with these lines in its report.
+fn stuck_in_yard(consist: Str, report: [Text]) -> CommandResult {
+  stuck("on Yard at 0 ft. Train, west to east: {consist}", report)
+}
+
+test "a car that would have to be shoved across a road track is reported" with scenarios {
+  expect_result(
+    branch,
+    "on Yard at 0; engine 60; BOX7 50",
+    "BOX7 to Dock",
+    stuck_in_yard("engine BOX7", [
+      "BOX7 to Dock stays in the train: road rules on Line prevent it.",
+    ]),
+  )
+}
+
+test "a missing runaround comes first, and only the roads to blame are named" with scenarios {
+  expect_result(
+    "Yard - A 500; Line1 A B 9000 road; Halt B C 300; Line2 C D 7000 road; Main D E 300; Mill - E 100; Line3 E F 8000 road; East F - 500; Dock D - 100",
+    "{eastbound}; on Mill at 0; HOP4 45",
+    "BOX7 to Dock; HOP4 to train",
+    stuck_in_yard("BOX7 engine", [
+      "BOX7 to Dock stays in the train: the engine has to get to the car's other end, and there's no runaround.",
+      "HOP4 to the train stays on Mill: road rules on Line1 and Line2 prevent it.",
+    ]),
+  )
 }

@@ -17,6 +17,7 @@ pub type Obstacle =
   | not_joined(from: TrackId, to: TrackId)
   | no_runaround
   | too_short(List<Shortfall>)
+  | road_rules(List<TrackId>)  // It could be done if none of these were marked.
   | trapped(cars: List<(CarId, TrackId)>, no_room: Shortfall?)  // Any one of them would stop it.
   | no_room(Shortfall)  // What it needs includes the other cars that end up there.
   | blocked(Blockers)  // No order of moves would do.
@@ -25,7 +26,7 @@ pub type Obstacle =
 // Whether it still holds, just as it is, after other cars have been delivered.
 pub fn Obstacle.is_final(self) -> Bool {
   match self {
-    :not_joined(_, _) | :no_runaround | :too_short(_) => true
+    :not_joined(_, _) | :no_runaround | :too_short(_) | :road_rules(_) => true
     :trapped(_, _) | :no_room(_) | :blocked(_) | :gave_up(_) => false
   }
 }
@@ -64,7 +65,12 @@ pub fn Errand.is_impossible(self, searcher: Searcher) -> Bool {
 pub fn Errand.track_obstacle(self, searcher: Searcher) -> Obstacle? {
   if not @is_impossible(searcher) { return none }
 
-  layout = searcher.layout
+  unmarked = Searcher { ..searcher, layout: searcher.layout.unmarked() }
+  if searcher.layout.has_roads() and not @is_impossible(unmarked) {
+    return :road_rules(@roads_to_blame(searcher.layout.is_road, unmarked))
+  }
+
+  layout = unmarked.layout
   from = @start.front_track()
   is_joined = layout.joined_to(from)
   needed = @start.standing.map(spot => spot.track)
@@ -73,13 +79,29 @@ pub fn Errand.track_obstacle(self, searcher: Searcher) -> Obstacle? {
 
   // A track that holds the engine and the car together is as good as any longer one.
   ample = layout.length_of(@start.string + @start.standing.map(spot => spot.car))
-  var roomy = copy searcher
+  var roomy = copy unmarked
   for edit feet in roomy.layout.track_lengths { feet = max(feet, ample) }
   if @is_impossible(roomy) {
     :no_runaround
   } else {
     :too_short(@shortfalls(layout.track_lengths, roomy))
   }
+}
+
+// Puts back each mark that the errand can bear, and returns the tracks whose marks have to stay
+// off.
+fn Errand.roads_to_blame(self, is_road: [Bool], take unmarked: Searcher) -> List<TrackId> {
+  var blamed = List<TrackId>(), trial = unmarked
+  for track in 0..is_road.size {
+    if not is_road[track] { continue }
+    trial.layout.is_road[track] = true
+    if @is_impossible(trial) {
+      trial.layout.is_road[track] = false
+      blamed.push(track)
+    }
+  }
+
+  blamed
 }
 
 // Shrinks each track of `roomy` toward its real length, as far as the errand allows. The shortest

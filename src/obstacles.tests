@@ -48,3 +48,15 @@ test "a car on a track that the search only wandered into isn't a blocker" {
       .blockers(Searcher.new(job, job.finish, 0), job, Goal.nothing_delivered(job, 0))
     == Blockers { cars: [(2, 3), (4, 3)], has_train: false }
 }
+
+test "a track is too short or not, as if no track were marked" {
+  tracks = "West - A 500; Line A B 900 road; Dock B - 40"
+  job = samples.read(tracks, "on West at 0; engine 60; BOX 50", "BOX to Dock")
+  expect Errand.new(job, 1, 0).track_obstacle(Searcher.new(job, 0, 0))
+    == :too_short([Shortfall { track: 2, needed: 50 }])
+}
+
+test "of two road tracks side by side, only one is blamed" {
+  tracks = "West B - 500; North A B 900 road; South A B 900 road; Dock - A 100"
+  expect obstacle(tracks, "BOX to Dock") == :road_rules([2])
+}

@@ -116,7 +116,7 @@ fn expect_true_obstacles(job: Job) {
     expect not endings.has(with_car)
     match obstacle {
       // The track alone is to blame, wherever the other cars go.
-      :not_joined(_, _) | :no_runaround | :too_short(_) => expect not endings.any(
+      :not_joined(_, _) | :no_runaround | :too_short(_) | :road_rules(_) => expect not endings.any(
         ending => ending[engine] == with_car[engine] and ending[car] == wanted[car]
       )
       :no_room(Shortfall { track, needed }) | :trapped(_, some(Shortfall { track, needed })) => {

@@ -51,6 +51,11 @@ pub fn Layout.confined_to(self, tracks: Set<TrackId>) -> Layout {
   }
 }
 
+pub fn Layout.has_roads(self) -> Bool { @is_road.has(true) }
+
+// The same layout, with no track marked as a road.
+pub fn Layout.unmarked(self) -> Layout { Layout { ..self, is_road: @is_road.map(_ => false) } }
+
 pub fn Layout.length_of(self, cars: [CarId]) -> Int { cars.sum(car => @car_lengths[car]) }
 
 pub data Spot { track: TrackId, car: CarId }

@@ -163,6 +163,7 @@ fn explanation(job: Job, obstacle: Obstacle) -> Text {
     :too_short(shortfalls) => listed(shortfalls.map(each => {
       "{tracks[each.track].name} is too short ({tracks[each.track].length} ft, needs {each.needed} ft)"
     }))
+    :road_rules(roads) => "road rules on {listed(roads.map(road => tracks[road].name))} prevent it"
     :trapped(cars, no_room) => {
       also = if no_room is some(shortfall) { ", and {lack_of_room(job, shortfall)}" } else { "" }
       no_way_past(job, Blockers { cars, has_train: false }) + also
