@@ -15,7 +15,7 @@ type Hunt { searcher: Searcher, progress: Progress, steps_left: Int }
 
 type Attempt = found(Progress) | needs_one_of(List<CarId>)
 
-// Carries on from `progress`, which meets `goal`, to a goal that delivers more. `obstacles` has why
+// Carries on from `progress` to a goal that delivers more than `goal`. `obstacles` has why
 // each of the other cars can't be added alone. It spends about as much as two searches in all.
 pub fn find(
   searcher: Searcher,

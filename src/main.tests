@@ -229,3 +229,14 @@ test "a missing runaround comes first, and only the roads to blame are named" wi
     ]),
   )
 }
+
+test "an engine that can't get ahead of its train stays where it began" with scenarios {
+  expect_result(
+    branch,
+    "on Yard at 0; engine 60; BOX7 50",
+    "engine to East",
+    stuck_in_yard("engine BOX7", [
+      "engine to East: no order of moves gets it past the other cars in the train.",
+    ]),
+  )
+}

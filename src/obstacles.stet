@@ -4,7 +4,7 @@ import ./goal { Goal }
 import ./job { CarId, Job, Place, engine }
 import ./room
 import ./search { Outcome, Progress, Searcher }
-import ./sketch { Sketch }
+import ./sketch { Sketch, Spot }
 
 pub data Shortfall { track: TrackId, needed: Int }
 
@@ -171,8 +171,8 @@ pub fn Errand.blockers(self, searcher: Searcher, job: Job, end: Goal) -> Blocker
 }
 
 // Whether `other` rules out `goal` even when it's the only other car, and not for lack of room.
-// Every move can be undone, so `from` can be the start of the job or the end of any plan. Two cars
-// have many more sketches than one, but few if one is shut in, which is the case to find.
+// `from` is the start of the job, or the end of a plan that can be undone. Two cars have
+// many more sketches than one, but few if one is shut in, which is the case to find.
 fn Errand.is_trapped_by(self, searcher: Searcher, from: Sketch, goal: Goal, other: CarId) -> Bool {
   var cars: List<CarId> = [engine, other]
   cars.push_unique(@car)
@@ -191,32 +191,35 @@ pub fn Errand.sole_blocker(self, searcher: Searcher, job: Job, goal: Goal) -> Ca
   others.first_where(other => @is_trapped_by(searcher, start, goal, other))
 }
 
-// All the cars that trap this one, on any route or none. The plan ends at `end`, which meets all of
-// `goal` but this errand.
+// All the cars that trap this one, on any route or none. `from` is the start of the job, or
+// the end of a plan that can be undone and that meets all of `goal` but this errand.
 pub fn Errand.traps(
   self,
   searcher: Searcher,
   job: Job,
   goal: Goal,
-  end: Sketch,
+  from: Sketch,
 ) -> List<(CarId, TrackId)> {
-  route = Errand { ..self, start: with_only(end, [@car]) }.route(searcher, Set())
-  var traps = List<(CarId, TrackId)>(), verdicts = Map<(Int, List<CarId?>), Bool>()
+  route = Errand { ..self, start: with_only(from, [@car]) }.route(searcher, Set())
+  var traps = List<(CarId, TrackId)>(), verdicts = Map<(Int, List<CarId?>, List<Spot>), Bool>()
   for other, shipment in job.shipments {
     if other == @car { continue }
     place = goal.places[other]
     some(:track(track)) =
       [shipment.origin, place].first_where(each => each is not :train) else continue
     is_trap = match place {
-      // A car that's left off the route lets the errand be run after the rest of the plan.
-      :track(last) => route?.has(last) != false and @is_trapped_by(searcher, end, goal, other)
-      // A long train has many cars that are alike in their length and their order in this pair.
+      // A car that's already in its place, off the route, lets the errand be run from there.
+      :track(last) => {
+        is_aside = route?.has(last) == false and from.standing.has(Spot { track: last, car: other })
+        not is_aside and @is_trapped_by(searcher, from, goal, other)
+      }
+      // A long train has many cars that are alike in their length and their place in this pair.
       :train => {
-        order: List<CarId?> =
-          with_only(end, [@car, other]).string.map(car => if car == other { none } else { car })
+        pair = with_only(from, [@car, other])
+        order: List<CarId?> = pair.string.map(car => if car == other { none } else { car })
         verdicts.get_or_insert_by(
-          (shipment.car.length, order),
-          () => @is_trapped_by(searcher, end, goal, other),
+          (shipment.car.length, order, pair.standing),
+          () => @is_trapped_by(searcher, from, goal, other),
         )
       }
     }

@@ -14,8 +14,7 @@ import ./stages { Staged }
 // The engine has an obstacle if the train can't finish where it should.
 pub data Plan { moves: List<Move>, obstacles: Map<CarId, Obstacle> }
 
-// `progress` always meets `goal`. Every move can be undone, so whatever could be done from the
-// start can still be done from there.
+// `progress` always meets `goal`.
 type Draft { searcher: Searcher, goal: Goal, progress: Progress, obstacles: Map<CarId, Obstacle> }
 
 // `budget` is the most steps that any one search considers.
@@ -89,7 +88,7 @@ fn Draft.is_done(self, job: Job, car: CarId) -> Bool {
   }
 }
 
-// Tries each job that's left over, at the end of the plan, and records why it can't be done. It
+// Tries each job that's left over, and records why it can't be done. It
 // returns true if it added one, since that may have cleared the way for another.
 fn Draft.add_deliveries(edit self, job: Job) -> Bool {
   var has_added = false
@@ -105,6 +104,13 @@ fn Draft.add_deliveries(edit self, job: Job) -> Bool {
   has_added or @add_group(job)
 }
 
+// Where to search from, to deliver more. With no road track every move can be undone, so whatever
+// could be done from the start can still be done from the end of the plan. A crossing may be for
+// good.
+fn Draft.restart_point(self, job: Job) -> Progress {
+  if @searcher.layout.has_roads() { Progress { sketch: Sketch.new(job) } } else { @progress }
+}
+
 fn Draft.add_delivery(edit self, job: Job, car: CarId) -> Obstacle? {
   goal = @goal.delivering(job, [car])
   errand = Errand.new(job, car, goal.finish)
@@ -114,13 +120,14 @@ fn Draft.add_delivery(edit self, job: Job, car: CarId) -> Obstacle? {
   spare = room.spare_feet(job, goal)[track]
   needed = job.start.diagram.tracks[track].length - spare
   no_room = if spare < 0 { Shortfall { track, needed } } else { none }
-  traps = errand.traps(@searcher, job, goal, @progress.sketch)
+  from = @restart_point(job)
+  traps = errand.traps(@searcher, job, goal, from.sketch)
   if not traps.is_empty() { return :trapped(traps, no_room) }
   if no_room is some(shortfall) { return :no_room(shortfall) }
 
   // A search that gave up isn't repeated, but the cars in its way may have changed since.
   has_given_up = @obstacles.get(car) is some(:gave_up(_))
-  outcome = if has_given_up { :gave_up } else { @searcher.find(@progress, goal) }
+  outcome = if has_given_up { :gave_up } else { @searcher.find(from, goal) }
   match outcome {
     :found(progress) => {
       @advance(goal, progress)
@@ -133,7 +140,8 @@ fn Draft.add_delivery(edit self, job: Job, car: CarId) -> Obstacle? {
 
 // Some cars can only be delivered together, such as two that each need the other's room.
 fn Draft.add_group(edit self, job: Job) -> Bool {
-  (goal, progress) = groups.find(@searcher, job, @goal, @progress, @obstacles) else return false
+  (goal, progress) =
+    groups.find(@searcher, job, @goal, @restart_point(job), @obstacles) else return false
   @advance(goal, progress)
   true
 }

@@ -229,3 +229,36 @@ test "more effort is never advised where one other car is enough to stop a deliv
   expect found.count(each => each is :trapped(_, _)) >= 5
   expect found.count(each => each is :gave_up(_)) >= 5
 }
+
+test "with road tracks, a car is reported only if no moves at all could add its delivery" (
+  seed: u32,
+) {
+  var rng = random.new(seed)
+  expect_true_obstacles(samples.road_tangle(edit rng, 2))
+}
+
+test "with road tracks, no cars are reported that could have been delivered together" (seed: u32) {
+  var rng = random.new(seed)
+  expect_nothing_more_to_deliver(samples.road_tangle(edit rng, 4))
+}
+
+test "with road tracks, each obstacle is the right one" {
+  set_time_limit(120s)
+  var found = List<Obstacle>()
+  for seed in 0..600 {
+    var rng = random.new(seed)
+    found.append(inspect(samples.road_tangle(edit rng, 4), 5000))
+  }
+
+  expect found.count(each => each is :road_rules([_])) >= 5
+  expect found.count(each => each is :road_rules([_, _, ..])) >= 1
+  expect found.count(each => each is :trapped(_, _)) >= 5
+  expect found.count(each => each is :blocked(_)) >= 5
+}
+
+test "a car isn't taken across a road track if that would strand another" {
+  tracks = "Yard - A 500; Line A B 9000 road; East B - 500; Mill - B 100"
+  job = samples.read(tracks, "on Yard at 0; CAB 30; BOX 50; engine 60", "BOX to Mill")
+  expect conductor.follow(job, switchlist.write(job, plan(job, budget)).text())
+    == model.wanted_places(job)
+}
