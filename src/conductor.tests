@@ -3,8 +3,9 @@ import ./job { Job, Place }
 import ./model { Cell, World, number_of }
 
 // Returns where the cars end up, having checked that the undelivered ones are reported and are back
-// where they began. That goes for the engine too.
-pub fn follow(job: Job, switchlist: Str) -> List<Place> {
+// where they began. That goes for the engine too. No shove may be of more feet than
+// `longest_shove`.
+pub fn follow(job: Job, switchlist: Str, longest_shove: Int? = none) -> List<Place> {
   var world = World.new(job), reported = List<Int>(), was_east = false
   for line in switchlist.lines() {
     words: List<Text> = line.words().map(word => word.trim_chars(ascii_set(",.:")))
@@ -13,7 +14,8 @@ pub fn follow(job: Job, switchlist: Str) -> List<Place> {
         was_east = way == "east"
         expect (words[1] == "Shove") == (world.end_car(was_east) != 0)
         before = world.end(was_east)
-        run(edit world, job, was_east, words)
+        feet = run(edit world, job, was_east, words)
+        if words[1] == "Shove" and longest_shove is some(most) { expect feet <= most }
 
         // It runs out on a road track only until it's clear of the switch, or up to some cars.
         front = world.end(was_east)
@@ -58,19 +60,21 @@ fn cell_at(job: Job, track: Str, foot: Str) -> Cell {
   }
 }
 
-fn run(edit world: World, job: Job, is_east: Bool, words: [Text]) {
+// Returns how many feet it has gone.
+fn run(edit world: World, job: Job, is_east: Bool, words: [Text]) -> Int {
   stop =
     words.find_where(word => word == "up" or word == "to" or word == "until") else panic("no stop")
   var route = words[..stop].filter_map(word => track_named(job, word))
   if words.has("along") { expect route.pop() == world.end(is_east).track }
 
+  var feet = 0
   loop {
     ahead = world.cells_beyond(job, is_east)
       .first_where(cell => cell.track == world.end(is_east).track or route.first() == cell.track)
     if words[stop..] is ["up", "to", name] {
-      if ahead is some(cell) and world.car_on(job, cell) == number_of(job, name) { return }
+      if ahead is some(cell) and world.car_on(job, cell) == number_of(job, name) { return feet }
     } else if route.is_empty() and has_arrived(world, job, is_east, words[stop..]) {
-      return
+      return feet
     }
 
     next = ahead else panic("the train ran off the track")
@@ -78,6 +82,7 @@ fn run(edit world: World, job: Job, is_east: Bool, words: [Text]) {
     if route.first() == next.track { route.remove(0) }
     expect world.may_reach(job, is_east, next)
     world.roll(job, is_east, next)
+    feet += 1
   }
 }
 

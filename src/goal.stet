@@ -1,11 +1,13 @@
 // Where a search has to get the cars and the engine.
 import ./diagram { TrackId }
+import ./guide { Muster }
 import ./job { CarId, Job, Place, engine }
 import ./sketch { Sketch }
 
 pub type Ending =
   | at_finish                // The train is in the clear on the last track of the job.
   | anywhere_on(List<Bool>)  // There's more to do, and from these tracks the train isn't shut in.
+  | made_up(Muster)          // There's a road to cross, so the engine is at one end of the train.
 
 // There's a place for each car.
 pub data Goal { places: List<Place>, finish: TrackId, ending: Ending = :at_finish }
@@ -30,6 +32,12 @@ pub fn Goal.is_met(self, sketch: Sketch) -> Bool {
 
   if @ending is :anywhere_on(is_open) {
     return is_open[sketch.front_track()] and sketch.string.all(car => @is_in_train(car))
+  }
+
+  if @ending is :made_up(muster) {
+    return sketch.string.all(car => @is_in_train(car))
+      and sketch.loaded_sides() is [side]
+      and muster.accepts(sketch, side)
   }
 
   if sketch.path != [@finish] { return false }

@@ -8,7 +8,7 @@ import ./job { Job, Place }
 import ./sketch { Layout, Sketch }
 
 // Stands for "there's no way". Many of these can be added up without overflow.
-const unreachable = 1 << 40
+pub const unreachable = 1 << 40
 
 // A pose is where the engine is and which way it's going. A load is a pose with a car on one side.
 fn pose(track: TrackId, heading: Direction, is_at_exit: Bool) -> Size {
@@ -30,22 +30,32 @@ data Target {
   deliver: List<Int> = [],
 }
 
-pub type Guide { targets: List<Target> }
+pub type Guide {
+  targets: List<Target>,
+  layout: Layout,
+  has_roads: Bool,
+  poses: List<List<Edge>>,
+  loads: List<List<Edge>>,
+}
 
 pub fn Guide.new(job: Job, layout: Layout, finish: TrackId) -> Guide {
   poses = pose_graph(job, layout)
   var targets = List.filled_by(layout.track_lengths.size, track => Target {
     approach: Direction.all.map(heading => {
-      efforts_to(poses, [Edge { from: pose(track, heading, false), effort: 0 }], track)
+      efforts_to(
+        poses,
+        [Edge { from: pose(track, heading, false), effort: 0 }],
+        (from, _) => track_of(from) != track,
+      )
     }),
   })
 
   loads = load_graph(layout, poses, targets)
   for track, edit target in targets {
-    target.deliver = efforts_to(loads, final_drops(layout, track, finish), none)
+    target.deliver = efforts_to(loads, final_drops(layout, track, finish), (_, _) => true)
   }
 
-  Guide { targets }
+  Guide { targets, layout, has_roads: layout.has_roads(), poses, loads }
 }
 
 fn pose_graph(job: Job, layout: Layout) -> List<List<Edge>> {
@@ -76,18 +86,26 @@ fn pose_graph(job: Job, layout: Layout) -> List<List<Edge>> {
   graph
 }
 
-// A car stays on its side of the engine, unless the engine runs around it.
+// Whether an edge between poses takes the engine across a road track, in this direction.
+fn crosses(layout: Layout, from: Size, to: Size, heading: Direction) -> Bool {
+  track = track_of(from)
+  layout.is_road[track] and from == pose(track, heading, false) and track_of(to) != track
+}
+
+// A car stays on its side of the engine, unless the engine runs around it. It's never shoved across
+// a road track.
 fn load_graph(layout: Layout, poses: [List<Edge>], targets: [Target]) -> List<List<Edge>> {
   var graph = List<List<Edge>>()
-  for edges in poses {
+  for to, edges in poses {
     for side in Direction.all {
-      graph.push(edges.map(edge => Edge { ..edge, from: load(edge.from, side) }))
+      allowed = edges.filter(edge => not crosses(layout, edge.from, to, side))
+      graph.push(allowed.map(edge => Edge { ..edge, from: load(edge.from, side) }))
     }
   }
 
   shortest_car = layout.car_lengths[1..].min() else 0
   for track, target in targets {
-    if layout.track_lengths[track] < shortest_car { continue }
+    if layout.track_lengths[track] < shortest_car or layout.is_road[track] { continue }
     for heading in Direction.all {
       for next in layout.beyond(track, heading) {
         around = target.approach[Int(heading)][pose(next, heading, false)] + effort.coupling
@@ -127,16 +145,15 @@ fn final_drops(layout: Layout, track: TrackId, finish: TrackId) -> List<Edge> {
   edges
 }
 
-// The least effort from each node to one of the ends, by Dijkstra's method. In a graph of poses, it
-// can keep off a track.
-fn efforts_to(graph: [List<Edge>], ends: [Edge], avoided: TrackId?) -> List<Int> {
+// The least effort from each node to one of the ends, by Dijkstra's method.
+fn efforts_to(graph: [List<Edge>], ends: [Edge], may_step: fn(Size, Size) -> Bool) -> List<Int> {
   var efforts = List.filled(graph.size, unreachable), queue = Heap.of(copy ends, is_less)
   while queue.pop(is_less) is some(reached) {
     if reached.effort >= efforts[reached.from] { continue }
     efforts[reached.from] = reached.effort
     for edge in graph[reached.from] {
       total = reached.effort + edge.effort
-      if total < efforts[edge.from] and avoided != track_of(edge.from) {
+      if total < efforts[edge.from] and may_step(edge.from, reached.from) {
         queue.push(Edge { from: edge.from, effort: total }, is_less)
       }
     }
@@ -175,22 +192,94 @@ pub fn Guide.to_deliver(self, sketch: Sketch, side: Direction, track: TrackId) -
 
 // The effort of getting a standing car and taking it to a place.
 pub fn Guide.to_fetch(self, sketch: Sketch, track: TrackId, place: Place) -> Int {
+  @to_fetch_and(sketch, track, from => if place is :track(to) {
+    @targets[to].deliver[from]
+  } else {
+    0
+  })
+}
+
+// `onward` gives the effort that's left, from the load that the car makes.
+fn Guide.to_fetch_and(self, sketch: Sketch, track: TrackId, onward: fn(Size) -> Int) -> Int {
   var least = unreachable
   for heading in Direction.all {
     there = least_along(sketch, from => @targets[track].approach[Int(heading)][from])
-    onward = match place {
-      :train => 0
-      :track(to) => @targets[to].deliver[load(pose(track, heading, false), heading)]
-    }
-
-    least = min(least, there + effort.coupling + onward)
+    least = min(least, there + effort.coupling + onward(load(pose(track, heading, false), heading)))
   }
 
   least
 }
 
+// The effort of taking a car from one track to another, once the engine has hold of it.
+pub fn Guide.haul(self, from: TrackId, to: TrackId) -> Int {
+  @layout.ways_into(from)
+      .map(side => @targets[to].deliver[load(pose(from, side, false), side)])
+      .min()
+    else unreachable
+}
+
+// Where a train may be made up, with the engine at one end, and the efforts of getting there.
+pub type Muster {
+  engine: List<Int>,      // From each pose.
+  cars: List<List<Int>>,  // From each load, to end up west of the engine, and east of it.
+}
+
+// Whether a train whose cars are all on this side of the engine is in the right place.
+pub fn Muster.accepts(self, sketch: Sketch, side: Direction) -> Bool {
+  @cars[Int(side)][load(pose(sketch.front_track(), sketch.heading, sketch.is_at_exit), side)] == 0
+}
+
+// For each load, the effort of leaving it on a track without crossing any road.
+fn Guide.within_town(self, track: TrackId, finish: TrackId) -> List<Int> {
+  efforts_to(@loads, final_drops(@layout, track, finish), (from, to) => {
+    not Direction.all.any(heading => crosses(@layout, from / 2, to / 2, heading))
+  })
+}
+
+// Whether all these tracks can be reached from the finish without crossing a road.
+pub fn Guide.are_near_finish(self, tracks: [TrackId], finish: TrackId) -> Bool {
+  efforts = @within_town(finish, finish)
+  tracks.all(track => efforts[load(pose(track, :west, false), :west)] < unreachable)
+}
+
+// Makes up a train on an open track, from where its cars can still get to all their `destinations`.
+// With a `stop`, it has to be able to serve that track before it crosses another road.
+pub fn Guide.muster(
+  self,
+  is_open: [Bool],
+  destinations: [TrackId],
+  stop: TrackId?,
+  finish: TrackId,
+) -> Muster? {
+  to_stop = stop.map(track => @within_town(track, finish))
+  var engine_ends = List<Edge>(), cars = List<List<Int>>()
+  for side in Direction.all {
+    var ends = List<Edge>()
+    for at in 0..@poses.size {
+      from = load(at, side)
+      if not is_open[track_of(at)] or (to_stop is some(efforts) and efforts[from] == unreachable) {
+        continue
+      }
+
+      if destinations.any(track => @targets[track].deliver[from] == unreachable) { continue }
+      ends.push(Edge { from, effort: 0 })
+      engine_ends.push(Edge { from: at, effort: 0 })
+    }
+
+    cars.push(efforts_to(@loads, ends, (_, _) => true))
+  }
+
+  if engine_ends.is_empty() { return none }
+  Muster { engine: efforts_to(@poses, engine_ends, (_, _) => true), cars }
+}
+
 fn Guide.to_finish(self, from: TrackId, goal: Goal) -> Int {
-  if goal.ending is :at_finish { @between(from, goal.finish) } else { 0 }
+  match goal.ending {
+    :at_finish => @between(from, goal.finish)
+    :anywhere_on(_) => 0
+    :made_up(muster) =>
+      min(muster.engine[pose(from, :west, true)], muster.engine[pose(from, :east, true)])
+  }
 }
 
 // Adds up the work on each block of cars that are next to each other and have the same goal.
@@ -203,6 +292,17 @@ fn Tally.add(edit self, work: Int, afterward: Int) {
 }
 
 pub fn Guide.estimate(self, sketch: Sketch, goal: Goal) -> Int {
+  match goal.ending {
+    :made_up(muster) =>
+      min(@add_up(sketch, goal, muster.cars[0]), @add_up(sketch, goal, muster.cars[1]))
+    :at_finish if @has_roads => @add_up(sketch, goal, @targets[goal.finish].deliver)
+    :at_finish | :anywhere_on(_) => @add_up(sketch, goal, none)
+  }
+}
+
+// Under the road rules, even a car that stays in the train can be on the wrong side of the engine.
+// `to_ride` has the effort that's left for such a car, from each load.
+fn Guide.add_up(self, sketch: Sketch, goal: Goal, to_ride: [Int]?) -> Int {
   var tally = Tally {}
   if goal.ending is :at_finish {
     tally.longest = least_along(sketch, from => @reach_from(from, goal.finish))
@@ -219,6 +319,18 @@ pub fn Guide.estimate(self, sketch: Sketch, goal: Goal) -> Int {
     tally.add(@to_deliver(sketch, sketch.side_of(index), track), @to_finish(track, goal))
   }
 
+  if to_ride is some(efforts) {
+    at = sketch.engine_index()
+    for (cars, side) in [
+      (sketch.string[..at], sketch.heading.opposite()),
+      (sketch.string[at + 1..], sketch.heading),
+    ] {
+      if cars.any(car => goal.is_in_train(car)) {
+        tally.add(least_along(sketch, from => efforts[load(from, side)]), 0)
+      }
+    }
+  }
+
   for index, spot in sketch.standing {
     place = goal.places[spot.car]
     if index > 0 and sketch.standing[index - 1].track == spot.track {
@@ -227,6 +339,11 @@ pub fn Guide.estimate(self, sketch: Sketch, goal: Goal) -> Int {
     }
 
     if place == :track(spot.track) { continue }
+    if place is :train and to_ride is some(efforts) {
+      tally.add(@to_fetch_and(sketch, spot.track, from => efforts[from]), 0)
+      continue
+    }
+
     last_track = if place is :track(track) { track } else { spot.track }
     tally.add(@to_fetch(sketch, spot.track, place), @to_finish(last_track, goal))
   }

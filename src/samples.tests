@@ -217,3 +217,33 @@ pub fn short_tail_turn(edit rng: Rng) -> Job {
 
   read(tracks, "{train} engine 60; {spurs}", waybills)
 }
+
+// An ordinary day, out and back through two to six towns with road between them. The last has a
+// runaround and a tail that hold the whole train. The others have a short runaround, or none.
+pub fn road_turn(edit rng: Rng) -> Job {
+  last = rng.between(1, 5)
+  var tracks = "Yard - Y 3000; Tail E{last} - 3000;"
+  var train = List<Text>(), spurs = "", waybills = ""
+  for at in 0..=last {
+    feet = if at == last { 3000 } else { rng.between(300, 900) }
+    tracks += "Line{at} {if at == 0 { "Y" } else { "E{at - 1}" }} W{at} {rng.between(6000, 9000)} road;"
+    tracks += "Main{at} W{at} E{at} {feet};"
+    if at == last or rng.chance(0.4) { tracks += "Pass{at} W{at} E{at} {feet};" }
+    for name in ["{at}a", "{at}b"] {
+      depth = rng.between(1, 3)
+      tracks += "Spur{name} {if rng.chance(0.5) { "- E{at}" } else { "W{at} -" }} {depth * 62};"
+      spurs += "on Spur{name} at 0;"
+      for index in 0..depth {
+        spurs += "C{name}{index} {rng.between(42, 60)};"
+        if rng.chance(0.3) { continue }
+        waybills += "C{name}{index} to train;"
+        if rng.chance(0.4) { continue }
+        train.push("IN{name}{index} {rng.between(42, 60)};")
+        waybills += "IN{name}{index} to Spur{name};"
+      }
+    }
+  }
+
+  rng.shuffle(edit train)
+  read(tracks, "on Yard at 0; {train.join("")} engine 60; {spurs}", waybills)
+}

@@ -30,6 +30,11 @@ pub fn Layout.beyond(self, track: TrackId, direction: Direction) -> [TrackId] {
   if direction is :west { @west_of[track] } else { @east_of[track] }
 }
 
+// The headings on which a train can enter a track.
+pub fn Layout.ways_into(self, track: TrackId) -> List<Direction> {
+  Direction.all.filter(heading => not @beyond(track, heading.opposite()).is_empty())
+}
+
 // For each track, whether there's a way to it from this one, with any number of reversals.
 pub fn Layout.joined_to(self, start: TrackId, avoiding: [TrackId] = []) -> List<Bool> {
   var is_joined = List.filled(@track_lengths.size, false), waiting: List<TrackId> = [start]
@@ -110,6 +115,11 @@ pub fn Sketch.engine_index(self) -> Size {
 // Which side of the engine a car of the string is on.
 pub fn Sketch.side_of(self, index: Size) -> Direction {
   if index < @engine_index() { @heading.opposite() } else { @heading }
+}
+
+// The sides of the engine that have cars.
+pub fn Sketch.loaded_sides(self) -> List<Direction> {
+  [0, @string.size - 1].filter(end => @string[end] != engine).map(end => @side_of(end))
 }
 
 // Whether going on to another track would take the train across a road track.

@@ -1,8 +1,10 @@
 // Works a long job a station at a time, as a conductor would. Each stage pulls the outbound cars
 // from a few tracks and spots the inbound ones, and ends with the train back in one piece.
 import ./diagram { TrackId }
-import ./goal { Goal }
-import ./job { CarId, Job, Place }
+import ./goal { Ending, Goal }
+import ./itinerary
+import ./job { CarId, Job, Place, engine }
+import ./room
 import ./search { Progress, Searcher, Style }
 import ./sketch { Sketch }
 
@@ -81,6 +83,14 @@ fn is_same_station(searcher: Searcher, from: TrackId, to: TrackId) -> Bool {
   searcher.guide.between(from, to) <= station_effort
 }
 
+// Under the road rules a train keeps its cars on one side of the engine, so spurs that face
+// opposite ways are served separately, often on the way out and on the way back.
+fn are_served_together(searcher: Searcher, first: TrackId, other: TrackId) -> Bool {
+  layout = searcher.layout
+  is_same_station(searcher, first, other)
+    and (not layout.has_roads() or layout.ways_into(first) == layout.ways_into(other))
+}
+
 // The cars that begin or end at the station where this one is waiting to be pulled or spotted.
 fn Shift.cars_of_station(self, searcher: Searcher, job: Job, car: CarId) -> List<CarId> {
   here = @track_to_serve(searcher, car) else panic("only a waiting car gets stuck")
@@ -112,14 +122,15 @@ fn Shift.track_with_room(self, searcher: Searcher, places: [Place], car: CarId) 
 // Makes quick searches for a whole station, then for one track, and then for one car. It returns
 // that car if they all fail.
 fn Shift.serve_next_station(edit self, searcher: Searcher, waiting: [CarId]) -> CarId? {
-  by_urgency = waiting.sorted_by(car => @detour(searcher, car))
+  by_urgency = @by_urgency(searcher, waiting)
   var tracks = List<TrackId>()
   for track in by_urgency.filter_map(car => @track_to_serve(searcher, car)) {
-    if tracks.is_empty() or is_same_station(searcher, tracks[0], track) {
+    if tracks.is_empty() or are_served_together(searcher, tracks[0], track) {
       tracks.push_unique(track)
     }
   }
 
+  if searcher.layout.has_roads() { @travel_to(searcher, tracks[0]) }
   car = @first_to_pull(searcher, tracks[0]) else by_urgency[0]
   var stages =
     [most_tracks_at_once, 2, 1].map(count => @after_serving(searcher, tracks.first_items(count)))
@@ -153,6 +164,21 @@ fn Shift.detour(self, searcher: Searcher, car: CarId) -> Int {
   work - searcher.guide.between(track, @goal.finish) * 3 / 4
 }
 
+fn Shift.by_urgency(self, searcher: Searcher, waiting: [CarId]) -> List<CarId> {
+  if not searcher.layout.has_roads() { return waiting.sorted_by(car => @detour(searcher, car)) }
+  tracks = Set.of(waiting.filter_map(car => @track_to_serve(searcher, car))).keys()
+  itinerary.in_order(searcher.guide, @progress.sketch, tracks, @goal.finish)
+    .flat_map(track => waiting.filter(car => @track_to_serve(searcher, car) == track))
+}
+
+// Takes the whole train to the town where a track is, if it can. A search for the work there would
+// be slow to find that the way to it may begin by going off to a runaround.
+fn Shift.travel_to(edit self, searcher: Searcher, track: TrackId) {
+  if itinerary.is_in_reach(searcher.guide, @progress.sketch, track) {
+    _ = @reach(searcher, @places, [:careful, :hasty], track)
+  }
+}
+
 // Where the cars would be after these tracks had been served.
 fn Shift.after_serving(self, searcher: Searcher, tracks: [TrackId]) -> List<Place> {
   var places = copy @places
@@ -184,15 +210,43 @@ fn Shift.after_moving(self, searcher: Searcher, car: CarId) -> List<List<Place>>
   })
 }
 
-fn Shift.reach(edit self, searcher: Searcher, places: [Place], styles: [Style]) -> Bool {
+fn Shift.reach(
+  edit self,
+  searcher: Searcher,
+  places: [Place],
+  styles: [Style],
+  stop: TrackId? = none,
+) -> Bool {
+  ending = @ending_for(searcher, places, stop) else return false
+  stage = Goal { places: copy places, finish: @goal.finish, ending }
+  progress = searcher.find_by_any(@progress, stage, styles) else return false
+  (@places, @progress) = (stage.places, progress)
+  true
+}
+
+// How a stage has to leave the train. It's none if the road rules would strand a car wherever it
+// ended.
+fn Shift.ending_for(self, searcher: Searcher, places: [Place], stop: TrackId?) -> Ending? {
   var spotted = List<TrackId>()
   for car, place in places {
     if place is :track(track) and place != @places[car] { spotted.push(track) }
   }
 
   open_tracks = searcher.layout.joined_to(@goal.finish, avoiding: spotted)
-  stage = Goal { places: copy places, finish: @goal.finish, ending: :anywhere_on(open_tracks) }
-  progress = searcher.find_by_any(@progress, stage, styles) else return false
-  (@places, @progress) = (stage.places, progress)
-  true
+  if not searcher.layout.has_roads() { return :anywhere_on(open_tracks) }
+
+  var to_visit = List<TrackId>(), destinations = List<TrackId>()
+  for car, last in @goal.places {
+    if car != engine and places[car] is :train {
+      destinations.push_unique(room.track_of(@goal, last))
+    }
+
+    if @places[car] != last {
+      to_visit.extend([@places[car], last].map(place => room.track_of(@goal, place)))
+    }
+  }
+
+  is_home = stop is none and searcher.guide.are_near_finish(to_visit, @goal.finish)
+  if destinations.is_empty() or is_home { return :anywhere_on(open_tracks) }
+  :made_up(try searcher.guide.muster(open_tracks, destinations, stop, @goal.finish))
 }

@@ -107,3 +107,38 @@ test "lengths may be as large as the limit, and what a track needs may be larger
   expect reported(tracks, "{cars}; on Dock at 0; C {most}", "C to Main")
     == "C to Main stays on Dock: West is too short ({most} ft, needs {most + half} ft)."
 }
+
+// Returns the list, which delivers everything and has no shove of over a mile.
+fn expect_full_day(job: Job) -> Text {
+  text = write(job, planner.plan(job, 2_000_000)).text()
+  expect conductor.follow(job, text, longest_shove: 5280) == model.wanted_places(job)
+  text
+}
+
+test "a car rides past its spur to a runaround, and is brought back while the train waits" {
+  _ = expect_full_day(
+    samples.read(
+      "Yard - A 500; Line1 A B 9000 road; Main1 B C 300; Dock B - 100; Line2 C D 7000 road; Main2 D E 300; Pass2 D E 300; East E - 500",
+      "on Yard at 0; FLAT5 55; BOX7 50; engine 60",
+      "BOX7 to Dock; engine to East",
+    )
+  )
+}
+
+test "a train comes home with the engine at its other end" {
+  text = expect_full_day(
+    samples.read(
+      "Yard - Y 3000; Line0 Y W0 8000 road; Main0 W0 E0 600; Line1 E0 W1 24419 road; Pass0 W0 E0 600; Ind0a - E0 310; Ind0b W0 - 124; Main1 W1 E1 900; Line2 E1 W2 6016 road; Ind1a - E1 248; Ind1b - E1 62; Main2 W2 E2 900; Line3 E2 - 3000; Pass2 W2 E2 900; Ind2a - E2 248; Ind2b W2 - 124; Ind2c W2 - 186",
+      "on Yard at 0; C5 60; C6 50; C20 42; C7 50; C13 60; engine 60; on Ind0a at 4; C1 42; C2 60; C3 50; C4 60; on Ind0b at 0; C8 42; C9 42; on Ind1a at 45; C10 60; C11 60; C12 50; on Ind2a at 0; C14 50; C15 42; C16 50; C17 55; on Ind2b at 0; C18 55; C19 60; on Ind2c at 0; C21 42; C22 60; C23 42",
+      "C2 to train; C3 to train; C4 to train; C5 to Ind0a; C6 to Ind0a; C7 to Ind0a; C9 to train; C10 to train; C13 to Ind1b; C18 to train; C20 to Ind2b; C21 to train",
+    )
+  )
+  expect text.lines().last() is some(finish) and finish.contains("west to east: engine ")
+}
+
+test "an ordinary day on a line with road tracks is delivered in full, in one round trip" {
+  set_time_limit(300s)
+  var rng = random.new(each(0..8))
+  text = expect_full_day(samples.road_turn(edit rng))
+  expect text.lines().count(line => line.contains("onto Yard")) == 1
+}

@@ -1,0 +1,54 @@
+// Orders the tracks that a train has to serve, on a line with road tracks. There it matters which
+// way a spur faces, since the train turns back only at a runaround, and may never pass that way
+// again.
+import ./diagram { TrackId }
+import ./guide { Guide, unreachable }
+import ./sketch { Sketch }
+
+// If the whole train couldn't get to a track, or couldn't get home from it, then most of it has to
+// wait while the engine makes a side trip.
+data Stop { track: TrackId, effort_to: Int, can_arrive: Bool, can_leave: Bool }
+
+// Whether the whole train can be taken to serve a track, by way of any runaround that it needs.
+pub fn is_in_reach(guide: Guide, sketch: Sketch, track: TrackId) -> Bool {
+  trip_to(guide, sketch, track) < unreachable
+}
+
+fn trip_to(guide: Guide, sketch: Sketch, track: TrackId) -> Int {
+  sketch.loaded_sides().map(side => guide.to_deliver(sketch, side, track)).min()
+    else guide.to_fetch(sketch, track, :train)
+}
+
+// Sorts tracks by the effort that would be wasted by serving each one before the others.
+pub fn in_order(guide: Guide, sketch: Sketch, tracks: [TrackId], finish: TrackId) -> List<TrackId> {
+  stops = tracks.map(track => {
+    can_arrive = is_in_reach(guide, sketch, track)
+    effort_to = if can_arrive {
+      trip_to(guide, sketch, track)
+    } else {
+      guide.to_fetch(sketch, track, :train)
+    }
+
+    Stop { track, effort_to, can_arrive, can_leave: guide.haul(track, finish) < unreachable }
+  })
+
+  waste = stops.map(stop => stops.sum(other => {
+    max(tour(guide, stop, other, finish) - tour(guide, other, stop, finish), 0)
+  }))
+
+  List
+    .filled_by(tracks.size, index => index)
+    .sorted_by(index => waste[index])
+    .map(index => tracks[index])
+}
+
+// The effort of serving just these two stops, and then going to the finish.
+fn tour(guide: Guide, first: Stop, second: Stop, finish: TrackId) -> Int {
+  first.effort_to
+    + leg(guide, first.track, second.track, first.can_leave and second.can_arrive)
+    + leg(guide, second.track, finish, second.can_leave)
+}
+
+fn leg(guide: Guide, from: TrackId, to: TrackId, has_train: Bool) -> Int {
+  if has_train { guide.haul(from, to) } else { guide.between(from, to) }
+}
