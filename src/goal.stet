@@ -1,4 +1,5 @@
 // Where a search has to get the cars and the engine.
+import ./blocking { Blocking }
 import ./diagram { TrackId }
 import ./guide { Muster }
 import ./job { CarId, Job, Place, engine }
@@ -7,7 +8,8 @@ import ./sketch { Sketch }
 pub type Ending =
   | at_finish                // The train is in the clear on the last track of the job.
   | anywhere_on(List<Bool>)  // There's more to do, and from these tracks the train isn't shut in.
-  | made_up(Muster)          // There's a road to cross, so the engine is at one end of the train.
+  // There's a road to cross, so the engine is at one end of the train.
+  | made_up(Muster, Blocking?)
 
 // There's a place for each car.
 pub data Goal { places: List<Place>, finish: TrackId, ending: Ending = :at_finish }
@@ -34,10 +36,11 @@ pub fn Goal.is_met(self, sketch: Sketch) -> Bool {
     return is_open[sketch.front_track()] and sketch.string.all(car => @is_in_train(car))
   }
 
-  if @ending is :made_up(muster) {
+  if @ending is :made_up(muster, blocking) {
     return sketch.string.all(car => @is_in_train(car))
       and sketch.loaded_sides() is [side]
       and muster.accepts(sketch, side)
+      and blocking?.accepts(sketch) != false
   }
 
   if sketch.path != [@finish] { return false }

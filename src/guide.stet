@@ -277,7 +277,7 @@ fn Guide.to_finish(self, from: TrackId, goal: Goal) -> Int {
   match goal.ending {
     :at_finish => @between(from, goal.finish)
     :anywhere_on(_) => 0
-    :made_up(muster) =>
+    :made_up(muster, _) =>
       min(muster.engine[pose(from, :west, true)], muster.engine[pose(from, :east, true)])
   }
 }
@@ -293,8 +293,10 @@ fn Tally.add(edit self, work: Int, afterward: Int) {
 
 pub fn Guide.estimate(self, sketch: Sketch, goal: Goal) -> Int {
   match goal.ending {
-    :made_up(muster) =>
-      min(@add_up(sketch, goal, muster.cars[0]), @add_up(sketch, goal, muster.cars[1]))
+    :made_up(muster, blocking) => min(
+      @add_up(sketch, goal, muster.cars[0]),
+      @add_up(sketch, goal, muster.cars[1]),
+    ) + (blocking?.joints(sketch) else 0) * effort.extra_cut
     :at_finish if @has_roads => @add_up(sketch, goal, @targets[goal.finish].deliver)
     :at_finish | :anywhere_on(_) => @add_up(sketch, goal, none)
   }

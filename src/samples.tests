@@ -220,7 +220,8 @@ pub fn short_tail_turn(edit rng: Rng) -> Job {
 
 // An ordinary day, out and back through two to six towns with road between them. The last has a
 // runaround and a tail that hold the whole train. The others have a short runaround, or none.
-pub fn road_turn(edit rng: Rng) -> Job {
+// Each car that's collected goes to one of the `homes`.
+pub fn road_turn(edit rng: Rng, homes: [Str]) -> Job {
   last = rng.between(1, 5)
   var tracks = "Yard - Y 3000; Tail E{last} - 3000;"
   var train = List<Text>(), spurs = "", waybills = ""
@@ -236,7 +237,7 @@ pub fn road_turn(edit rng: Rng) -> Job {
       for index in 0..depth {
         spurs += "C{name}{index} {rng.between(42, 60)};"
         if rng.chance(0.3) { continue }
-        waybills += "C{name}{index} to train;"
+        waybills += "C{name}{index} to {homes[rng.below(homes.size)]};"
         if rng.chance(0.4) { continue }
         train.push("IN{name}{index} {rng.between(42, 60)};")
         waybills += "IN{name}{index} to Spur{name};"

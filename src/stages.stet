@@ -1,5 +1,6 @@
 // Works a long job a station at a time, as a conductor would. Each stage pulls the outbound cars
 // from a few tracks and spots the inbound ones, and ends with the train back in one piece.
+import ./blocking { Blocking }
 import ./diagram { TrackId }
 import ./goal { Ending, Goal }
 import ./itinerary
@@ -20,6 +21,7 @@ type Shift {
   places: List<Place>,  // Where the cars are now.
   progress: Progress,
   stuck: List<CarId> = [],
+  stop: TrackId? = none,  // The whole train has come to serve this track, and stays in its town.
 }
 
 pub fn work_through(searcher: Searcher, job: Job, goal: Goal) -> Staged {
@@ -174,9 +176,10 @@ fn Shift.by_urgency(self, searcher: Searcher, waiting: [CarId]) -> List<CarId> {
 // Takes the whole train to the town where a track is, if it can. A search for the work there would
 // be slow to find that the way to it may begin by going off to a runaround.
 fn Shift.travel_to(edit self, searcher: Searcher, track: TrackId) {
-  if itinerary.is_in_reach(searcher.guide, @progress.sketch, track) {
-    _ = @reach(searcher, @places, [:careful, :hasty], track)
-  }
+  @stop = track
+  has_arrived = itinerary.is_in_reach(searcher.guide, @progress.sketch, track)
+    and @reach(searcher, @places, [:careful, :hasty, :curious])
+  if not has_arrived { @stop = none }
 }
 
 // Where the cars would be after these tracks had been served.
@@ -210,14 +213,8 @@ fn Shift.after_moving(self, searcher: Searcher, car: CarId) -> List<List<Place>>
   })
 }
 
-fn Shift.reach(
-  edit self,
-  searcher: Searcher,
-  places: [Place],
-  styles: [Style],
-  stop: TrackId? = none,
-) -> Bool {
-  ending = @ending_for(searcher, places, stop) else return false
+fn Shift.reach(edit self, searcher: Searcher, places: [Place], styles: [Style]) -> Bool {
+  ending = @ending_for(searcher, places, styles) else return false
   stage = Goal { places: copy places, finish: @goal.finish, ending }
   progress = searcher.find_by_any(@progress, stage, styles) else return false
   (@places, @progress) = (stage.places, progress)
@@ -226,7 +223,7 @@ fn Shift.reach(
 
 // How a stage has to leave the train. It's none if the road rules would strand a car wherever it
 // ended.
-fn Shift.ending_for(self, searcher: Searcher, places: [Place], stop: TrackId?) -> Ending? {
+fn Shift.ending_for(self, searcher: Searcher, places: [Place], styles: [Style]) -> Ending? {
   var spotted = List<TrackId>()
   for car, place in places {
     if place is :track(track) and place != @places[car] { spotted.push(track) }
@@ -246,7 +243,10 @@ fn Shift.ending_for(self, searcher: Searcher, places: [Place], stop: TrackId?) -
     }
   }
 
-  is_home = stop is none and searcher.guide.are_near_finish(to_visit, @goal.finish)
+  is_home = places != @places and searcher.guide.are_near_finish(to_visit, @goal.finish)
   if destinations.is_empty() or is_home { return :anywhere_on(open_tracks) }
-  :made_up(try searcher.guide.muster(open_tracks, destinations, stop, @goal.finish))
+
+  // If quick searches have failed, the order of the train can wait.
+  blocking = if styles.has(:careful) { Blocking.new(@progress.sketch, @goal) } else { none }
+  :made_up(try searcher.guide.muster(open_tracks, destinations, @stop, @goal.finish), blocking)
 }

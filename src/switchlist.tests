@@ -139,6 +139,12 @@ test "a train comes home with the engine at its other end" {
 test "an ordinary day on a line with road tracks is delivered in full, in one round trip" {
   set_time_limit(300s)
   var rng = random.new(each(0..8))
-  text = expect_full_day(samples.road_turn(edit rng))
+  text = expect_full_day(samples.road_turn(edit rng, ["train"]))
   expect text.lines().count(line => line.contains("onto Yard")) == 1
+}
+
+test "cars for the yard are sorted from those that stay coupled, before the last crossing" {
+  set_time_limit(300s)
+  var rng = random.new(each(0..4))
+  _ = expect_full_day(samples.road_turn(edit rng, ["train", "Yard"]))
 }
