@@ -38,8 +38,7 @@ pub fn Goal.is_met(self, sketch: Sketch) -> Bool {
 
   if @ending is :made_up(muster, blocking) {
     return sketch.string.all(car => @is_in_train(car))
-      and sketch.loaded_sides() is [side]
-      and muster.accepts(sketch, side)
+      and muster.accepts(sketch)
       and blocking?.accepts(sketch) != false
   }
 

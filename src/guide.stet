@@ -221,12 +221,12 @@ pub fn Guide.haul(self, from: TrackId, to: TrackId) -> Int {
 // Where a train may be made up, with the engine at one end, and the efforts of getting there.
 pub type Muster {
   engine: List<Int>,      // From each pose.
-  cars: List<List<Int>>,  // From each load, to end up west of the engine, and east of it.
+  cars: List<List<Int>>,  // From each load, for each way that the train may be made up.
 }
 
-// Whether a train whose cars are all on this side of the engine is in the right place.
-pub fn Muster.accepts(self, sketch: Sketch, side: Direction) -> Bool {
-  @cars[Int(side)][load(pose(sketch.front_track(), sketch.heading, sketch.is_at_exit), side)] == 0
+pub fn Muster.accepts(self, sketch: Sketch) -> Bool {
+  at = pose(sketch.front_track(), sketch.heading, sketch.is_at_exit)
+  @cars.any(efforts => sketch.loaded_sides().all(side => efforts[load(at, side)] == 0))
 }
 
 // For each load, the effort of leaving it on a track without crossing any road.
@@ -252,7 +252,7 @@ pub fn Guide.muster(
   finish: TrackId,
 ) -> Muster? {
   to_stop = stop.map(track => @within_town(track, finish))
-  var engine_ends = List<Edge>(), cars = List<List<Int>>()
+  var engine_ends = List<Edge>(), ways = List<List<Edge>>()
   for side in Direction.all {
     var ends = List<Edge>()
     for at in 0..@poses.size {
@@ -266,10 +266,18 @@ pub fn Guide.muster(
       engine_ends.push(Edge { from: at, effort: 0 })
     }
 
-    cars.push(efforts_to(@loads, ends, (_, _) => true))
+    ways.push(ends)
   }
 
   if engine_ends.is_empty() { return none }
+  var cars = ways.map(ends => efforts_to(@loads, ends, (_, _) => true))
+
+  // With no runaround, the engine has to stay between the cars that it has on its two sides.
+  if ways[0].all(end => cars[1][end.from] == unreachable)
+      and ways[1].all(end => cars[0][end.from] == unreachable) {
+    cars = [efforts_to(@loads, ways[0] + ways[1], (_, _) => true)]
+  }
+
   Muster { engine: efforts_to(@poses, engine_ends, (_, _) => true), cars }
 }
 
@@ -293,10 +301,10 @@ fn Tally.add(edit self, work: Int, afterward: Int) {
 
 pub fn Guide.estimate(self, sketch: Sketch, goal: Goal) -> Int {
   match goal.ending {
-    :made_up(muster, blocking) => min(
-      @add_up(sketch, goal, muster.cars[0]),
-      @add_up(sketch, goal, muster.cars[1]),
-    ) + (blocking?.joints(sketch) else 0) * effort.extra_cut
+    :made_up(muster, blocking) => {
+      work = muster.cars.map(efforts => @add_up(sketch, goal, efforts)).min() else unreachable
+      work + (blocking?.joints(sketch) else 0) * effort.extra_cut
+    }
     :at_finish if @has_roads => @add_up(sketch, goal, @targets[goal.finish].deliver)
     :at_finish | :anywhere_on(_) => @add_up(sketch, goal, none)
   }

@@ -189,6 +189,15 @@ pub fn Errand.sole_blocker(self, searcher: Searcher, job: Job, goal: Goal) -> Ca
   start = Sketch.new(job)
   others = @blockers(searcher, job, goal).cars.map(((other, _)) => other)
   others.first_where(other => @is_trapped_by(searcher, start, goal, other))
+    else @blocking_rider(searcher, job, goal)
+}
+
+// A car that stays in the train, and is enough to stop this one under the road rules.
+pub fn Errand.blocking_rider(self, searcher: Searcher, job: Job, goal: Goal) -> CarId? {
+  if not searcher.layout.has_roads() { return none }
+  start = Sketch.new(job)
+  riders = start.string.filter(car => car != engine and car != @car and goal.is_in_train(car))
+  riders.first_where(rider => @is_trapped_by(searcher, start, goal, rider))
 }
 
 // All the cars that trap this one, on any route or none. `from` is the start of the job, or

@@ -7,7 +7,7 @@ import ./job { CarId, Job, engine }
 import ./obstacles { Errand, Obstacle, Shortfall }
 import ./railroad { Move }
 import ./room
-import ./search { Progress, Searcher }
+import ./search { Outcome, Progress, Searcher }
 import ./sketch { Sketch }
 import ./stages { Staged }
 
@@ -125,9 +125,13 @@ fn Draft.add_delivery(edit self, job: Job, car: CarId) -> Obstacle? {
   if not traps.is_empty() { return :trapped(traps, no_room) }
   if no_room is some(shortfall) { return :no_room(shortfall) }
 
+  if errand.blocking_rider(@searcher, job, goal) is not none {
+    return :blocked(errand.blockers(@searcher, job, @goal))
+  }
+
   // A search that gave up isn't repeated, but the cars in its way may have changed since.
   has_given_up = @obstacles.get(car) is some(:gave_up(_))
-  outcome = if has_given_up { :gave_up } else { @searcher.find(from, goal) }
+  outcome = if has_given_up { :gave_up } else { @search(job, from, goal) }
   match outcome {
     :found(progress) => {
       @advance(goal, progress)
@@ -136,6 +140,14 @@ fn Draft.add_delivery(edit self, job: Job, car: CarId) -> Obstacle? {
     :impossible(_) => :blocked(errand.blockers(@searcher, job, @goal))
     :gave_up => :gave_up(errand.blockers(@searcher, job, @goal))
   }
+}
+
+// With road tracks the whole day is planned again, which is too much for one search if it's long.
+fn Draft.search(self, job: Job, from: Progress, goal: Goal) -> Outcome {
+  if not @searcher.layout.has_roads() { return @searcher.find(from, goal) }
+  searcher = Searcher.new(job, goal.finish, @searcher.budget)
+  if stages.work_through(searcher, job, goal) is :found(staged) { return :found(staged) }
+  searcher.find(from, goal)
 }
 
 // Some cars can only be delivered together, such as two that each need the other's room.

@@ -262,3 +262,27 @@ test "a car isn't taken across a road track if that would strand another" {
   expect conductor.follow(job, switchlist.write(job, plan(job, budget)).text())
     == model.wanted_places(job)
 }
+
+const no_runaround =
+  "Yard - A 900; Line A B 9000 road; Main B C 600; East C - 900; Dock B - 200; Mill - C 200"
+
+const six_cars = "C1 41; C2 42; C3 43; C4 44; C5 45; C6 46"
+
+test "a car that stays in the train is seen to stop another, however long the train is" {
+  (train, waybill, name) = each(
+    ("{six_cars}; BOX 50; CAB 30; engine 60", "BOX to Mill", "BOX"),
+    ("{six_cars}; engine 60; CAB 30", "engine to East", "engine"),
+  )
+  expect obstacles_of(no_runaround, "on Yard at 0; {train}", waybill)
+    == [("{name}", :blocked(Blockers { cars: [], has_train: true }))]
+}
+
+test "with no runaround, the engine leaves its train to fetch cars, and ends between them" {
+  job = samples.read(
+    no_runaround,
+    "on Yard at 0; {six_cars}; BOX 50; engine 60; on Dock at 0; A 50; B 51; C 52",
+    "BOX to Mill; A to train; C to train",
+  )
+  expect conductor.follow(job, switchlist.write(job, plan(job, budget)).text())
+    == model.wanted_places(job)
+}
