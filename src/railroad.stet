@@ -19,13 +19,21 @@ pub type Move =
   | couple(side: Direction, track: TrackId)
   | uncouple(side: Direction, count: Size)
 
-pub type Refusal = no_track | cars_in_the_way | nothing_to_couple | needs_engine | not_in_the_clear
+pub type Refusal =
+  | no_track
+  | cars_in_the_way
+  | nothing_to_couple
+  | needs_engine
+  | not_in_the_clear
+  | road_rules
 
 pub type Railroad {
   pub readonly diagram: Diagram,
   pub readonly standing: List<Cut>,
   pub readonly train: List<Car>,  // The engine and all that's coupled to it, from west to east.
   pub readonly footprint: Footprint,
+  // While the train is all on one track, the end of that track whose switch it was last over.
+  pub readonly last_switch: Direction? = none,
 }
   // Standing cars are clear of the switches, and take up their full length.
   claim every cut in @standing { is_parked(@diagram, cut) }
@@ -85,6 +93,46 @@ spec fn by_foot(cars: [Car]) -> [Car] {
 spec fn Railroad.is_joined_from(self, shorter: Railroad, side: Direction, cut: Cut) -> Bool {
   @train == extended(shorter.train, side, cut.cars)
     and @footprint.feet() == extended(shorter.footprint.feet(), side, cut.span.feet())
+}
+
+// Whether this train would cross a road track by a move. A run may go right over one, or a move may
+// take the train on from one that it came onto by the other end.
+spec fn Railroad.would_cross(self, move: Move, road: Int) -> Bool {
+  @diagram.tracks.get(road) is some(track) and track.is_road and match move {
+    :run(direction, ahead) => any i in 0..ahead.size {
+      ahead[i].track != road
+        and if @footprint.end(direction).track == road {
+          @has_come_from(direction.opposite())
+        } else {
+          any j in 0..i { ahead[j].track == road }
+        }
+    }
+    :couple(side, beyond) =>
+      @footprint.end(side).track == road and beyond != road and @has_come_from(side.opposite())
+    :uncouple(_, _) => false
+  }
+}
+
+// A train that has never been over a switch might have come from either side.
+spec fn Railroad.has_come_from(self, side: Direction) -> Bool {
+  @footprint.spans.size > 1 or @last_switch == side or @last_switch is none
+}
+
+// The two road rules.
+spec fn Railroad.is_fit_to_cross(self, direction: Direction, road: Int) -> Bool {
+  opaque
+  outermost(@train, direction, 1)[0].is_engine() and every cut in @standing {
+    cut.span.track == road or not @diagram.tracks[cut.span.track].is_road
+  }
+}
+
+spec fn Railroad.is_lawful(self, move: Move) -> Bool {
+  opaque
+  if move is :run(direction, _) | :couple(direction, _) {
+    every road in 0..@diagram.tracks.size {
+      if @would_cross(move, road) { @is_fit_to_cross(direction, road) }
+    }
+  }
 }
 
 pub fn Railroad.new(diagram: Diagram, train: Cut) -> Railroad {
@@ -189,6 +237,22 @@ pub fn Railroad.apply(edit self, move: Move) {
 
   claim @diagram == old @diagram
 
+  // No road track is crossed with a car ahead of the engine, or while cars stand on another.
+  claim if succeeds { (old self).is_lawful(move) }
+
+  // A train gets clear of a switch by running away from it, or by leaving the cars beyond it.
+  claim if succeeds {
+    @last_switch == match move {
+      :run(direction, ahead)
+        if (old @footprint).spans.size > 1
+          or ahead.any(span => span.track != (old @footprint).spans[0].track) =>
+            direction.opposite()
+      :uncouple(side, _) if (old @footprint).spans.size > 1 => side
+      else => old @last_switch
+    }
+  }
+
+  if not @keeps_road_rules(move) { fail Refusal.road_rules }
   match move {
     :run(direction, ahead) => @run(direction, ahead)
     :couple(side, track) => @couple(side, track)
@@ -196,7 +260,47 @@ pub fn Railroad.apply(edit self, move: Move) {
   }
 }
 
+fn Railroad.keeps_road_rules(self, move: Move) -> Bool {
+  claim result == @is_lawful(move)
+
+  :run(direction, _) | :couple(direction, _) = move else return true
+  every road in 0..@diagram.tracks.size { not @crosses(move, road) or @may_cross(direction, road) }
+}
+
+fn Railroad.crosses(self, move: Move, road: TrackId) -> Bool {
+  claim result == @would_cross(move, road)
+
+  @diagram.tracks[road].is_road and match move {
+    :run(direction, ahead) => if @footprint.end(direction).track == road {
+      not @is_coming_back(direction) and ahead.any(span => span.track != road)
+    } else {
+      ahead.find_where(span => span.track == road) is some(first)
+        and any later in first..ahead.size { ahead[later].track != road }
+    }
+    :couple(side, track) =>
+      @footprint.end(side).track == road and track != road and not @is_coming_back(side)
+    :uncouple(_, _) => false
+  }
+}
+
+// Whether the train is all on one track, and this is the way to the switch that it was last over.
+fn Railroad.is_coming_back(self, direction: Direction) -> Bool {
+  @footprint.spans.size == 1 and @last_switch == direction
+}
+
+fn Railroad.may_cross(self, direction: Direction, road: TrackId) -> Bool {
+  claim result == @is_fit_to_cross(direction, road)
+
+  leader = @train[if direction is :west { 0 } else { @train.size - 1 }]
+  leader.is_engine()
+    and not @standing.any(cut => cut.span.track != road and @diagram.tracks[cut.span.track].is_road)
+}
+
 fn Railroad.run(edit self, direction: Direction, ahead: [Span]) {
+  if @footprint.spans.size > 1 or ahead.any(span => span.track != @footprint.spans[0].track) {
+    @last_switch = direction.opposite()
+  }
+
   for done, span in ahead {
     invariant if done == 0 {
       @footprint == old @footprint
@@ -236,7 +340,9 @@ fn Railroad.uncouple(edit self, side: Direction, count: Size) {
   (left, kept) = if side is :west { (west_part, east_part) } else { (east_part, west_part) }
   if not kept.any(car => car.is_engine()) { fail Refusal.needs_engine }
 
+  is_over_switch = @footprint.spans.size > 1
   span = @footprint.split_off(side, total_length(left)) else fail Refusal.not_in_the_clear
+  if is_over_switch { @last_switch = side }
   @standing.push(Cut { span, cars: left })
   @train = kept
 }

@@ -56,3 +56,50 @@ test "cars can't be placed on other cars or past the end of a track" {
   expect railroad.place(Cut { span: span(west, 1, 51), cars: car }) fails :cars_in_the_way
   expect railroad.place(Cut { span: span(main, 51, 101), cars: car }) fails :not_in_the_clear
 }
+
+const line1 = 1
+const town = 2
+const line2 = 3
+
+// A train that has run out onto the first of two road tracks, as far as its east end.
+fn on_the_road(train: [Str]) -> Railroad {
+  tracks = diagram.parse(
+    "West - A 200\nLine1 A B 500 road\nTown B C 200\nLine2 C D 500 road\nEast D - 200"
+  )
+  var railroad =
+    Railroad.new(tracks, Cut { span: span(west, 200 - 50 * train.size, 200), cars: cars(train) })
+  railroad.apply(:run(:east, [span(line1, 0, 500)]))
+  railroad
+}
+
+test "a train may come back off a road track either end first, but crosses it engine first" {
+  (train, may_cross) = each((["A", "engine"], true), (["engine", "A"], false))
+  expect on_the_road(train).apply(:run(:west, [span(line1, 0, 400), span(west, 0, 200)])) succeeds
+  across: Move = :run(:east, [span(town, 0, 1)])
+  if may_cross {
+    expect on_the_road(train).apply(across) succeeds
+  } else {
+    expect on_the_road(train).apply(across) fails :road_rules
+  }
+}
+
+test "a train that has crossed can't shove back, though it never got clear of the road track" {
+  var railroad = on_the_road(["A", "engine"])
+  railroad.apply(:run(:east, [span(town, 0, 1)]))
+  railroad.apply(:run(:west, [span(line1, 0, 401)]))
+  expect railroad.apply(:run(:west, [span(west, 199, 200)])) fails :road_rules
+}
+
+test "coupling to a car beyond a road track is crossing it" {
+  var railroad = on_the_road(["engine", "A"])
+  railroad.place(Cut { span: span(town, 0, 50), cars: cars(["B"]) })
+  expect railroad.apply(:couple(:east, town)) fails :road_rules
+}
+
+test "a train crosses the road track where it has left cars, but no other" {
+  var railroad = on_the_road(["A", "engine"])
+  railroad.apply(:uncouple(:west, 1))
+  railroad.apply(:run(:east, [span(town, 0, 200)]))
+  expect railroad.apply(:run(:east, [span(line2, 0, 500), span(4, 0, 1)])) fails :road_rules
+  expect railroad.apply(:run(:east, [span(line2, 0, 500)])) succeeds
+}
