@@ -17,7 +17,8 @@ name, or `# 12` for a comment. A name such as `No#2` is fine, and so is anything
 
 **Tracks** has a line for each track. It runs from west to east, and each end is at a named switch
 or is a dead end (`-`). A train can pass from any track on one side of a switch to any on the other.
-The length is what a car can stand on without fouling a switch.
+The length is what a car can stand on without fouling a switch. A fifth word, `road`, marks a
+[road track](#road-track).
 
     # name  west  east  clear length in feet
     West    -     A     1200
@@ -90,6 +91,7 @@ Cars are named from west to east, and `at` means what it does in the cars file.
 | no track joins A to B | The diagram is in separate pieces. |
 | there's no runaround | The engine is on the wrong end of the car, and can't get around it anywhere. |
 | T is too short | Even with no other cars about, T would have to be longer. |
+| road rules on R prevent it | Even with no other cars about, the road rules stop it. It could be delivered with the marks taken off all the tracks named, and not with one of them left on. |
 | T has no room | The car doesn't fit with the others that end up on T. |
 | no order of moves gets it past … | It can't be done with the other cars ending where this list leaves them. If any cars trap it (see below), just those are named, and a lack of room is added. Otherwise the cars named are those on one route that it could take. |
 | the search gave up | There may be a way. `--effort 10` searches ten times as long, and can take ten times the memory, which is several GB. |
@@ -97,12 +99,80 @@ Cars are named from west to east, and `at` means what it does in the cars file.
 A car that begins or ends standing on a track *traps* a reported car if it's enough by itself to stop
 it: with no other cars about, the two and the engine would fit where they end, yet no order of moves
 makes the delivery and leaves that car and the engine where the list does. The engine's own waybill
-can be trapped too. The first three obstacles come before any other, and alone.
+can be trapped too. The first three obstacles come before any other, and alone, and are judged as if
+no track were marked `road`. The fourth comes next, also alone. In the rest, and in what it means to
+trap a car, an order of moves is one that keeps the road rules.
 
 The search favors few moves and little running, but doesn't promise the fewest. An ordinary day's
 work takes a second or so, and a line with 50 stations and 200 waybills about five. A day with a town
 whose runaround and tail are shorter than the train takes a few. Sorting dozens of cars over a short
 lead can take a minute or more, and so can a job in which the search gives up.
+
+## Road track
+Mark the open line between towns with `road`, and the train runs over it with the engine leading. A
+road track has a switch at each end. No cut may begin on one, and no waybill may name one.
+
+The train *crosses* a road track when it was last over the switch at one end, and now runs off the
+other end, or couples to a car beyond it.
+1. It crosses only with the engine leading, and no car ahead of it. A light engine may cross either
+   way.
+2. Cars may stand on a road track while the train works a town, but it crosses no other road track
+   until they've been picked up.
+
+The train may still run out on a road track, either end first, to clear a switch or to leave or fetch
+cars, and come back. So a train that turns back first runs around its cars.
+
+    tmp/main examples/dockside/tracks examples/dockside/cars examples/dockside/waybills
+
+Those are these tracks,
+
+    # name  west  east  feet
+    Yard    -     A      500
+    Line1   A     B     9000  road
+    Main1   B     C      300
+    Dock    B     -      100
+    Line2   C     D     7000  road
+    Main2   D     E      300
+    Pass2   D     E      300
+    East    E     -      500
+
+cars
+
+    on Yard at 0
+      FLAT5   55
+      BOX7    50
+      engine  60
+
+and waybills.
+
+    BOX7    to Dock
+    engine  to East
+
+BOX7 rides past Dock to the runaround, and is brought back while FLAT5 waits.
+
+    Start on Yard at 0 ft. Train, west to east: FLAT5 BOX7 engine
+
+     1. Pull east through Line1 and Main1 onto Line2, to spot FLAT5 on Main1 at 245 ft.
+     2. Uncouple BOX7 from FLAT5, leaving FLAT5 on Main1 at 245 ft.
+     3. Pull east through Main2 onto East, to spot BOX7 on Main2 at 250 ft.
+     4. Uncouple engine from BOX7, leaving BOX7 on Main2 at 250 ft.
+     5. Run light east along East, until clear of switch E.
+     6. Run light west through Pass2 onto Line2, until clear of switch D.
+     7. Run light east onto Main2, up to BOX7.
+     8. Couple engine to BOX7.
+     9. Pull west through Line2 onto Main1, up to FLAT5.
+    10. Couple engine to FLAT5.
+    11. Shove west onto Line1, until clear of switch B.
+    12. Shove east onto Dock, to spot BOX7 on Dock at 0 ft.
+    13. Uncouple engine from BOX7, leaving BOX7 on Dock at 0 ft.
+    14. Shove west along Line1, until clear of switch B.
+    15. Pull east through Main1, Line2 and Main2 onto East, until clear of switch E.
+
+    Finish on East at 0 ft. Train, west to east: FLAT5 engine
+
+A day out and back through up to six towns takes a second or two, if its last runaround and tail each
+hold the whole train. If a long train has to be turned or taken home in pieces, the search may take
+minutes, and may give up.
 
 ## What's proved, and what isn't
 A referee (src/railroad.stet) keeps every car's position to the foot. It's **proved** that, whatever
@@ -117,6 +187,8 @@ moves it's given:
 - Standing cars are clear of the switches and don't overlap each other or the train, and those on a
   track never add up to more than its length.
 - No car is lost or appears twice.
+- No move that it accepts crosses a road track with a car ahead of the engine, or while cars stand on
+  another road track.
 
 The planner isn't proved. Its plan is **checked on every run,** before anything is printed, and one
 that fails is a bug and stops the program. The referee has to accept each move, and then:
@@ -133,12 +205,15 @@ that was read. It's also proved that, once it has been given its three files, th
 - Reading the command line and the files. The proofs start from the job as it was read.
 - That the referee accepts the moves that a crew could make, and the loop that hands it each move.
 - That the printed moves are the ones that were checked, and the wording of moves and obstacles. A
-  separate model carries out printed lists a foot at a time.
+  separate model carries out printed lists a foot at a time. It also checks that a train
+  which stops wholly on a road track is just clear of the switch, or has gone out for cars.
 - That a plan is found. Small jobs are compared with every way that they could end, and no set of
   their reported cars may be one that could have been delivered as well. Longer lines, with spurs up
   to four cars deep and trains that run through or come back, have to be delivered in full. So do
-  lines whose last town has a 400 ft runaround and a 200 ft tail.
+  lines whose last town has a 400 ft runaround and a 200 ft tail, and ordinary days with road tracks,
+  which may have no shove of over a mile.
 - That an obstacle is true, and is the right one. On small jobs, the model confirms that a track
   which is too short would do at the length given and not at a foot less, that longer tracks wouldn't
   make up for a missing runaround, that a trapped car's line names just the cars that trap it, and
-  that the cars named on any other line are on a route with no detours.
+  that the cars named on any other line are on a route with no detours. It confirms too that the road
+  tracks named would do if unmarked, with none to spare.

@@ -1,0 +1,2 @@
+BOX7    to Dock
+engine  to East
