@@ -59,7 +59,7 @@ fn to_legs(job: Job, steps: [Step], stays_coupled: fn(CarId) -> Bool) -> List<Le
       legs[legs.size - 1].setouts.push(Setout.new(job, drop.track, sketch.string, drop.count))
     }
 
-    sketch.settle(layout, step.drop)
+    sketch.settle(layout, step)
   }
 
   for is_last in [false, true] {

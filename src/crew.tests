@@ -54,8 +54,13 @@ fn names_on(railroad: Railroad, track: TrackId) -> List<Text> {
 
 test "any steps at all can be carried out, and leave the cars as the sketch has them" (seed: u32) {
   var rng = random.new(seed)
-  for _ in 0..20 {
-    job = samples.tangle(edit rng, 7)
+  for round in 0..40 {
+    job = if round < 20 {
+      samples.tangle(edit rng, 7)
+    } else {
+      samples.road_tangle(edit rng, 7, are_short: round < 35)
+    }
+
     layout = Layout.new(job)
     var sketch = Sketch.new(job), steps = List<Step>()
     for _ in 0..30 {
@@ -63,7 +68,8 @@ test "any steps at all can be carried out, and leave the cars as the sketch has 
         expect_same_cars(job, steps, sketch, rng.below(job.shipments.size))
       }
 
-      step = rng.choice(sketch.steps(layout)) else panic("a train can always reverse")
+      step = rng.choice(sketch.steps(layout).filter(each => not each.is_doubtful))
+        else panic("a train can always reverse")
       sketch.apply(layout, step)
       steps.push(step)
     }

@@ -125,7 +125,9 @@ fn Draft.add_delivery(edit self, job: Job, car: CarId) -> Obstacle? {
   if not traps.is_empty() { return :trapped(traps, no_room) }
   if no_room is some(shortfall) { return :no_room(shortfall) }
 
-  if errand.blocking_rider(@searcher, job, goal) is not none {
+  // A longer train might reach over a short road track, and do what the pair couldn't.
+  if not @searcher.layout.has_short_road()
+      and errand.blocking_rider(@searcher, job, goal) is not none {
     return :blocked(errand.blockers(@searcher, job, @goal))
   }
 

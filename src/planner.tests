@@ -286,3 +286,26 @@ test "with no runaround, the engine leaves its train to fetch cars, and ends bet
   expect conductor.follow(job, switchlist.write(job, plan(job, budget)).text())
     == model.wanted_places(job)
 }
+
+test "a train that's longer than a road track backs up without crossing it" {
+  tracks = "Yard - A 500; Mill - A 100; Lead A B 20; Line B C 30 road; East C - 500"
+  job = samples.read(tracks, "on Yard at 0; BOX 50; engine 60", "BOX to Mill")
+  expect conductor.follow(job, switchlist.write(job, plan(job, budget)).text())
+    == model.wanted_places(job)
+}
+
+test "with short road tracks, a car that's said to be stopped really is" {
+  set_time_limit(120s)
+  for seed in 0..200 {
+    var rng = random.new(seed)
+    job = samples.road_tangle(edit rng, 2, are_short: true)
+    result = plan(job, budget)
+    places = conductor.follow(job, switchlist.write(job, result).text())
+    endings = model.all_endings(job)
+    for car, obstacle in result.obstacles {
+      var with_car = copy places
+      with_car[car] = model.wanted_places(job)[car]
+      expect obstacle is :gave_up(_) or not endings.has(with_car)
+    }
+  }
+}

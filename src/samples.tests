@@ -58,8 +58,8 @@ pub fn tangle(edit rng: Rng, most_cars: Int) -> Job {
   read(tracks, cars, waybills)
 }
 
-// A tangle with some road tracks, each of which holds all the cars.
-pub fn road_tangle(edit rng: Rng, most_cars: Int) -> Job {
+// A tangle with some road tracks, each of which holds all the cars unless they `are_short`.
+pub fn road_tangle(edit rng: Rng, most_cars: Int, are_short: Bool = false) -> Job {
   loop {
     job = tangle(edit rng, most_cars)
     tracks = job.start.diagram.tracks
@@ -70,7 +70,11 @@ pub fn road_tangle(edit rng: Rng, most_cars: Int) -> Job {
       if track.west is none or track.east is none or used.has(:track(id)) { continue }
       if rng.chance(0.3) { continue }
       roads.push(id)
-      lengths[id] = job.shipments.sum(each => each.car.length)
+      lengths[id] = if are_short {
+        rng.between(1, 4)
+      } else {
+        job.shipments.sum(each => each.car.length)
+      }
     }
 
     if not roads.is_empty() { return altered(job, lengths, roads, places, _ => true) }

@@ -64,11 +64,17 @@ pub fn Searcher.find(self, start: Progress, goal: Goal, style: Style = :exhausti
   var visits = List<Visit>(), seen = Set<List<u32>>(), queue = Heap<Candidate>(), considered = 0
   var variety = if style.seeks_variety { Variety.new(start.sketch, goal) } else { none }
   var visit = Visit { sketch: start.sketch, effort: start.effort, came_by: none }
+
+  // Doubtful steps are tried last, and just to see whether the goal is really impossible.
+  var doubtful = Heap<Candidate>(), is_guessing = false
   loop {
     key = key_of(@layout, visit.sketch, twins)
     if not seen.has(key) {
       seen.add(key)
-      if goal.is_met(visit.sketch) { return :found(retrace(start, visits, visit)) }
+      if goal.is_met(visit.sketch) {
+        return if is_guessing { :gave_up } else { :found(retrace(start, visits, visit)) }
+      }
+
       if considered * 100 >= @budget * style.percent_of_budget { return :gave_up }
       for step in visit.sketch.steps(@layout) {
         if splits(visit.sketch, step, is_rider) { continue }
@@ -77,14 +83,17 @@ pub fn Searcher.find(self, start: Progress, goal: Goal, style: Style = :exhausti
         total = visit.effort + effort_of(@layout, visit.sketch, step)
         var priority = total + style.greed * @guide.estimate(after, goal)
         if edit variety is some(counts) { priority += counts.charge(after, goal) }
-        queue.push(Candidate { priority, effort: total, parent: visits.size, step }, is_better)
+        edit heap = if step.is_doubtful { doubtful } else { queue }
+        heap.push(Candidate { priority, effort: total, parent: visits.size, step }, is_better)
         considered += 1
       }
 
       visits.push(visit)
     }
 
+    if queue.peek() is none { is_guessing = true }
     next = queue.pop(is_better)
+      else doubtful.pop(is_better)
       else return if style.splits_riders { :impossible(considered) } else { :gave_up }
     var sketch = copy visits[next.parent].sketch
     sketch.apply(@layout, next.step)

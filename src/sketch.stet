@@ -58,6 +58,11 @@ pub fn Layout.confined_to(self, tracks: Set<TrackId>) -> Layout {
 
 pub fn Layout.has_roads(self) -> Bool { @is_road.has(true) }
 
+// Whether a train could be over both switches of a road track at once.
+pub fn Layout.has_short_road(self) -> Bool {
+  any track, feet in @track_lengths { @is_road[track] and feet + 2 <= @car_lengths.sum() }
+}
+
 // The same layout, with no track marked as a road.
 pub fn Layout.unmarked(self) -> Layout { Layout { ..self, is_road: @is_road.map(_ => false) } }
 
@@ -82,7 +87,15 @@ pub type Motion = reverse | enter(TrackId)
 // of the train gets clear of that track, since until then the cars might as well stay coupled.
 pub data Drop { track: TrackId, count: Size }
 
-pub data Step { motion: Motion, drop: Drop? = none }
+// A train that's longer than a road track can back up without crossing it, so long as its rear
+// hasn't come onto it. So a step may stop short, with the rear still on the track that it `holds`.
+// A step `is_doubtful` if it depends on just where some cars stand, which a sketch doesn't know.
+pub data Step {
+  motion: Motion,
+  drop: Drop? = none,
+  holds: TrackId? = none,
+  is_doubtful: Bool = false,
+}
 
 pub fn Sketch.new(job: Job) -> Sketch {
   ids = Map.of(job.car_ids(), car => (job.shipments[car].car.name, car))
@@ -160,8 +173,8 @@ pub fn Sketch.begin(edit self, motion: Motion) {
 }
 
 // The second half of a step.
-pub fn Sketch.settle(edit self, layout: Layout, drop: Drop?) {
-  if drop is some(Drop { track, count }) {
+pub fn Sketch.settle(edit self, layout: Layout, step: Step) {
+  if step.drop is some(Drop { track, count }) {
     var spots = @string[..count].map(car => Spot { track, car })
     if @heading is :west { spots.reverse() }
     at = @standing.partition_point(spot => spot.track < track)
@@ -169,18 +182,28 @@ pub fn Sketch.settle(edit self, layout: Layout, drop: Drop?) {
     @string.remove_range(0, count)
   }
 
-  var rear = @path.size, uncovered = layout.length_of(@string)
-  while uncovered > 0 {
-    rear -= 1
-    uncovered -= layout.track_lengths[@path[rear]]
+  rear = match step.holds {
+    some(track) => @path.find(track) else panic("only a track of the path is held")
+    none => @rear_index(layout, layout.length_of(@string))
   }
 
   @path.remove_range(0, rear)
 }
 
+// Where on the path the rear of a string of this length is, once it has gone as far as it can.
+fn Sketch.rear_index(self, layout: Layout, length: Int) -> Size {
+  var rear = @path.size, uncovered = length
+  while uncovered > 0 {
+    rear -= 1
+    uncovered -= layout.track_lengths[@path[rear]]
+  }
+
+  rear
+}
+
 pub fn Sketch.apply(edit self, layout: Layout, step: Step) {
   @begin(step.motion)
-  @settle(layout, step.drop)
+  @settle(layout, step)
 }
 
 // The drops that can go with a motion, once it has begun. `length_before` is the string's length
@@ -198,9 +221,8 @@ pub fn Sketch.drops(self, layout: Layout, motion: Motion, length_before: Int) ->
       if dropped > layout.track_lengths[track] { break }
 
       // The last of these cars may have rolled off the track in an earlier step.
-      if motion is :enter(front) {
-        if length_before - dropped < room_ahead - layout.track_lengths[front] { break }
-      }
+      feet_to_clear = length_before - dropped - (room_ahead - layout.track_lengths[@front_track()])
+      if feet_to_clear < 0 or (feet_to_clear == 0 and motion is :reverse) { break }
 
       if length - dropped <= room_ahead { drops.push(Drop { track, count: last + 1 }) }
     }
@@ -209,15 +231,53 @@ pub fn Sketch.drops(self, layout: Layout, motion: Motion, length_before: Int) ->
   drops
 }
 
+// The ways to stop short in a step, once its motion has begun.
+fn Sketch.short_stops(self, layout: Layout, step: Step, length_before: Int) -> List<Step> {
+  dropped = layout.length_of(@string[..step.drop?.count else 0])
+  rear = @rear_index(layout, layout.length_of(@string) - dropped)
+
+  // The train has to have a foot on the held track, and a foot on the front one.
+  reach = min(length_before, layout.length_of(@string) - 1) - dropped
+
+  // Any cars that it picks up may be too far from the switch.
+  is_doubtful = step.is_doubtful or layout.length_of(@string) > length_before
+  var stops = List<Step>(), between = 0
+  for index in reverse 1..@path.size - 1 {
+    between += layout.track_lengths[@path[index]]
+    if between >= reach or @path[index - 1..].any(track => step.drop?.track == track) { break }
+    if layout.is_road[@path[index]] and index <= rear {
+      stops.push(Step { ..step, holds: @path[index - 1], is_doubtful })
+    }
+  }
+
+  stops
+}
+
+// Whether a step, once its motion has begun, leaves cars on one road track while the train reaches
+// over another. That keeps the road rules only if they stayed coupled until the engine was across.
+fn Sketch.drops_while_across(self, layout: Layout, step: Step) -> Bool {
+  drop = step.drop else return false
+  at = @path.find(drop.track) else panic("cars are dropped on the path")
+  layout.is_road[drop.track] and @path[at + 1..@path.size - 1].any(track => layout.is_road[track])
+}
+
 // Every step that can come next.
 pub fn Sketch.steps(self, layout: Layout) -> List<Step> {
   var steps = List<Step>()
   for motion in @motions(layout) {
     var begun = copy self
     begun.begin(motion)
+    first = steps.size
     steps.push(Step { motion })
     for drop in begun.drops(layout, motion, layout.length_of(@string)) {
       steps.push(Step { motion, drop })
+    }
+
+    if begun.path.size > 2 and begun.path.any(track => layout.is_road[track]) {
+      for edit step in steps[first..] { step.is_doubtful = begun.drops_while_across(layout, step) }
+      steps.append(
+        steps[first..].flat_map(step => begun.short_stops(layout, step, layout.length_of(@string)))
+      )
     }
   }
 
