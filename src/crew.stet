@@ -89,11 +89,12 @@ fn Crew.set_out(edit self, leg: Leg, setout: Setout) {
   if coupled.is_empty() { return }
 
   // Cars are left at the far end of a track that the train passes through, since it most often
-  // comes back for them from there. Otherwise they're left as soon as they're in the clear.
+  // comes back for them from there. So they are on any road track that it leaves, whose other end
+  // may be miles away. Otherwise they're left as soon as they're in the clear.
   has_backed_in = setout.track == leg.tracks[0] and not @moves.is_empty()
   is_last_track = setout.track == leg.tracks[leg.tracks.size - 1]
   start = @start_of(leg, setout.track)
-  if has_backed_in or is_last_track {
+  if is_last_track or (has_backed_in and not @railroad.diagram.tracks[setout.track].is_road) {
     @move_rear_to(leg, start)
   } else {
     @move_rear_to(leg, start + @length_of(setout.track) - total_length(coupled))

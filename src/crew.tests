@@ -45,6 +45,20 @@ test "the train crosses a switch to reach a car that's just beyond it, and again
   ]
 }
 
+test "cars are left on a road track at the end that the train leaves by, however it got there" {
+  job = samples.read(
+    "Yard - A 500; Line A B 9000 road; East B - 500",
+    "on Yard at 0; A 40; engine 50",
+  )
+  (line, beyond) = (1, 2)
+  steps = [Step { motion: :enter(line) }]
+    + List.filled(each(0, 2), Step { motion: :reverse })
+    + [Step { motion: :enter(beyond), drop: Drop { track: line, count: 1 } }]
+  var railroad = copy job.start
+  for move in moves_for(job, steps, car => car == engine) { railroad.apply(move) }
+  expect railroad.last_cut().span == Span { track: line, west: 8960, east: 9000 }
+}
+
 // The names of the cars on a track, from west to east, whether or not they're in the train.
 fn names_on(railroad: Railroad, track: TrackId) -> List<Text> {
   var cuts = railroad.standing + [Cut { span: railroad.footprint.end(:west), cars: railroad.train }]

@@ -136,6 +136,16 @@ test "a train comes home with the engine at its other end" {
   expect text.lines().last() is some(finish) and finish.contains("west to east: engine ")
 }
 
+test "cars that wait on a road track aren't left at its far end, miles from the work" {
+  _ = expect_full_day(
+    samples.read(
+      "Line0 Y W0 15921 road; Pass3 W3 E3 900; Pass1 W1 E1 400; Ind2a - E2 310; Ind0b W0 - 62; Ind1a - E1 124; Ind0a - E0 310; Ind1c W1 - 248; Yard - Y 3000; Ind3a - E3 62; Ind2b W2 - 124; Ind3c - E3 124; Ind3b - E3 62; Main1 W1 E1 400; Main3 W3 E3 900; Main0 W0 E0 900; Pass2 W2 E2 900; Main2 W2 E2 900; Tail E3 - 3000; Ind2c - E2 248; Line3 E2 W3 6106 road; Ind1b W1 - 124; Line1 E0 W1 22665 road; Line2 E1 W2 10288 road",
+      "on Yard at 0; C16 55; C17 55; C14 60; C13 42; C11 60; C10 42; C19 50; C15 50; C12 42; C18 50; engine 60; on Ind0a at 119; C1 60; on Ind1c at 0; C2 50; on Ind2a at 0; C3 42; C4 55; C5 50; C6 42; on Ind2b at 0; C7 50; on Ind3b at 6; C8 55; on Ind3c at 9; C9 60",
+      "C3 to train; C4 to train; C5 to train; C9 to train; C10 to Ind0a; C11 to Ind0a; C12 to Ind1a; C13 to Ind1c; C14 to Ind1c; C15 to Ind2a; C16 to Ind2a; C17 to Ind2c; C18 to Ind3a; C19 to Ind3c",
+    )
+  )
+}
+
 test "an ordinary day on a line with road tracks is delivered in full, in one round trip" {
   set_time_limit(300s)
   var rng = random.new(each(0..8))
