@@ -63,7 +63,7 @@ fn pose_graph(job: Job, layout: Layout) -> List<List<Edge>> {
   stored =
     Set.of(job.shipments.filter(each => each.origin == each.destination).map(each => each.origin))
   var graph = List.filled(layout.track_lengths.size * 4, List<Edge>())
-  for track, length in layout.track_lengths {
+  for track in 0..layout.track_lengths.size {
     nuisance = if stored.has(:track(track)) { effort.extra_cut } else { 0 }
     for heading in Direction.all {
       for is_at_exit in [false, true] {
@@ -76,7 +76,7 @@ fn pose_graph(job: Job, layout: Layout) -> List<List<Edge>> {
         for next in layout.beyond(track, heading) {
           graph[pose(next, heading, false)].push(Edge {
             from,
-            effort: if is_at_exit { 0 } else { length + nuisance },
+            effort: if is_at_exit { 0 } else { layout.effort_along(track) + nuisance },
           })
         }
       }

@@ -112,7 +112,7 @@ fn effort_of(layout: Layout, sketch: Sketch, step: Step) -> Int {
   moving = match step.motion {
     :reverse => effort.reversal
     :enter(track) => {
-      running = if sketch.is_at_exit { 0 } else { layout.track_lengths[sketch.front_track()] }
+      running = if sketch.is_at_exit { 0 } else { layout.effort_along(sketch.front_track()) }
       running + if sketch.standing.any(spot => spot.track == track) { effort.coupling } else { 0 }
     }
   }

@@ -4,6 +4,7 @@
 // them along. So a sketch supposes that the train goes as far into each track as it can, pushing
 // whatever stands there. The crew module later works out how far it really has to go.
 import ./diagram { Direction, TrackId }
+import ./effort
 import ./job { CarId, Job, engine }
 
 // What doesn't change as cars move.
@@ -65,6 +66,11 @@ pub fn Layout.has_short_road(self) -> Bool {
 
 // The same layout, with no track marked as a road.
 pub fn Layout.unmarked(self) -> Layout { Layout { ..self, is_road: @is_road.map(_ => false) } }
+
+// The effort of running from one end of a track to the other.
+pub fn Layout.effort_along(self, track: TrackId) -> Int {
+  if @is_road[track] { max(@track_lengths[track], effort.crossing) } else { @track_lengths[track] }
+}
 
 pub fn Layout.length_of(self, cars: [CarId]) -> Int { cars.sum(car => @car_lengths[car]) }
 

@@ -153,6 +153,20 @@ test "an ordinary day on a line with road tracks is delivered in full, in one ro
   expect text.lines().count(line => line.contains("onto Yard")) == 1
 }
 
+test "towns that are close together are still worked one at a time" {
+  set_time_limit(300s)
+  var rng = random.new(each(0..2))
+  job = samples.road_turn(edit rng, ["train"])
+  tracks = job.start.diagram.tracks
+  roads = List.filled_by(tracks.size, track => track).filter(track => tracks[track].is_road)
+  [near, far] = [2000, 8000].map(feet => {
+    lengths = tracks.map(track => if track.is_road { feet } else { Int(track.length) })
+    expect_full_day(samples.altered(job, lengths, roads, model.wanted_places(job), _ => true))
+  }) else panic("there are two lists")
+
+  expect near.lines().size == far.lines().size
+}
+
 test "cars for the yard are sorted from those that stay coupled, before the last crossing" {
   set_time_limit(300s)
   var rng = random.new(each(0..4))
