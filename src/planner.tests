@@ -294,6 +294,12 @@ test "a train that's longer than a road track backs up without crossing it" {
     == model.wanted_places(job)
 }
 
+test "a car can't be left on one road track while the engine just fills the next" {
+  tracks = "West - A 600; Main A B 700; Line1 B C 300 road; Line2 C D 200 road; Loop A D 700; Dock D - 200; Mill - B 800"
+  cars = "on Dock at 0; engine 200; on Mill at 100; BOX 200"
+  expect obstacles_of(tracks, cars, "engine to Loop; BOX to Dock") is [("BOX", :road_rules(_))]
+}
+
 test "with short road tracks, a car that's said to be stopped really is" {
   set_time_limit(120s)
   for seed in 0..200 {

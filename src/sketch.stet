@@ -259,31 +259,36 @@ fn Sketch.short_stops(self, layout: Layout, step: Step, length_before: Int) -> L
   stops
 }
 
-// Whether a step, once its motion has begun, leaves cars on one road track while the train reaches
-// over another. That keeps the road rules only if they stayed coupled until the engine was across.
-fn Sketch.drops_while_across(self, layout: Layout, step: Step) -> Bool {
-  drop = step.drop else return false
+// Whether a drop is on one road track, in a step that crosses another, and the rest of the train is
+// too short to reach over that one. The cars would be uncoupled before the engine was across,
+// unless it could first couple to others that stood right at the switch.
+fn Sketch.drops_before_crossing(self, layout: Layout, drop: Drop, length_before: Int) -> Bool {
+  if not layout.is_road[drop.track] { return false }
   at = @path.find(drop.track) else panic("cars are dropped on the path")
-  layout.is_road[drop.track] and @path[at + 1..@path.size - 1].any(track => layout.is_road[track])
+  between = @path[at + 1..@path.size - 1]
+  kept = length_before - layout.length_of(@string[..drop.count])
+  between.last() is some(crossed)
+    and layout.is_road[crossed]
+    and kept <= between.sum(track => layout.track_lengths[track])
 }
 
 // Every step that can come next.
 pub fn Sketch.steps(self, layout: Layout) -> List<Step> {
   var steps = List<Step>()
+  length = layout.length_of(@string)
   for motion in @motions(layout) {
     var begun = copy self
     begun.begin(motion)
     first = steps.size
     steps.push(Step { motion })
-    for drop in begun.drops(layout, motion, layout.length_of(@string)) {
-      steps.push(Step { motion, drop })
+    for drop in begun.drops(layout, motion, length) {
+      is_doubtful = begun.drops_before_crossing(layout, drop, length)
+      if is_doubtful and begun.string.size == @string.size { continue }
+      steps.push(Step { motion, drop, is_doubtful })
     }
 
     if begun.path.size > 2 and begun.path.any(track => layout.is_road[track]) {
-      for edit step in steps[first..] { step.is_doubtful = begun.drops_while_across(layout, step) }
-      steps.append(
-        steps[first..].flat_map(step => begun.short_stops(layout, step, layout.length_of(@string)))
-      )
+      steps.append(steps[first..].flat_map(step => begun.short_stops(layout, step, length)))
     }
   }
 
