@@ -71,7 +71,7 @@ test "a crew can follow any switchlist to the letter" (seed: u32) {
 
 test "every switchlist keeps the road rules" (seed: u32) {
   var rng = random.new(seed)
-  job = samples.road_tangle(edit rng, 7)
+  job = samples.road_tangle(edit rng, 7, are_short: each(false, true))
   _ = conductor.follow(job, write(job, planner.plan(job, 2000)).text())
 }
 
