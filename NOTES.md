@@ -45,8 +45,15 @@ None.
   that's on that route.
 - A car is said to trap another only once every move of the two has been tried. That stops at five
   million steps, whatever the effort, so on a line of hundreds of tracks a trap could go unnamed.
-- A town whose runaround and tail are shorter than the train is still worked in full. If the cars
-  picked up on the way would make that too hard, the train goes there first, past other work.
+- With no road track, a town whose runaround and tail are shorter than the train is still worked in
+  full. If the cars picked up on the way would make that too hard, the train goes there first, past
+  other work. With road tracks, the search may give up on such a town.
 - Any car may be shoved for any distance or used to reach another, subject to the road rules, and
   the engine may finish in the middle of its train.
+- A word after `road` is a mistake, unless it begins a comment.
+- Cars that are left on a road track stand at the end that the train leaves by.
+- A train that reaches over both switches of a road track has crossed it. It may back up without
+  crossing again, so long as its rear hasn't yet come onto the road track.
+- If the only way to deliver a car has the train reach over a whole road track, and depends on just
+  where other cars stand, the car is reported as given up on, whatever the effort.
 - The same input always gives the same switchlist.

@@ -171,8 +171,8 @@ BOX7 rides past Dock to the runaround, and is brought back while FLAT5 waits.
     Finish on East at 0 ft. Train, west to east: FLAT5 engine
 
 A day out and back through up to six towns takes a second or two, if its last runaround and tail each
-hold the whole train. If a long train has to be turned or taken home in pieces, the search may take
-minutes, and may give up.
+hold the whole train. If a long train has to be turned or taken home in pieces, or is longer than a
+road track, the search may take minutes, and may give up.
 
 ## What's proved, and what isn't
 A referee (src/railroad.stet) keeps every car's position to the foot. It's **proved** that, whatever
