@@ -1,7 +1,10 @@
 # Notes
 
 ## Open questions about the spec
-None.
+- Should a car that stands on a closed track, with a waybill to somewhere else, be reported? The
+  ticket for `--closed` says to ignore whatever stands there, but rule 5 and SPEC.md say that every
+  car that isn't delivered is reported. The rule is kept: the car has no effect on the plan, but it's
+  reported, as in `HOP4 to the train stays on Mill: Mill is out of service`, and the exit code is 1.
 
 ## Rules that must always hold
 1. A car moves only while it's coupled to the engine.
@@ -17,6 +20,7 @@ None.
 8. Every obstacle is true, and a car that's named as trapping another is enough by itself to stop it.
 9. No list crosses a road track with a car ahead of the engine, or while cars stand on another road
    track.
+10. No part of the train ever enters a closed track.
 
 ## Other rules
 - A waybill may name a track, or `train` for a collected car that leaves with the engine.
@@ -56,4 +60,7 @@ None.
   crossing again, so long as its rear hasn't yet come onto the road track.
 - If the only way to deliver a car has the train reach over a whole road track, and depends on just
   where other cars stand, the car is reported as given up on, whatever the effort.
+- A car that's on one closed track and billed to another is reported with the one it's billed to.
+- A car that's billed to the closed track where it already stands is delivered.
+- A car that's billed to a closed track may still be moved to get at another, and is then put back.
 - The same input always gives the same switchlist.
