@@ -13,8 +13,16 @@ pub fn Direction.opposite(self) -> Direction {
 pub type TrackId = Size
 
 // `west` and `east` name the switches at its ends. `length` is what's clear of those switches.
-// A road track is open line between towns, where the road rules apply.
-pub data Track { name: Text, west: Text?, east: Text?, length: Length, is_road: Bool = false }
+// A road track is open line between towns, where the road rules apply. A closed track is out of
+// service for the day.
+pub data Track {
+  name: Text,
+  west: Text?,
+  east: Text?,
+  length: Length,
+  is_road: Bool = false,
+  is_closed: Bool = false,
+}
 
 pub fn Track.switch_at(self, end: Direction) -> Str? {
   if end is :west { @west } else { @east }
@@ -38,6 +46,8 @@ pub fn Diagram.tracks_beyond(self, from: TrackId, direction: Direction) -> List<
 }
 
 pub fn Diagram.find(self, name: Str) -> TrackId? { @tracks.find_where(track => track.name == name) }
+
+pub fn Diagram.is_closed(self, track: TrackId) -> Bool { @tracks.get(track)?.is_closed == true }
 
 // Reads a line such as "Siding A B 400" or "Line B C 9000 road" for each track.
 pub fn parse(text: Str) -> Diagram {

@@ -26,6 +26,7 @@ pub type Refusal =
   | needs_engine
   | not_in_the_clear
   | road_rules
+  | out_of_service
 
 pub type Railroad {
   pub readonly diagram: Diagram,
@@ -43,6 +44,8 @@ pub type Railroad {
   // The train has its engine, and stands on an unbroken stretch of track of its own length.
   claim @train.any(car => car.is_engine())
   claim @footprint.follows(@diagram) and @footprint.length() == @train.sum(car => car.length)
+  // No part of the train is on a closed track.
+  claim every span in @footprint.spans { not @diagram.tracks[span.track].is_closed }
 
 spec fn is_parked(diagram: Diagram, cut: Cut) -> Bool {
   cut.span.is_on(diagram) and cut.span.length() == cut.cars.sum(car => car.length)
@@ -144,6 +147,7 @@ pub fn Railroad.new(diagram: Diagram, train: Cut) -> Railroad {
 
   if not fits(diagram, train) { fail Refusal.not_in_the_clear }
   if not train.cars.any(car => car.is_engine()) { fail Refusal.needs_engine }
+  if diagram.is_closed(train.span.track) { fail Refusal.out_of_service }
   Railroad { diagram, standing: [], train: train.cars, footprint: Footprint.new(train.span) }
 }
 
@@ -240,6 +244,15 @@ pub fn Railroad.apply(edit self, move: Move) {
   // No road track is crossed with a car ahead of the engine, or while cars stand on another.
   claim if succeeds { (old self).is_lawful(move) }
 
+  // The train never passes over a closed track, or disturbs the cars that stand on one.
+  claim if succeeds and move is :run(_, ahead) {
+    every span in ahead { not @diagram.tracks[span.track].is_closed }
+  }
+
+  claim every cut in old @standing {
+    if @diagram.tracks[cut.span.track].is_closed { @standing.has(cut) }
+  }
+
   // A train gets clear of a switch by running away from it, or by leaving the cars beyond it.
   claim if succeeds {
     @last_switch == match move {
@@ -316,12 +329,14 @@ fn Railroad.run(edit self, direction: Direction, ahead: [Span]) {
       @footprint.length(),
     )
 
+    if @diagram.is_closed(span.track) { fail Refusal.out_of_service }
     if @has_cars_on(span) { fail Refusal.cars_in_the_way }
     if not @footprint.roll(@diagram, direction, span) { fail Refusal.no_track }
   }
 }
 
 fn Railroad.couple(edit self, side: Direction, track: TrackId) {
+  if @diagram.is_closed(track) { fail Refusal.out_of_service }
   end = @footprint.end(side)
   index = @standing.find_where(
     cut => cut.span.track == track and end.meets(@diagram, side, cut.span)

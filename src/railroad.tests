@@ -103,3 +103,28 @@ test "a train crosses the road track where it has left cars, but no other" {
   expect railroad.apply(:run(:east, [span(line2, 0, 500), span(4, 0, 1)])) fails :road_rules
   expect railroad.apply(:run(:east, [span(line2, 0, 500)])) succeeds
 }
+
+// The same station, with one track closed.
+fn station_without(closed: TrackId) -> Railroad {
+  var tracks = station(100).diagram
+  tracks.tracks[closed].is_closed = true
+  Railroad.new(tracks, Cut { span: span(west, 50, 200), cars: cars(["A", "B", "engine"]) })
+}
+
+expect station_without(west) fails :out_of_service
+
+test "the train can't put a foot on a closed track, or run right through it" {
+  expect station_without(main).apply(:run(:east, [span(main, 0, 1)])) fails :out_of_service
+  expect station_without(main)
+    .apply(:run(:east, [span(main, 0, 100), span(east, 0, 50)])) fails :out_of_service
+  expect station_without(east)
+    .apply(:run(:east, [span(main, 0, 100), span(east, 0, 1)])) fails :out_of_service
+  expect station_without(main)
+    .apply(:run(:east, [span(siding, 0, 100), span(east, 0, 50)])) succeeds
+}
+
+test "a car on a closed track can't be coupled to, though it's right at the switch" {
+  var railroad = station_without(main)
+  railroad.place(Cut { span: span(main, 0, 50), cars: cars(["C"]) })
+  expect railroad.apply(:couple(:east, main)) fails :out_of_service
+}
