@@ -49,6 +49,13 @@ pub fn Diagram.find(self, name: Str) -> TrackId? { @tracks.find_where(track => t
 
 pub fn Diagram.is_closed(self, track: TrackId) -> Bool { @tracks.get(track)?.is_closed == true }
 
+// Takes a track out of service. It returns false if there's none of that name.
+pub fn Diagram.close(edit self, name: Str) -> Bool {
+  track = @find(name) else return false
+  @tracks[track].is_closed = true
+  true
+}
+
 // Reads a line such as "Siding A B 400" or "Line B C 9000 road" for each track.
 pub fn parse(text: Str) -> Diagram {
   rows = lines.split(text)

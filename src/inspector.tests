@@ -21,6 +21,7 @@ pub fn expect_right_obstacle(job: Job, ending: [Place], car: Int, obstacle: Obst
   unmarked = Complaint { ..complaint, roads: [] }
   if complaint.works_alone(complaint.lengths()) { complaint.expect_traps_named(line) }
   match obstacle {
+    :out_of_service(track) => expect tracks[track].is_closed
     :not_joined(from, to) => unmarked.expect_not_joined(from, to)
     :no_runaround => unmarked.expect_no_runaround()
     :too_short(shortfalls) => unmarked.expect_too_short(shortfalls)

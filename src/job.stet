@@ -65,6 +65,32 @@ fn staying(car: Car, place: Place) -> Shipment {
   Shipment { car, origin: place, destination: place }
 }
 
+// The closed track that a car would have to go to, or else come from.
+pub fn Job.closure_stopping(self, car: CarId) -> TrackId? {
+  shipment = @shipments[car]
+  destination: Place = if car == engine { :track(@finish) } else { shipment.destination }
+  if destination == shipment.origin { return none }
+  for place in [destination, shipment.origin] {
+    if place is :track(track) and @start.diagram.is_closed(track) { return track }
+  }
+
+  none
+}
+
+// The same job without the cars on closed tracks, or the waybills to them. The list gives each car
+// that's left its id in the whole job.
+pub fn Job.on_open_tracks(self) -> (Job, List<CarId>) {
+  var open = Job.new(@start.without_stranded_cars())
+  ids = open.shipments.map(each => @find(each.car.name) else panic("every car has a shipment"))
+  for car, id in ids {
+    if @closure_stopping(id) is not none { continue }
+    open.shipments[car].destination = @shipments[id].destination
+    if car == engine { open.finish = @finish }
+  }
+
+  (open, ids)
+}
+
 // Reads waybills such as "BOX7 to Mill", "TANK2 to train" and "engine to Yard".
 pub fn parse(text: Str, start: Railroad) -> Job {
   var job = Job.new(start), billed = Set<CarId>()

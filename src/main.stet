@@ -15,9 +15,12 @@ data Options {
   cars: cli.File,      // the position and length of every car, and of the engine
   waybills: cli.File,  // where each car must go
   effort: Effort = 1,  // search N times as long before giving up on a car
+  closed: List<Text>,  // take this track out of service for the day
 }
 
-Options is cli.Cli { tracks as "TRACKS", cars as "CARS", waybills as "WAYBILLS" }
+Options is cli.Cli {
+  tracks as "TRACKS", cars as "CARS", waybills as "WAYBILLS", closed as "--closed TRACK"
+}
 
 type Effort = Int where 1 <= it <= 1000
 
@@ -35,7 +38,13 @@ fn read<T: Owned>(file: cli.File, parse: fn(Str) -> T fails Mistake) -> T {
 }
 
 fn read_job(options: Options) -> Job {
-  tracks = read(options.tracks, text => diagram.parse(text))
+  var tracks = read(options.tracks, text => diagram.parse(text))
+  for name in options.closed {
+    if not tracks.close(name) {
+      fail BadInput { message: "--closed: there's no track named {name}" }
+    }
+  }
+
   start = read(options.cars, text => positions.parse(text, tracks))
   read(options.waybills, text => job.parse(text, start))
 }

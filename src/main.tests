@@ -82,11 +82,17 @@ test "bad input exits with 2, and names the file" with scenarios {
 }
 
 // Runs the command on three files, each given with semicolons between its lines.
-fn expect_result(tracks: Str, cars: Str, waybills: Str, expected: CommandResult) {
+fn expect_result(
+  tracks: Str,
+  cars: Str,
+  waybills: Str,
+  expected: CommandResult,
+  options: Str = "",
+) {
   texts = [tracks, cars, waybills].map(text => text.replace("; ", "\n"))
   files: List<(Str, [u8])> = [("tracks", texts[0]), ("cars", texts[1]), ("waybills", texts[2])]
   scenarios.run(main, autostart: false, files: files, () => {
-    expect run_command("tracks cars waybills") == expected
+    expect run_command("tracks cars waybills {options}".trim()) == expected
   })
 }
 
@@ -239,4 +245,133 @@ test "an engine that can't get ahead of its train stays where it began" with sce
       "engine to East: no order of moves gets it past the other cars in the train.",
     ]),
   )
+}
+
+const loop_town =
+  "Yard - A 500; Main A B 300; Siding A B 300; East B - 500; Dock A - 100; Mill - B 100"
+
+// The result when the train runs from Yard to East by this track, with these lines in its report.
+fn run_through(track: Str, report: [Text] = []) -> CommandResult {
+  work = """
+    Start on Yard at 0 ft. Train, west to east: BOX7 engine
+
+    1. Pull east through {track} onto East, until clear of switch B.
+
+    Finish on East at 0 ft. Train, west to east: BOX7 engine
+
+    """
+  if report.is_empty() { return CommandResult { stdout: work } }
+  CommandResult { exit_code: 1, stdout: "{work}\nNot delivered:\n  {report.join("\n  ")}\n" }
+}
+
+test "the train goes around a closed track" with scenarios {
+  expect_result(loop_town, eastbound, "engine to East", run_through("Siding"), "--closed Main")
+}
+
+test "several tracks may be closed, one of them twice and one with a car on it" with scenarios {
+  expect_result(
+    loop_town,
+    "{eastbound}; on Mill at 0; HOP4 45",
+    "engine to East",
+    run_through("Main"),
+    "--closed Siding --closed Mill --closed Siding",
+  )
+}
+
+test "a car for a closed track is reported with that alone, and the rest is done" with scenarios {
+  expect_result(
+    loop_town,
+    eastbound,
+    "BOX7 to Dock; engine to East",
+    run_through("Main", ["BOX7 to Dock stays in the train: Dock is out of service."]),
+    "--closed Dock --closed Siding",
+  )
+}
+
+test "a car on a closed track is reported if its waybill is to anywhere else" with scenarios {
+  (place, report): (Str, List<Text>) = each(
+    ("train", ["HOP4 to the train stays on Mill: Mill is out of service."]),
+    ("Yard", ["HOP4 to Yard stays on Mill: Mill is out of service."]),
+    ("Dock", ["HOP4 to Dock stays on Mill: Dock is out of service."]),
+    ("Mill", []),
+  )
+  expect_result(
+    loop_town,
+    "{eastbound}; on Mill at 0; HOP4 45",
+    "HOP4 to {place}; engine to East",
+    run_through("Main", report),
+    "--closed Siding --closed Mill --closed Dock",
+  )
+}
+
+test "an engine that's billed to a closed track finishes where it began" with scenarios {
+  expect_result(
+    loop_town,
+    eastbound,
+    "engine to East",
+    stuck_in_yard("BOX7 engine", ["engine to East: East is out of service."]),
+    "--closed East",
+  )
+}
+
+test "the other obstacles are judged on the open tracks" with scenarios {
+  no_runaround = "the engine has to get to the car's other end, and there's no runaround"
+  not_joined = "engine to East: no track joins Yard to East."
+  (tracks, waybills, options, line) = each(
+    (
+      loop_town,
+      "BOX7 to Dock",
+      "--closed Siding",
+      "BOX7 to Dock stays in the train: {no_runaround}.",
+    ),
+    (loop_town, "engine to East", "--closed Main --closed Siding", not_joined),
+    (branch, "engine to East", "--closed Line", not_joined),
+  )
+  expect_result(tracks, eastbound, waybills, stuck_in_yard("BOX7 engine", [line]), options)
+}
+
+test "a trap is named rightly when cars on a closed track are listed before it" with scenarios {
+  expect_result(
+    "Mill - A 110; {short_tail}",
+    "on Tail at 0; engine 50; on Pocket at 0; HOP4 45; on Mill at 0; BOX1 50; FLAT2 60",
+    "HOP4 to train; BOX1 to Dock",
+    stuck_on_tail([
+      "HOP4 to the train stays on Pocket: Pocket is out of service.",
+      "BOX1 to Dock stays on Mill: no order of moves gets it past FLAT2 on Mill.",
+    ]),
+    "--closed Pocket",
+  )
+}
+
+test "a track can't be closed if it isn't in the diagram, or the train begins there"
+    with scenarios {
+  (waybills, options, message) = each(
+    ("BOX7 to Dock", "--closed Dok", "--closed: there's no track named Dok"),
+    ("engine to East", "--closed Yard", "cars:1: the train begins on Yard, so it can't be closed"),
+  )
+  expect_result(loop_town, eastbound, waybills, refused(message), options)
+}
+
+test "a mistake in the files is still one if it's about a closed track" with scenarios {
+  (tracks, cars, waybills, message) = each(
+    (
+      branch.replace("Dock B", "Dock X"),
+      "{eastbound}",
+      "",
+      "tracks:5: no track lies west of switch X (write - for a dead end)",
+    ),
+    (
+      "{branch}",
+      "{eastbound}; on Dock at 90; HOP4 45",
+      "",
+      "cars:4: these cars reach to 135 ft, but Dock is 100 ft",
+    ),
+    (
+      "{branch}",
+      "{eastbound}",
+      "BOX7 to Line",
+      "waybills:1: Line is a road track, so nothing can be sent to it",
+    ),
+  )
+  expect_result(tracks, cars, waybills, refused(message), "--closed Dock --closed Line")
 }

@@ -14,6 +14,7 @@ pub data Blockers { cars: List<(CarId, TrackId)>, has_train: Bool }
 pub fn Blockers.is_empty(self) -> Bool { @cars.is_empty() and not @has_train }
 
 pub type Obstacle =
+  | out_of_service(TrackId)
   | not_joined(from: TrackId, to: TrackId)
   | no_runaround
   | too_short(List<Shortfall>)
@@ -26,9 +27,28 @@ pub type Obstacle =
 // Whether it still holds, just as it is, after other cars have been delivered.
 pub fn Obstacle.is_final(self) -> Bool {
   match self {
-    :not_joined(_, _) | :no_runaround | :too_short(_) | :road_rules(_) => true
+    :out_of_service(_) | :not_joined(_, _) | :no_runaround | :too_short(_) | :road_rules(_) => true
     :trapped(_, _) | :no_room(_) | :blocked(_) | :gave_up(_) => false
   }
+}
+
+// The same obstacle, for a job in which each car that it names has the id that `ids` gives it.
+pub fn Obstacle.renumbered(self, ids: [CarId]) -> Obstacle {
+  match self {
+    :out_of_service(_)
+      | :not_joined(_, _)
+      | :no_runaround
+      | :too_short(_)
+      | :road_rules(_)
+      | :no_room(_) => self
+    :trapped(cars, no_room) => :trapped(renumber(cars, ids), no_room)
+    :blocked(blockers) => :blocked(Blockers { ..blockers, cars: renumber(blockers.cars, ids) })
+    :gave_up(blockers) => :gave_up(Blockers { ..blockers, cars: renumber(blockers.cars, ids) })
+  }
+}
+
+fn renumber(cars: [(CarId, TrackId)], ids: [CarId]) -> List<(CarId, TrackId)> {
+  cars.map(((car, track)) => (ids[car], track))
 }
 
 // The job with just the engine and one car. For the engine's own trip, that car is the engine too.

@@ -19,6 +19,19 @@ type Draft { searcher: Searcher, goal: Goal, progress: Progress, obstacles: Map<
 
 // `budget` is the most steps that any one search considers.
 pub fn plan(job: Job, budget: Int) -> Plan {
+  (open, ids) = job.on_open_tracks()
+  work = plan_open_job(open, budget)
+  var obstacles = Map<CarId, Obstacle>()
+  for car, obstacle in work.obstacles { obstacles[ids[car]] = obstacle.renumbered(ids) }
+  for car in job.car_ids() {
+    if job.closure_stopping(car) is some(track) { obstacles[car] = :out_of_service(track) }
+  }
+
+  Plan { moves: work.moves, obstacles }
+}
+
+// Nothing in this job begins or ends on a closed track.
+fn plan_open_job(job: Job, budget: Int) -> Plan {
   var draft = first_draft(job, job.finish, budget)
     else first_draft(job, job.start_track(), budget)
     else panic("doing nothing is a plan")

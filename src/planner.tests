@@ -116,9 +116,10 @@ fn expect_true_obstacles(job: Job) {
     expect not endings.has(with_car)
     match obstacle {
       // The track alone is to blame, wherever the other cars go.
-      :not_joined(_, _) | :no_runaround | :too_short(_) | :road_rules(_) => expect not endings.any(
-        ending => ending[engine] == with_car[engine] and ending[car] == wanted[car]
-      )
+      :out_of_service(_) | :not_joined(_, _) | :no_runaround | :too_short(_) | :road_rules(_) =>
+        expect not endings.any(
+          ending => ending[engine] == with_car[engine] and ending[car] == wanted[car]
+        )
       :no_room(Shortfall { track, needed }) | :trapped(_, some(Shortfall { track, needed })) => {
         ends_there = job.car_ids().filter(
           other => with_car[if with_car[other] is :train { engine } else { other }] == :track(track)

@@ -12,8 +12,14 @@ pub fn parse(text: Str, diagram: Diagram) -> Railroad {
   var entries = parse_entries(text, diagram)
   index = entries.find_where(entry => entry.cars.any(car => car.is_engine()))
     else fail Mistake { line: none, message: "no car is named engine" }
-  train = entries.remove(index).to_cut(diagram)
-  var start = Railroad.new(diagram, train) catch _ { panic("the train fits, and has the engine") }
+  train_entry = entries.remove(index)
+  train = train_entry.to_cut(diagram)
+  var start = Railroad.new(diagram, train) catch refusal {
+    if refusal is not :out_of_service { panic("the train fits, and has the engine") }
+    name = diagram.tracks[train.span.track].name
+    fail train_entry.heading.mistake("the train begins on {name}, so it can't be closed")
+  }
+
   for entry in entries {
     cut = entry.to_cut(diagram)
     start.place(cut) catch _ {

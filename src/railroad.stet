@@ -161,6 +161,11 @@ pub fn Railroad.place(edit self, cut: Cut) {
   @standing.push(cut)
 }
 
+// The same railroad, with nothing standing on its closed tracks.
+pub fn Railroad.without_stranded_cars(self) -> Railroad {
+  Railroad { ..self, standing: @standing.filter(cut => not @diagram.is_closed(cut.span.track)) }
+}
+
 fn fits(diagram: Diagram, cut: Cut) -> Bool {
   cut.span.is_on(diagram) and cut.span.length() == total_length(cut.cars)
 }

@@ -3,11 +3,11 @@
 // It can leave out where they stand on a track, since the train can always couple to them and shove
 // them along. So a sketch supposes that the train goes as far into each track as it can, pushing
 // whatever stands there. The crew module later works out how far it really has to go.
-import ./diagram { Direction, TrackId }
+import ./diagram { Diagram, Direction, TrackId }
 import ./effort
 import ./job { CarId, Job, engine }
 
-// What doesn't change as cars move.
+// What doesn't change as cars move. A closed track is joined to nothing, and isn't a road.
 pub data Layout {
   track_lengths: List<Int>,
   car_lengths: List<Int>,
@@ -21,10 +21,15 @@ pub fn Layout.new(job: Job) -> Layout {
   Layout {
     track_lengths: diagram.tracks.map(track => Int(track.length)),
     car_lengths: job.shipments.map(each => Int(each.car.length)),
-    west_of: List.filled_by(diagram.tracks.size, track => diagram.tracks_beyond(track, :west)),
-    east_of: List.filled_by(diagram.tracks.size, track => diagram.tracks_beyond(track, :east)),
-    is_road: diagram.tracks.map(track => track.is_road),
+    west_of: List.filled_by(diagram.tracks.size, track => open_beyond(diagram, track, :west)),
+    east_of: List.filled_by(diagram.tracks.size, track => open_beyond(diagram, track, :east)),
+    is_road: diagram.tracks.map(track => track.is_road and not track.is_closed),
   }
+}
+
+fn open_beyond(diagram: Diagram, from: TrackId, direction: Direction) -> List<TrackId> {
+  if diagram.is_closed(from) { return [] }
+  diagram.tracks_beyond(from, direction).filter(to => not diagram.is_closed(to))
 }
 
 pub fn Layout.beyond(self, track: TrackId, direction: Direction) -> [TrackId] {

@@ -158,6 +158,7 @@ fn errand_line(job: Job, car: CarId) -> Text {
 fn explanation(job: Job, obstacle: Obstacle) -> Text {
   tracks = job.start.diagram.tracks
   match obstacle {
+    :out_of_service(track) => "{tracks[track].name} is out of service"
     :not_joined(from, to) => "no track joins {tracks[from].name} to {tracks[to].name}"
     :no_runaround => "the engine has to get to the car's other end, and there's no runaround"
     :too_short(shortfalls) => listed(shortfalls.map(each => {
