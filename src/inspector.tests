@@ -19,9 +19,15 @@ pub fn expect_right_obstacle(job: Job, ending: [Place], car: Int, obstacle: Obst
   roads = List.filled_by(tracks.size, track => track).filter(track => tracks[track].is_road)
   complaint = Complaint { job, car, places, roads }
   unmarked = Complaint { ..complaint, roads: [] }
-  if complaint.works_alone(complaint.lengths()) { complaint.expect_traps_named(line) }
+  is_shut_out = complaint.ends(car).any(place => model.is_closed(job, place))
+  expect (obstacle is :out_of_service(_)) == is_shut_out
+  if not is_shut_out and complaint.works_alone(complaint.lengths()) {
+    complaint.expect_traps_named(line)
+  }
+
   match obstacle {
-    :out_of_service(track) => expect tracks[track].is_closed
+    :out_of_service(track) =>
+      expect complaint.ends(car).last_where(place => model.is_closed(job, place)) == :track(track)
     :not_joined(from, to) => unmarked.expect_not_joined(from, to)
     :no_runaround => unmarked.expect_no_runaround()
     :too_short(shortfalls) => unmarked.expect_too_short(shortfalls)
@@ -60,9 +66,9 @@ fn Complaint.feet_ending_on(self, track: Int) -> Int {
 }
 
 // Whether the car could be delivered with no other cars about, on tracks of these lengths.
-fn Complaint.works_alone(self, lengths: [Int], closed: [Int] = []) -> Bool {
+fn Complaint.works_alone(self, lengths: [Int], avoided: [Int] = []) -> Bool {
   alone = samples.altered(@job, lengths, @roads, @places, car => car == @car)
-  model.all_endings(alone, closed).has(model.wanted_places(alone))
+  model.all_endings(alone, avoided).has(model.wanted_places(alone))
 }
 
 // Whether the car could be delivered with just one other car about.
@@ -128,9 +134,13 @@ fn Complaint.expect_no_runaround(self) {
   expect not @works_alone(@lengths().map(feet => max(feet, plenty)))
 
   // With no second way between any two switches, there's one more switch than tracks that join two.
+  // A switch with no open track on one side is as good as a dead end.
   tracks = in_reach.map(track => @job.start.diagram.tracks[track])
-  switches = Set.of(tracks.filter_map(track => track.west) + tracks.filter_map(track => track.east))
-  links = tracks.count(track => track.west is not none and track.east is not none)
+  switches = Set.of(tracks.filter_map(track => track.west))
+    .intersection(Set.of(tracks.filter_map(track => track.east)))
+  links = tracks.count(
+    track => [track.west, track.east].all(end => end is some(name) and switches.has(name))
+  )
   expect links == max(switches.size - 1, 0)
 }
 

@@ -49,7 +49,7 @@ pub fn World.end_car(self, is_east: Bool) -> Int {
   @train[if is_east { @train.size - 1 } else { 0 }]
 }
 
-// The cells that touch one end of the train.
+// The cells of open track that touch one end of the train.
 pub fn World.cells_beyond(self, job: Job, is_east: Bool) -> List<Cell> {
   tracks = job.start.diagram.tracks
   end = @end(is_east)
@@ -58,6 +58,7 @@ pub fn World.cells_beyond(self, job: Job, is_east: Bool) -> List<Cell> {
 
   var cells = List<Cell>()
   for track, other in tracks {
+    if other.is_closed { continue }
     if is_east and other.west is not none and other.west == tracks[end.track].east {
       cells.push(Cell { track, foot: 0 })
     } else if not is_east and other.east is not none and other.east == tracks[end.track].west {
@@ -143,9 +144,13 @@ pub fn wanted_places(job: Job) -> List<Place> {
   [Place.track(job.finish)] + job.shipments[1..].map(each => each.destination)
 }
 
+pub fn is_closed(job: Job, place: Place) -> Bool {
+  place is :track(track) and job.start.diagram.tracks[track].is_closed
+}
+
 // Every way that the job could end, found by trying every foot of every move that keeps off the
-// `closed` tracks.
-pub fn all_endings(job: Job, closed: [Int] = []) -> Set<List<Place>> {
+// `avoided` tracks.
+pub fn all_endings(job: Job, avoided: [Int] = []) -> Set<List<Place>> {
   var endings = Set<List<Place>>(), seen = Set<World>(), waiting: List<World> = [World.new(job)]
   while waiting.pop() is some(world) {
     if seen.has(world) { continue }
@@ -155,7 +160,7 @@ pub fn all_endings(job: Job, closed: [Int] = []) -> Set<List<Place>> {
       var shorter = copy world
       if shorter.uncouple(job, is_east) { waiting.push(shorter) }
       for cell in world.cells_beyond(job, is_east) {
-        if closed.has(cell.track) or not world.may_reach(job, is_east, cell) { continue }
+        if avoided.has(cell.track) or not world.may_reach(job, is_east, cell) { continue }
         var next = copy world
         match world.car_on(job, cell) {
           some(car) => next.couple(job, is_east, car)

@@ -316,3 +316,38 @@ test "with short road tracks, a car that's said to be stopped really is" {
     }
   }
 }
+
+test "with tracks closed, a car is reported only if no moves on the others could deliver it" (
+  seed: u32,
+) {
+  var rng = random.new(seed)
+  job = if each(false, true) {
+    samples.road_tangle(edit rng, 2)
+  } else {
+    samples.tangle(edit rng, 2)
+  }
+
+  expect_true_obstacles(samples.with_closures(edit rng, job))
+}
+
+test "with tracks closed, each obstacle is the right one" {
+  set_time_limit(120s)
+  var found = List<Obstacle>()
+  for seed in 0..1200 {
+    var rng = random.new(seed)
+    job = if seed % 2 == 0 { samples.road_tangle(edit rng, 4) } else { samples.tangle(edit rng, 5) }
+    found.append(
+      inspect(samples.with_closures(edit rng, job), if seed % 5 == 0 { 3 } else { 5000 })
+    )
+  }
+
+  expect found.count(each => each is :out_of_service(_)) >= 5
+  expect found.count(each => each is :not_joined(_, _)) >= 5
+  expect found.count(each => each is :no_runaround) >= 5
+  expect found.count(each => each is :too_short(_)) >= 5
+  expect found.count(each => each is :road_rules(_)) >= 1
+  expect found.count(each => each is :trapped(_, _)) >= 5
+  expect found.count(each => each is :no_room(_)) >= 5
+  expect found.count(each => each is :blocked(_)) >= 5
+  expect found.count(each => each is :gave_up(_)) >= 5
+}

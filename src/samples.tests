@@ -1,6 +1,6 @@
 // Jobs for the tests.
 import random { Rng }
-import ./diagram
+import ./diagram { Diagram }
 import ./job { Job, Place }
 import ./model { number_of }
 import ./positions
@@ -8,8 +8,11 @@ import ./railroad { Cut }
 
 // Each argument is a file's text, with semicolons between its lines.
 pub fn read(tracks: Str, cars: Str, waybills: Str = "") -> Job {
-  start = positions.parse(cars.replace(";", "\n"), diagram.parse(tracks.replace(";", "\n")))
-  job.parse(waybills.replace(";", "\n"), start)
+  read_on(diagram.parse(tracks.replace(";", "\n")), cars, waybills)
+}
+
+fn read_on(layout: Diagram, cars: Str, waybills: Str) -> Job {
+  job.parse(waybills.replace(";", "\n"), positions.parse(cars.replace(";", "\n"), layout))
 }
 
 // A runaround, with a spur that trails for an eastbound train and one that faces it.
@@ -109,13 +112,17 @@ pub fn altered(
   places: [Place],
   keeps: fn(Int) -> Bool,
 ) -> Job {
-  layout = job.start.diagram
-  var tracks = ""
-  for id, track in layout.tracks {
-    mark = if roads.has(id) { "road" } else { "" }
-    tracks += "{track.name} {track.west else "-"} {track.east else "-"} {lengths[id]} {mark};"
+  var layout = job.start.diagram
+  for id, edit track in layout.tracks {
+    (track.length, track.is_road) = (lengths[id], roads.has(id))
   }
 
+  moved_to(layout, job, places, keeps)
+}
+
+// The same on another diagram, whose tracks have the same names.
+fn moved_to(other: Diagram, job: Job, places: [Place], keeps: fn(Int) -> Bool) -> Job {
+  layout = job.start.diagram
   var cars = "", waybills = ""
   train = Cut { span: job.start.footprint.spans[0], cars: job.start.train }
   for cut in [train] + job.start.standing {
@@ -129,7 +136,31 @@ pub fn altered(
     }
   }
 
-  read(tracks, cars, waybills)
+  read_on(other, cars, waybills)
+}
+
+// The same job with one or two tracks closed.
+pub fn with_closures(edit rng: Rng, job: Job) -> Job {
+  var layout = job.start.diagram
+  for _ in 0..rng.between(1, 2) {
+    track = (job.start_track() + rng.between(1, layout.tracks.size - 1)) % layout.tracks.size
+    layout.tracks[track].is_closed = true
+  }
+
+  moved_to(layout, job, model.wanted_places(job), _ => true)
+}
+
+// What a conductor would make of a job by hand, cutting out the closed tracks, the cars on them and
+// the waybills to them.
+pub fn cut_by_hand(job: Job) -> Job {
+  starts = model.World.new(job).places()
+  var places = model.wanted_places(job)
+  for car, edit place in places {
+    if model.is_closed(job, place) { place = starts[car] }
+  }
+
+  open = Diagram { tracks: job.start.diagram.tracks.filter(track => not track.is_closed) }
+  moved_to(open, job, places, car => not model.is_closed(job, starts[car]))
 }
 
 // A branch line whose spurs are two to four cars deep. The car at the far end of each is collected,

@@ -172,3 +172,30 @@ test "cars for the yard are sorted from those that stay coupled, before the last
   var rng = random.new(each(0..4))
   _ = expect_full_day(samples.road_turn(edit rng, ["train", "Yard"]))
 }
+
+// The list has to be the one for the hand-cut job, with just the closed tracks' own lines added.
+fn expect_as_if_cut_out(job: Job, budget: Int) {
+  list = write(job, planner.plan(job, budget))
+  _ = conductor.follow(job, list.text())
+  cut = samples.cut_by_hand(job)
+  by_hand = write(cut, planner.plan(cut, budget))
+  expect list.work == by_hand.work
+  expect list.report.filter(line => not line.ends_with(" is out of service.\n")) == by_hand.report
+}
+
+test "a day is planned as if its closed tracks had been cut out of the diagram" (seed: u32) {
+  var rng = random.new(seed)
+  job = match each(0..3) {
+    0 => samples.tangle(edit rng, 7)
+    kind => samples.road_tangle(edit rng, 7, are_short: kind == 2)
+  }
+
+  expect_as_if_cut_out(samples.with_closures(edit rng, job), 2000)
+}
+
+test "so is an ordinary day on a line with road tracks" {
+  set_time_limit(300s)
+  var rng = random.new(each(0..4))
+  job = samples.road_turn(edit rng, ["train"])
+  expect_as_if_cut_out(samples.with_closures(edit rng, job), 200_000)
+}
