@@ -88,6 +88,7 @@ Cars are named from west to east, and `at` means what it does in the cars file.
 
 | Obstacle | Meaning |
 |-|-|
+| T is out of service | The car or the engine would have to go to T, or the car stands on it, and T is [closed](#closing-a-track). |
 | no track joins A to B | The diagram is in separate pieces. |
 | there's no runaround | The engine is on the wrong end of the car, and can't get around it anywhere. |
 | T is too short | Even with no other cars about, T would have to be longer. |
@@ -99,9 +100,10 @@ Cars are named from west to east, and `at` means what it does in the cars file.
 A car that begins or ends standing on a track *traps* a reported car if it's enough by itself to stop
 it: with no other cars about, the two and the engine would fit where they end, yet no order of moves
 makes the delivery and leaves that car and the engine where the list does. The engine's own waybill
-can be trapped too. The first three obstacles come before any other, and alone, and are judged as if
-no track were marked `road`. The fourth comes next, also alone. In the rest, and in what it means to
-trap a car, an order of moves is one that keeps the road rules.
+can be trapped too. The first obstacle comes before any other, and alone, and the others are judged on
+the open tracks. The next three come before the rest, and alone, and are judged as if no track were
+marked `road`. The fifth comes next, also alone. In the rest, and in what it means to trap a car, an
+order of moves is one that keeps the road rules.
 
 The search favors few moves and little running, but doesn't promise the fewest. An ordinary day's
 work takes a second or so, and a line with 50 stations and 200 waybills about five. A day with a town
@@ -174,6 +176,26 @@ A day out and back through up to six towns takes a second or two, if its last ru
 hold the whole train. If a long train has to be turned or taken home in pieces, or is longer than a
 road track, the search may take minutes, and may give up.
 
+## Closing a track
+`--closed TRACK` takes a track out of service for the day, with no change to the files. Give it once
+for each track. Any track may be closed, even a road track, except the one where the train begins.
+Naming that one, or one that isn't in the diagram, is a mistake.
+
+    tmp/main examples/millbrook/tracks examples/millbrook/cars examples/millbrook/waybills --closed Dock
+
+The day is planned as if a closed track, and whatever stands on it, weren't there. The files are
+still read against the whole diagram. A switch that's left with no open track on one side isn't a
+mistake, and the train just can't pass it.
+
+A car that's billed to a closed track stays where it began, and the other work is done:
+
+    Not delivered:
+      BOX7 to Dock stays in the train: Dock is out of service.
+      FLAT5 to Dock stays in the train: Dock is out of service.
+
+A car that stands on a closed track and is billed elsewhere is reported in the same way. So is an
+engine that's billed to one, and the train then finishes on the track where it began.
+
 ## What's proved, and what isn't
 A referee (src/railroad.stet) keeps every car's position to the foot. It's **proved** that, whatever
 moves it's given:
@@ -189,6 +211,8 @@ moves it's given:
 - No car is lost or appears twice.
 - No move that it accepts crosses a road track with a car ahead of the engine, or while cars stand on
   another road track.
+- No part of the train is ever on a closed track, no run that it accepts passes over one, and the
+  cars on one stay where they are.
 
 The planner isn't proved. Its plan is **checked on every run,** before anything is printed, and one
 that fails is a bug and stops the program. The referee has to accept each move, and then:
@@ -202,7 +226,8 @@ that was read. It's also proved that, once it has been given its three files, th
 0 or 1 only after printing that list, and with 0 just when every car and the engine are delivered.
 
 **Only tested:**
-- Reading the command line and the files. The proofs start from the job as it was read.
+- Reading the command line and the files, which includes marking the tracks that `--closed` names.
+  The proofs start from the job as it was read.
 - That the referee accepts the moves that a crew could make, and the loop that hands it each move.
 - That the printed moves are the ones that were checked, and the wording of moves and obstacles. A
   separate model carries out printed lists a foot at a time. It also checks that a train
@@ -212,6 +237,8 @@ that was read. It's also proved that, once it has been given its three files, th
   to four cars deep and trains that run through or come back, have to be delivered in full. So do
   lines whose last town has a 400 ft runaround and a 200 ft tail, and ordinary days with road tracks,
   which may have no shove of over a mile.
+- That a day with closed tracks gets the same moves and other obstacles as it would if they were cut
+  out of the files by hand.
 - That an obstacle is true, and is the right one. On small jobs, the model confirms that a track
   which is too short would do at the length given and not at a foot less, that longer tracks wouldn't
   make up for a missing runaround, that a trapped car's line names just the cars that trap it, and

@@ -8,6 +8,13 @@ code=0
 test "$code" = 1
 diff "$example/switchlist" out
 
+# The same day with Dock closed, as the README shows it.
+code=0
+"$PROGRAM" "$example/tracks" "$example/cars" "$example/waybills" --closed Dock > out || code=$?
+test "$code" = 1
+test "$(grep -c ' to Dock stays in the train: Dock is out of service\.$' out)" -eq 2
+grep -q '^Finish on East .* HOP4 ' out
+
 # A list that can't be written isn't mistaken for one that was.
 if [ -w /dev/full ]; then
   code=0
@@ -44,6 +51,15 @@ echo "engine 60" | cat train - standing > cars
 "$PROGRAM" tracks cars waybills > out
 grep -q "^Finish on Line$stations " out
 test "$(grep '^Finish' out | grep -o 'OUT-' | wc -l)" -eq $((2 * stations))
+
+# With a main track and two spurs closed, only the cars for those spurs and on them are left.
+code=0
+"$PROGRAM" tracks cars waybills --closed Main20 --closed Facing30 --closed Trailing40 > out || code=$?
+test "$code" = 1
+grep -q "^Finish on Line$stations " out
+test "$(grep -c ' is out of service\.$' out)" -eq 4
+test "$(grep -c ' stays ' out)" -eq 4
+test "$(grep -c 'Main20' out)" -eq 0
 
 # Five more cars are each behind one that's too long for its switchback. They're known to be
 # trapped, without a search of the whole line, and the rest of the work is still done.
