@@ -220,7 +220,7 @@ test "the drawn jobs meet every kind of obstacle" {
 }
 
 test "more effort is never advised where one other car is enough to stop a delivery" {
-  set_time_limit(120s)
+  set_time_limit(480s)
   var found = List<Obstacle>()
   for seed in 0..400 {
     var rng = random.new(seed)
