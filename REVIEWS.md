@@ -1,0 +1,95 @@
+# Reviews
+
+## 2027-01-07, at 9866210
+Two bugs were found, both in finding a plan. No printed move was impossible, no car was lost or went
+unreported, and nothing panicked.
+
+**What was tried.** Some 70,000 drawn jobs went through the built program, and a checker written for
+this review carried out each printed list, with the road rules and the closures. They were 30,000
+tiny layouts and their mirror images, days of one to six towns with and without roads and closures,
+cramped towns, and lines of 8 to 100 towns. By hand: yards of 300 cars, trains of 100, closing each
+track of Millbrook, odd names and options, a byte order mark, a link, and files that were empty,
+doubled or cut short. The obstacles weren't checked against a second solver, only read in samples.
+
+In the inputs below, `;` stands for a new line.
+
+### Bug 1: on a plain line, it gives up on an easy pickup and runs the line 13 times over
+There are nine towns, no road marks and no closures. Some pickups are for the yard where the train
+began, and the others stay in the train.
+
+    tracks:
+    Yard - A1 3000
+    Line1 A1 W1 3000; Main1 W1 E1 800; Spur1a - W1 400
+    Line2 E1 W2 3000; Main2 W2 E2 800; Spur2a - W2 180; Spur2b - E2 250
+    Line3 E2 W3 6000; Main3 W3 E3 800; Spur3a - W3 120
+    Line4 E3 W4 6000; Main4 W4 E4 800; Pass4 W4 E4 800
+    Line5 E4 W5 3000; Main5 W5 E5 800; Pass5 W5 E5 800; Spur5a W5 - 180; Spur5b E5 - 120
+    Line6 E5 W6 12000; Main6 W6 E6 800; Pass6 W6 E6 800; Spur6a W6 - 250; Spur6b E6 - 180
+    Line7 E6 W7 6000; Main7 W7 E7 1200; Pass7 W7 E7 1200; Spur7a E7 - 120; Spur7b - E7 400
+    Line8 E7 W8 6000; Main8 W8 E8 800; Pass8 W8 E8 800; Spur8a E8 - 120; Spur8b - E8 120
+    Line9 E8 W9 12000; Main9 W9 E9 800; Pass9 W9 E9 800; Spur9a E9 - 120; Spur9b W9 - 120
+    East E9 - 1500
+
+    cars:
+    on Yard at 1186; C9 55; C8 60; C7 50; C2 40; C1 50; engine 60
+    on Spur1a at 120; C12 40; on Spur2a at 95; C13 40; on Spur2b at 12; C14 40; C15 50
+    on Spur3a at 13; C16 60; on Spur5a at 104; C18 40; on Spur5b at 0; C19 50; C20 55
+    on Spur6a at 42; C21 50; on Spur7a at 8; C22 60; C23 40; on Spur7b at 21; C24 50
+    on Spur8a at 41; C25 40; on Spur8b at 10; C26 40; C27 55; on Spur9a at 0; C29 60
+    on Spur9b at 13; C30 55; C31 40
+
+    waybills:
+    C1 to Spur2b; C2 to Spur9b; C7 to Spur7b; C8 to Spur7a; C9 to Spur5b; C12 to Yard
+    C13 to train; C14 to Yard; C18 to train; C19 to train; C20 to train; C22 to train
+    C24 to train; C25 to train; C27 to Yard; C31 to train; C15 to train; C16 to Yard
+    C21 to Yard; C23 to Yard; C26 to Yard; C29 to Yard
+
+**The right answer** delivers all 22 cars in about one trip out and back. With `road` on the nine
+Line tracks, which only forbids moves, the program does just that in 0.4 s, with 29 miles of running
+on this 12-mile line. README.md says that an ordinary day takes a second or so, and that longer lines
+have to be delivered in full.
+
+**What it did.** It took 17 s, exited with 1, and reported `C26 to Yard stays on Spur8b: the search
+gave up …`, though it fetched C27, which was coupled to C26. The list has over 200 moves and 165
+miles of running, and keeps going back to the yard with a car or a few. Nothing warns of that.
+`--effort 10` delivers every car, in 6 s.
+
+Of 1,272 drawn days like this, with 8 to 20 towns, 24 gave up on a car. Another 28 gave up on none,
+but ran the length of the line 10 to 30 times. A 100-town line took 127 s and gave up on 12 cars.
+
+### Bug 2: it gives up on a three-town day with roads
+    tracks:
+    Yard - A1 900
+    Line1 A1 W1 3000 road; Main1 W1 E1 1200; Pass1 W1 E1 1200
+    Spur1a W1 - 400; Spur1b E1 - 250; Spur1c W1 - 120
+    Line2 E1 W2 3000 road; Main2 W2 E2 800; Pass2 W2 E2 800; Spur2a E2 - 120
+    Line3 E2 W3 3000 road; Main3 W3 E3 1200; Spur3a - W3 120; Spur3b W3 - 180
+    East E3 - 900
+
+    cars:
+    on Yard at 133; C6 60; C5 55; C4 55; C3 55; C2 50; engine 60
+    on Spur1b at 47; C8 55; on Spur3a at 5; C10 55; C11 55; on Spur3b at 47; C12 40; C13 60
+
+    waybills:
+    C2 to Spur2a; C4 to Spur3a; C5 to Spur2a; C6 to Spur3a; C8 to train; C10 to train
+    C11 to train; C12 to Spur1c; C13 to train; engine to East
+
+**The right answer** delivers every car, as `--effort 10` does in 46 s. README.md warns of giving up
+where a long train has to be handled in pieces, or is longer than a road track. Here both runarounds
+and every road hold all the cars together.
+
+**What it did.** It took 22 s, exited with 1, and reported `C13 to the train stays on Spur3b: the
+search gave up …`. This is much rarer than bug 1: 2 of 2,000 days of up to four towns gave up.
+
+### Gaps for the owner to decide
+- **A car that's put back can end at another spot.** With Millbrook's tracks, `on West at 900; BOX7
+  50; engine 60; on Mill at 60; HOP4 50` and `BOX7 to Mill`, HOP4 has no waybill and is shoved from
+  60 ft to 10 ft. NOTES.md allows it, but a car that's being loaded at a door would be moved off it.
+- **With road tracks and few runarounds, a small day can be slow.** Of 3,000 days of up to four
+  towns, with the train starting anywhere, 22 gave up on a car, and the slowest took 80 s.
+  Closing a passing track or a tail can turn an easy day into one of these.
+- **Without road marks there's no limit on a shove.** Bug 1's list has one of 12 miles.
+- **A cars file that's cut off inside its last number is accepted.** `HOP4 50` is read as a 5 ft car,
+  so a list could count on room that isn't there. A missing last newline is the only sign.
+- **A car written as `#B7 50` is a comment,** so the list is planned as if it weren't on the track.
+  Only `#` and a digit is refused.
