@@ -197,46 +197,51 @@ A car that stands on a closed track and is billed elsewhere is reported in the s
 engine that's billed to one, and the train then finishes on the track where it began.
 
 ## What's proved, and what isn't
-A referee (src/railroad.stet) keeps every car's position to the foot. It's **proved** that, whatever
-moves it's given:
+The planner, which finds the moves, isn't proved. Its plan is **checked on every run,** before
+anything is printed, and one that fails is a bug and stops the program. The checks are what's proved.
+They start from the job as it was read, and don't cover the printed words.
+
+First a referee (src/railroad.stet) makes each move, keeping every car's position to the foot. It's
+**proved** of any moves that the referee accepts:
 - A standing car stays where it is until the train touches it and couples to it. No car moves at all
   while cars are coupled or uncoupled.
 - Cars keep their order. A coupling adds one standing cut to the end of the train that touches it,
   and an uncoupling leaves just the cars at that end. So a trapped car comes out only after those in
   front of it.
-- A run that it accepts follows unbroken track from the train's leading end, never passes through a
-  standing car, and leaves the whole train on the last of the track that it ran over.
+- The whole train follows its leading end along unbroken track, and never passes through a standing
+  car.
 - Standing cars are clear of the switches and don't overlap each other or the train, and those on a
   track never add up to more than its length.
 - No car is lost or appears twice.
-- No move that it accepts crosses a road track with a car ahead of the engine, or while cars stand on
-  another road track.
-- No part of the train is ever on a closed track, no run that it accepts passes over one, and the
-  cars on one stay where they are.
+- The train never crosses a road track with a car ahead of the engine, or while cars stand on another
+  road track.
+- No part of the train ever enters a closed track, and the cars on one stay where they are.
 
-The planner isn't proved. Its plan is **checked on every run,** before anything is printed, and one
-that fails is a bug and stops the program. The referee has to accept each move, and then:
-- Every car is where its waybill says, or else is back where it began and is reported with an
-  obstacle. Nothing that was delivered is reported.
-- The train is in the clear on its finishing track, or else on the track where it began, and then
-  the engine is reported.
+Then the ending is checked. It's **proved** that no switchlist is made unless:
+- Every car is where its waybill says, or else is reported with an obstacle. Nothing that was
+  delivered is reported.
+- A car that's reported, or has no waybill, ends on the track where it began, or in the train if it
+  began there. It may be at another spot, or in another order.
+- The train ends in the clear on its finishing track. Or else it ends in the clear on the track where
+  it began, and the engine is reported.
 
-It's **proved** that no switchlist is made unless the ending meets those two rules, for every car
-that was read. It's also proved that, once it has been given its three files, the command exits with
-0 or 1 only after printing that list, and with 0 just when every car and the engine are delivered.
+It's also **proved** that, once its command line is accepted, the command exits with 0 or 1 only after
+printing that list, and with 0 just when every car and the engine are delivered.
+
+Nothing proves that a reported car couldn't have been delivered, or that the list is short. The search
+can give up on a car that a crew could deliver, or send the train on needless trips (see REVIEWS.md).
 
 **Only tested:**
 - Reading the command line and the files, which includes marking the tracks that `--closed` names.
-  The proofs start from the job as it was read.
 - That the referee accepts the moves that a crew could make, and the loop that hands it each move.
 - That the printed moves are the ones that were checked, and the wording of moves and obstacles. A
   separate model carries out printed lists a foot at a time. It also checks that a train
   which stops wholly on a road track is just clear of the switch, or has gone out for cars.
 - That a plan is found. Small jobs are compared with every way that they could end, and no set of
-  their reported cars may be one that could have been delivered as well. Longer lines, with spurs up
-  to four cars deep and trains that run through or come back, have to be delivered in full. So do
-  lines whose last town has a 400 ft runaround and a 200 ft tail, and ordinary days with road tracks,
-  which may have no shove of over a mile.
+  their reported cars may be one that could have been delivered as well. Sample days on longer lines
+  have to be delivered in full. They have spurs up to four cars deep, trains that run through or come
+  back, a last town with a 400 ft runaround and a 200 ft tail, or road tracks. On those with road
+  tracks, no shove may be over a mile.
 - That a day with closed tracks gets the same moves and other obstacles as it would if they were cut
   out of the files by hand.
 - That an obstacle is true, and is the right one. On small jobs, the model confirms that a track
