@@ -46,8 +46,8 @@ began, and the others stay in the train.
 
 **The right answer** delivers all 22 cars in about one trip out and back. With `road` on the nine
 Line tracks, which only forbids moves, the program does just that in 0.4 s, with 29 miles of running
-on this 12-mile line. README.md says that an ordinary day takes a second or so, and that longer lines
-have to be delivered in full.
+on this 12-mile line. README.md says that an ordinary day takes a second or so, and that the search
+favors little running.
 
 **What it did.** It took 17 s, exited with 1, and reported `C26 to Yard stays on Spur8b: the search
 gave up …`, though it fetched C27, which was coupled to C26. The list has over 200 moves and 165
