@@ -93,3 +93,85 @@ search gave up …`. This is much rarer than bug 1: 2 of 2,000 days of up to fou
   so a list could count on room that isn't there. A missing last newline is the only sign.
 - **A car written as `#B7 50` is a comment,** so the list is planned as if it weren't on the track.
   Only `#` and a digit is refused.
+
+## 2027-01-07, second review, at c150408
+Two more bugs were found, again both in finding a plan. No obstacle was false, and nothing panicked.
+
+**What was tried,** looking where the review above didn't:
+- A second solver, written for this review, tried every foot of every move on 8,000 small jobs, with
+  and without roads and closures (162 were too big for it). Of their 6,149 reported cars and engines,
+  none could have been added, alone or together. It agreed on each track that's too short, each missing
+  runaround, and the road tracks and trapping cars that were named.
+- 5,000 drawn days of up to four towns, with industrial leads, switchbacks, spurs off the middle of a
+  main, cars stored on passing tracks, overfull spurs and closures. Then 1,500 days of five to nine
+  towns with plain spurs, of which none gave up or took over 7 s.
+- About 2,000 of the first set were run again with the waybills shuffled, and with the tracks shuffled.
+  Those with no closure printed just what the program did before `--closed` was added.
+- One undeliverable car on lines of up to 1,000 tracks, which always got the right obstacle.
+- UTF-16, Latin-1, no-break spaces, odd numbers, swapped files, a switchlist given as the waybills,
+  and odd forms of `--closed`. Each was read rightly or refused.
+
+The printed moves weren't carried out by a separate checker this time.
+
+### Bug 3: a 30-town line with road marks gets no answer in 20 minutes
+This is the line that test/run.sh builds, cut to 30 towns and with `road` between them. The train
+runs through from west to east, and swaps a car on each spur.
+
+    n=30
+    echo "Line0 - W0 20000" > tracks; echo "on Line0 at 0" > cars; : > standing; : > waybills
+    for i in $(seq 0 $((n - 1))); do
+      next="W$((i + 1)) 9000 road"; [ $i = $((n - 1)) ] && next="- 9000"
+      printf '%s\n' "Main$i W$i E$i 400" "Siding$i W$i E$i 400" "Trailing$i - E$i 100" \
+        "Facing$i W$i - 100" "Line$((i + 1)) E$i $next" >> tracks
+      for s in Trailing$i Facing$i; do
+        echo "IN-$s 55" >> cars
+        printf 'on %s at 20\nOUT-%s 50\n' $s $s >> standing
+        printf 'IN-%s to %s\nOUT-%s to train\n' $s $s $s >> waybills
+      done
+    done
+    echo "engine 60" | cat - standing >> cars; echo "engine to Line$n" >> waybills
+
+**The right answer** delivers all 120 cars in seconds. With `n=29` the program does so in 2 s. With 30
+towns it takes 0.5 s if the roads are 20,000 ft, and 41 s on these very files with `--effort 10`.
+README.md gives about five seconds for 50 stations. It warns of minutes where a long train has to be
+turned or taken home, or is longer than a road track. This one never turns back, and all the cars
+together are 6,360 ft, on roads of 9,000 ft.
+
+**What it did.** It printed nothing, and was stopped after 20 minutes, having used up to 1.6 GB. Lines
+of 32, 40 and 50 towns hadn't answered either when they were stopped, after 25 s to 2 minutes.
+
+### Bug 4: it gives up on a car for a switchback, in a single town
+There are no road marks and no closures. Dock is reached by running into Tail and backing up, and
+Tail has a customer too. `;` stands for a new line.
+
+    tracks:
+    Yard - A 1500; Line A W 12000; Main W M 300; Main2 M E 300; Pass W E 600
+    Lead2 E Y 250; Mill Y - 180; Lead M X 120; Tail X - 120; Dock - X 180
+    Spur - W 250; East E - 900
+
+    cars:
+    on Yard at 100; BOX 60; FLAT 89; C1 55; engine 60; on Mill at 64; C2 50; C3 40
+    on Tail at 3; OUT1 50; OUT2 60; on Spur at 4; C4 55; C5 89
+
+    waybills:
+    BOX to Dock; FLAT to Tail; C2 to train; OUT1 to train; OUT2 to train; C4 to train
+
+**The right answer** delivers all six cars. A crew pulls OUT1 and OUT2, takes BOX through the empty
+Tail to Dock, and spots FLAT on Tail last. Pass alone has room for all the cars.
+`--effort 10` delivers them all in 9 s, though it takes 91 moves.
+
+**What it did.** It spotted FLAT on Tail first, which shuts off Dock. After 4 s it exited with 1, and
+reported `BOX to Dock stays in the train: the search gave up before it found a way past FLAT OUT1 OUT2
+on Tail …`. Without FLAT's waybill, it delivers the rest in 0.2 s and 33 moves.
+
+Of the 2,591 drawn days with a switchback, 26 gave up on a car, and six of those took from 30 s to
+2 minutes. Of the other 20, `--effort 10` delivered every car on seven. None of the 2,409 days
+without a switchback gave up.
+
+### Gaps for the owner to decide
+- **A finishing track that's too short for the pickups can go either way.** The program may leave the
+  pickups and finish there, or collect them and run the whole train back to where it began. One drawn
+  day did the second by default, and the first with `--effort 2`. Both are reported, and NOTES.md
+  allows both, but the conductor can't say which she wants.
+- **A larger `--effort` can deliver less.** On one drawn day, `--effort 10` gave up on a car that the
+  default delivered, and took 89 s in place of 5 s.
