@@ -1,0 +1,33 @@
+// Whole days at the default effort, which a crew could work in full. test/days.sh times them.
+import ./conductor
+import ./job { Job }
+import ./model
+import ./planner
+import ./samples
+import ./switchlist
+
+const budget = 2_000_000
+const mile = 5280
+
+const day_files = embed "../test/days/"
+
+fn day(name: Str) -> Job {
+  [tracks, cars, waybills] = ["tracks", "cars", "waybills"].map(file => {
+    (_, bytes) = day_files.first_where(each => each.0 == "{name}/{file}") else panic("no {file}")
+    bytes.utf8_lossy()
+  }) else panic("there are three files")
+
+  samples.read(tracks, cars, waybills)
+}
+
+// Returns how many feet the train runs.
+fn expect_all_delivered(job: Job) -> Int {
+  plan = planner.plan(job, budget)
+  expect conductor.follow(job, switchlist.write(job, plan).text()) == model.wanted_places(job)
+  plan.moves.sum(move => if move is :run(_, ahead) { ahead.sum(span => span.length()) } else { 0 })
+}
+
+test "a plain line is worked in one trip, though its pickups are for the yard and the train" {
+  set_time_limit(120s)
+  expect expect_all_delivered(day("plain_line")) <= 40 * mile
+}
