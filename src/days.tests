@@ -1,4 +1,5 @@
 // Whole days at the default effort, which a crew could work in full. test/days.sh times them.
+import random
 import ./conductor
 import ./job { Job }
 import ./model
@@ -30,4 +31,15 @@ fn expect_all_delivered(job: Job) -> Int {
 test "a plain line is worked in one trip, though its pickups are for the yard and the train" {
   set_time_limit(120s)
   expect expect_all_delivered(day("plain_line")) <= 40 * mile
+}
+
+test "so is any such line of up to 20 towns" {
+  set_time_limit(120s)
+  towns = each(8..=20)
+  var rng = random.new(towns)
+  job = samples.plain_turn(edit rng, towns)
+  line = job.start.diagram.tracks.filter(track => track.name.starts_with("Line"))
+
+  // Out and back is twice its length, and the switching adds less than that again.
+  expect expect_all_delivered(job) < 4 * line.sum(track => track.length)
 }

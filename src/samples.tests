@@ -283,3 +283,47 @@ pub fn road_turn(edit rng: Rng, homes: [Str]) -> Job {
   rng.shuffle(edit train)
   read(tracks, "on Yard at 0; {train.join("")} engine 60; {spurs}", waybills)
 }
+
+// The files of a day that's being drawn. The train begins on Yard, with the engine at its east end.
+type Files { tracks: Text = "", train: List<Text> = [], spurs: Text = "", waybills: Text = "" }
+
+// Adds a spur of this length. Most of its cars go to one of the `homes`, and some are replaced.
+fn Files.add_spur(edit self, edit rng: Rng, name: Str, ends: Str, feet: Int, homes: [Str]) {
+  @tracks += "{name} {ends} {feet};"
+  for index in 0..rng.between(1, min(feet / 60, 3)) {
+    if index == 0 { @spurs += "on {name} at 0;" }
+    @spurs += "{name}-{index} {rng.between(40, 60)};"
+    if rng.chance(0.15) { continue }
+    @waybills += "{name}-{index} to {homes[rng.below(homes.size)]};"
+    if rng.chance(0.7) { continue }
+    @train.push("IN-{name}-{index} {rng.between(40, 60)};")
+    @waybills += "IN-{name}-{index} to {name};"
+  }
+}
+
+// Adds one or two spurs, which face either way at either end of a town.
+fn Files.add_spurs(edit self, edit rng: Rng, town: Int, homes: [Str]) {
+  for index in 0..rng.between(1, 2) {
+    switch = if rng.chance(0.5) { "W{town}" } else { "E{town}" }
+    ends = if rng.chance(0.5) { "{switch} -" } else { "- {switch}" }
+    @add_spur(edit rng, "Spur{town}{"ab"[index..index + 1]}", ends, rng.between(120, 400), homes)
+  }
+}
+
+fn Files.job(edit self, edit rng: Rng) -> Job {
+  rng.shuffle(edit @train)
+  read(@tracks, "on Yard at 0; {@train.join("")} engine 60; {@spurs}", @waybills)
+}
+
+// A day out and back on a line with no road marks, where most towns have a runaround. Some pickups
+// are for the yard, and the others stay in the train.
+pub fn plain_turn(edit rng: Rng, towns: Int) -> Job {
+  var files = Files { tracks: "Yard - E0 5000; East E{towns} - 1500;" }
+  for at in 1..=towns {
+    files.tracks += "Line{at} E{at - 1} W{at} {rng.between(3000, 12_000)}; Main{at} W{at} E{at} 800;"
+    if at == towns or rng.chance(0.7) { files.tracks += "Pass{at} W{at} E{at} 800;" }
+    files.add_spurs(edit rng, at, ["train", "Yard"])
+  }
+
+  files.job(edit rng)
+}
