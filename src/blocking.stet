@@ -1,24 +1,49 @@
-// Keeps the cars for the finishing track at the rear of the train, behind those that stay coupled.
-// There may be nowhere to sort them after the last crossing, and it's far easier to put each in its
-// place when it's picked up.
+// Gets the cars for the finishing track to the ends of the train, outside those that stay coupled.
+// There may be nowhere to sort them after the last crossing, so on a line with road tracks each is
+// put in its place when it's picked up.
 import ./goal { Goal }
 import ./job { CarId, Place }
 import ./sketch { Sketch }
 
 // `blocks` has where each car ends, if it rides as far as the finish. A joint is where a car of one
 // block follows a car of the other, not counting any between them that are set out on the way.
-pub type Blocking { blocks: List<Place?>, pub readonly first_joints: List<CarId> }
+// A gap is where cars for the finishing track are between two that stay coupled.
+pub type Blocking {
+  blocks: List<Place?>,
+  pub readonly cuts: List<CarId>,  // The joints at which a quick search may cut the train.
+  most_gaps: Int,
+}
 
 // A stage that begins at `start` mustn't leave the train more mixed up than it was.
 pub fn Blocking.new(start: Sketch, goal: Goal) -> Blocking {
   blocks: List<Place?> = goal.places.map(
     place => if place is :train or place == :track(goal.finish) { place } else { none }
   )
-  Blocking { blocks, first_joints: joints_in(blocks, start.string) }
+  Blocking {
+    blocks,
+    cuts: joints_in(blocks, start.string),
+    most_gaps: gaps_in(blocks, start.string),
+  }
+}
+
+// A stage that closes a gap, if there is one. It takes the gap that's nearest to an end of the
+// train, which needs only three cuts.
+pub fn Blocking.sorting(start: Sketch, goal: Goal) -> Blocking? {
+  Blocking { blocks, cuts: joints, most_gaps } = Blocking.new(start, goal)
+  if most_gaps == 0 { return none }
+  is_behind = gaps_in(blocks, start.string[..start.engine_index() + 1]) > 0
+  cuts = if is_behind { joints.first_items(3) } else { joints.last_items(3) }
+  Blocking { blocks, cuts: copy cuts, most_gaps: most_gaps - 1 }
 }
 
 pub fn Blocking.accepts(self, sketch: Sketch) -> Bool {
-  joints_in(@blocks, sketch.string).size <= max(@first_joints.size, 1)
+  gaps_in(@blocks, sketch.string) <= @most_gaps
+}
+
+fn gaps_in(blocks: [Place?], string: [CarId]) -> Int {
+  var runs = string.filter_map(car => blocks[car])
+  runs.dedup()
+  runs.count(block => block is :train) - 1
 }
 
 // The joints in the string and on every track.

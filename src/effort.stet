@@ -8,5 +8,8 @@ pub const uncoupling = 2000
 // Going from one town to the next counts for at least this much, however short the road is.
 pub const crossing = 8000
 
+// Tracks count as one station if the engine can get between them with this much effort.
+pub const station = 8000
+
 // Two cars that are coupled but going to different places usually cost about this much more.
 pub const extra_cut = 6000

@@ -6,13 +6,20 @@ import ./job { CarId, Job, Place, engine }
 import ./sketch { Sketch }
 
 pub type Ending =
-  | at_finish                // The train is in the clear on the last track of the job.
-  | anywhere_on(List<Bool>)  // There's more to do, and from these tracks the train isn't shut in.
+  // The train is in the clear on the last track of the job.
+  | at_finish
+  // There's more to do after the work at `stop`, and from these tracks the train isn't shut in.
+  | anywhere_on(List<Bool>, stop: TrackId?)
   // There's a road to cross, so the engine is at one end of the train.
-  | made_up(Muster, Blocking?)
+  | made_up(Muster)
 
-// There's a place for each car.
-pub data Goal { places: List<Place>, finish: TrackId, ending: Ending = :at_finish }
+// There's a place for each car. `blocking` limits how mixed up the train may be.
+pub data Goal {
+  places: List<Place>,
+  finish: TrackId,
+  ending: Ending = :at_finish,
+  blocking: Blocking? = none,
+}
 
 // Every car stays where it is, and the train goes to `finish`.
 pub fn Goal.nothing_delivered(job: Job, finish: TrackId) -> Goal {
@@ -31,15 +38,14 @@ pub fn Goal.is_in_train(self, car: CarId) -> Bool { @places[car] is :train }
 
 pub fn Goal.is_met(self, sketch: Sketch) -> Bool {
   if not sketch.standing.all(spot => @places[spot.car] == :track(spot.track)) { return false }
+  if @blocking?.accepts(sketch) == false { return false }
 
-  if @ending is :anywhere_on(is_open) {
+  if @ending is :anywhere_on(is_open, _) {
     return is_open[sketch.front_track()] and sketch.string.all(car => @is_in_train(car))
   }
 
-  if @ending is :made_up(muster, blocking) {
-    return sketch.string.all(car => @is_in_train(car))
-      and muster.accepts(sketch)
-      and blocking?.accepts(sketch) != false
+  if @ending is :made_up(muster) {
+    return sketch.string.all(car => @is_in_train(car)) and muster.accepts(sketch)
   }
 
   if sketch.path != [@finish] { return false }

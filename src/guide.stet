@@ -284,36 +284,44 @@ pub fn Guide.muster(
 fn Guide.to_finish(self, from: TrackId, goal: Goal) -> Int {
   match goal.ending {
     :at_finish => @between(from, goal.finish)
-    :anywhere_on(_) => 0
-    :made_up(muster, _) =>
+    :anywhere_on(_, _) => 0
+    :made_up(muster) =>
       min(muster.engine[pose(from, :west, true)], muster.engine[pose(from, :east, true)])
   }
 }
 
-// Adds up the work on each block of cars that are next to each other and have the same goal.
-type Tally { sum: Int = 0, largest: Int = 0, longest: Int = 0, cuts: Int = 0 }
+// Adds up the work on each block of cars that are next to each other and have the same goal. They
+// all make the `shared` trip together.
+type Tally { shared: Int = 0, sum: Int = 0, largest: Int = 0, longest: Int = 0, cuts: Int = 0 }
 
 fn Tally.add(edit self, work: Int, afterward: Int) {
-  @sum += work
-  @largest = max(@largest, work)
+  @sum += max(work - @shared, 0)
+  @largest = max(@largest, work - @shared)
   @longest = max(@longest, work + afterward)
 }
 
 pub fn Guide.estimate(self, sketch: Sketch, goal: Goal) -> Int {
-  match goal.ending {
-    :made_up(muster, blocking) => {
-      work = muster.cars.map(efforts => @add_up(sketch, goal, efforts)).min() else unreachable
-      work + (blocking?.joints(sketch) else 0) * effort.extra_cut
-    }
+  work = match goal.ending {
+    :made_up(muster) =>
+      muster.cars.map(efforts => @add_up(sketch, goal, efforts)).min() else unreachable
     :at_finish if @has_roads => @add_up(sketch, goal, @targets[goal.finish].deliver)
-    :at_finish | :anywhere_on(_) => @add_up(sketch, goal, none)
+    :at_finish | :anywhere_on(_, _) => @add_up(sketch, goal, none)
   }
+
+  work + (goal.blocking?.joints(sketch) else 0) * effort.extra_cut
 }
 
 // Under the road rules, even a car that stays in the train can be on the wrong side of the engine.
 // `to_ride` has the effort that's left for such a car, from each load.
 fn Guide.add_up(self, sketch: Sketch, goal: Goal, to_ride: [Int]?) -> Int {
   var tally = Tally {}
+
+  // If the trip to a station counted for each block, the search would rush there and leave cars
+  // behind, to be fetched later.
+  if goal.ending is :anywhere_on(_, some(stop)) {
+    tally.shared = max(least_along(sketch, from => @reach_from(from, stop)) - effort.station, 0)
+  }
+
   if goal.ending is :at_finish {
     tally.longest = least_along(sketch, from => @reach_from(from, goal.finish))
   }

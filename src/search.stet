@@ -55,8 +55,8 @@ pub fn Searcher.find(self, start: Progress, goal: Goal, style: Style = :exhausti
   var is_rider = List.filled(goal.places.size, false)
   if not style.splits_riders {
     for car in start.sketch.string { is_rider[car] = car != engine and goal.is_in_train(car) }
-    if goal.ending is :made_up(_, some(blocking)) {
-      for car in blocking.first_joints { is_rider[car] = false }
+    if goal.blocking is some(blocking) {
+      for car in blocking.cuts { is_rider[car] = false }
     }
   }
 

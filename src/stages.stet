@@ -2,6 +2,7 @@
 // from a few tracks and spots the inbound ones, and ends with the train back in one piece.
 import ./blocking { Blocking }
 import ./diagram { TrackId }
+import ./effort
 import ./goal { Ending, Goal }
 import ./itinerary
 import ./job { CarId, Job, Place, engine }
@@ -12,8 +13,6 @@ import ./sketch { Sketch }
 // `stuck` has the cars to leave out before trying again.
 pub type Staged = found(Progress) | stuck(List<CarId>)
 
-// Tracks count as one station if the engine can get between them with this much effort.
-const station_effort = 8000
 const most_tracks_at_once = 4
 
 type Shift {
@@ -21,14 +20,17 @@ type Shift {
   places: List<Place>,  // Where the cars are now.
   progress: Progress,
   stuck: List<CarId> = [],
-  stop: TrackId? = none,  // The whole train has come to serve this track, and stays in its town.
+  // The track that's being served. Under the road rules, the whole train has come to its town and
+  // stays there.
+  stop: TrackId? = none,
 }
 
 pub fn work_through(searcher: Searcher, job: Job, goal: Goal) -> Staged {
   places = job.shipments.map(each => each.origin)
   start = Shift { goal, places, progress: Progress { sketch: Sketch.new(job) } }
-  shift = serve_all(searcher, job, start)
+  var shift = serve_all(searcher, job, start)
   if not shift.stuck.is_empty() { return :stuck(shift.stuck) }
+  shift.sort_train(searcher)
   if searcher.find_by_any(shift.progress, goal, Style.all) is some(progress) {
     return :found(progress)
   }
@@ -82,7 +84,7 @@ fn Shift.move_on(edit self, searcher: Searcher, car: CarId, style: Style) -> Boo
 }
 
 fn is_same_station(searcher: Searcher, from: TrackId, to: TrackId) -> Bool {
-  searcher.guide.between(from, to) <= station_effort
+  searcher.guide.between(from, to) <= effort.station
 }
 
 // Under the road rules a train keeps its cars on one side of the engine, so spurs that face
@@ -132,7 +134,7 @@ fn Shift.serve_next_station(edit self, searcher: Searcher, waiting: [CarId]) -> 
     }
   }
 
-  if searcher.layout.has_roads() { @travel_to(searcher, tracks[0]) }
+  if searcher.layout.has_roads() { @travel_to(searcher, tracks[0]) } else { @stop = tracks[0] }
   car = @first_to_pull(searcher, tracks[0]) else by_urgency[0]
   var stages =
     [most_tracks_at_once, 2, 1].map(count => @after_serving(searcher, tracks.first_items(count)))
@@ -213,9 +215,27 @@ fn Shift.after_moving(self, searcher: Searcher, car: CarId) -> List<List<Place>>
   })
 }
 
-fn Shift.reach(edit self, searcher: Searcher, places: [Place], styles: [Style]) -> Bool {
-  ending = @ending_for(searcher, places, styles) else return false
-  stage = Goal { places: copy places, finish: @goal.finish, ending }
+// Brings the cars for the finishing track to the ends of the train, a cut at a time. One search
+// couldn't sort a long train, and the finish may have nowhere to do it.
+fn Shift.sort_train(edit self, searcher: Searcher) {
+  while Blocking.sorting(@progress.sketch, @goal) is some(blocking) {
+    if not @reach(searcher, @places, [:careful, :hasty, :curious], blocking) { return }
+  }
+}
+
+fn Shift.reach(
+  edit self,
+  searcher: Searcher,
+  places: [Place],
+  styles: [Style],
+  sorting: Blocking? = none,
+) -> Bool {
+  ending = @ending_for(searcher, places) else return false
+
+  // If quick searches have failed, the order of the train can wait.
+  keeps_order = ending is :made_up(_) and styles.has(:careful)
+  blocking = sorting else if keeps_order { Blocking.new(@progress.sketch, @goal) } else { none }
+  stage = Goal { places: copy places, finish: @goal.finish, ending, blocking }
   progress = searcher.find_by_any(@progress, stage, styles) else return false
   (@places, @progress) = (stage.places, progress)
   true
@@ -223,14 +243,14 @@ fn Shift.reach(edit self, searcher: Searcher, places: [Place], styles: [Style]) 
 
 // How a stage has to leave the train. It's none if the road rules would strand a car wherever it
 // ended.
-fn Shift.ending_for(self, searcher: Searcher, places: [Place], styles: [Style]) -> Ending? {
+fn Shift.ending_for(self, searcher: Searcher, places: [Place]) -> Ending? {
   var spotted = List<TrackId>()
   for car, place in places {
     if place is :track(track) and place != @places[car] { spotted.push(track) }
   }
 
   open_tracks = searcher.layout.joined_to(@goal.finish, avoiding: spotted)
-  if not searcher.layout.has_roads() { return :anywhere_on(open_tracks) }
+  if not searcher.layout.has_roads() { return :anywhere_on(open_tracks, @stop) }
 
   var to_visit = List<TrackId>(), destinations = List<TrackId>()
   for car, last in @goal.places {
@@ -244,9 +264,6 @@ fn Shift.ending_for(self, searcher: Searcher, places: [Place], styles: [Style]) 
   }
 
   is_home = places != @places and searcher.guide.are_near_finish(to_visit, @goal.finish)
-  if destinations.is_empty() or is_home { return :anywhere_on(open_tracks) }
-
-  // If quick searches have failed, the order of the train can wait.
-  blocking = if styles.has(:careful) { Blocking.new(@progress.sketch, @goal) } else { none }
-  :made_up(try searcher.guide.muster(open_tracks, destinations, @stop, @goal.finish), blocking)
+  if destinations.is_empty() or is_home { return :anywhere_on(open_tracks, @stop) }
+  :made_up(try searcher.guide.muster(open_tracks, destinations, @stop, @goal.finish))
 }
