@@ -43,3 +43,8 @@ test "so is any such line of up to 20 towns" {
   // Out and back is twice its length, and the switching adds less than that again.
   expect expect_all_delivered(job) < 4 * line.sum(track => track.length)
 }
+
+test "a switchback's dock is served before a car is spotted on its tail" {
+  set_time_limit(120s)
+  _ = expect_all_delivered(day("switchback"))
+}

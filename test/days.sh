@@ -8,3 +8,4 @@ days=$(dirname "$0")/days
 plan() { timeout "$2" "$PROGRAM" "$1/tracks" "$1/cars" "$1/waybills" > out; }
 
 plan "$days/plain_line" 10
+plan "$days/switchback" 10
