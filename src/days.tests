@@ -48,3 +48,9 @@ test "a switchback's dock is served before a car is spotted on its tail" {
   set_time_limit(120s)
   _ = expect_all_delivered(day("switchback"))
 }
+
+test "a car that's spotted, or that stays, never shuts off the work behind it" {
+  set_time_limit(120s)
+  var rng = random.new(each(0..20))
+  _ = expect_all_delivered(samples.switchback_turn(edit rng))
+}

@@ -288,14 +288,22 @@ pub fn road_turn(edit rng: Rng, homes: [Str]) -> Job {
 type Files { tracks: Text = "", train: List<Text> = [], spurs: Text = "", waybills: Text = "" }
 
 // Adds a spur of this length. Most of its cars go to one of the `homes`, and some are replaced.
-fn Files.add_spur(edit self, edit rng: Rng, name: Str, ends: Str, feet: Int, homes: [Str]) {
+fn Files.add_spur(
+  edit self,
+  edit rng: Rng,
+  name: Str,
+  ends: Str,
+  feet: Int,
+  homes: [Str],
+  share_replaced: F64 = 0.3,
+) {
   @tracks += "{name} {ends} {feet};"
   for index in 0..rng.between(1, min(feet / 60, 3)) {
     if index == 0 { @spurs += "on {name} at 0;" }
     @spurs += "{name}-{index} {rng.between(40, 60)};"
     if rng.chance(0.15) { continue }
     @waybills += "{name}-{index} to {homes[rng.below(homes.size)]};"
-    if rng.chance(0.7) { continue }
+    if rng.chance(1.0 - share_replaced) { continue }
     @train.push("IN-{name}-{index} {rng.between(40, 60)};")
     @waybills += "IN-{name}-{index} to {name};"
   }
@@ -323,6 +331,30 @@ pub fn plain_turn(edit rng: Rng, towns: Int) -> Job {
     files.tracks += "Line{at} E{at - 1} W{at} {rng.between(3000, 12_000)}; Main{at} W{at} E{at} 800;"
     if at == towns or rng.chance(0.7) { files.tracks += "Pass{at} W{at} E{at} 800;" }
     files.add_spurs(edit rng, at, ["train", "Yard"])
+  }
+
+  files.job(edit rng)
+}
+
+// A day out and back through one to three towns, each with a dock that's reached by running into a
+// tail and backing up. The tail has a customer too, and holds the engine and at least one car.
+pub fn switchback_turn(edit rng: Rng) -> Job {
+  towns = rng.between(1, 3)
+  mark = if rng.chance(0.3) { "road" } else { "" }
+  var files = Files { tracks: "Yard - E0 3000; East E{towns} - 900;" }
+  for at in 1..=towns {
+    files.tracks += "Line{at} E{at - 1} W{at} 6000 {mark}; Pass{at} W{at} E{at} 600;"
+    files.tracks += "Main{at} W{at} M{at} 300; House{at} M{at} E{at} 300;"
+    (lead, tail, dock) = if rng.chance(0.5) {
+      ("M{at} X{at}", "X{at} -", "- X{at}")
+    } else {
+      ("X{at} M{at}", "- X{at}", "X{at} -")
+    }
+
+    files.tracks += "Lead{at} {lead} 120;"
+    files.add_spur(edit rng, "Tail{at}", tail, rng.between(120, 200), ["train"], 0.8)
+    files.add_spur(edit rng, "Dock{at}", dock, 180, ["train"], 0.8)
+    files.add_spurs(edit rng, at, ["train"])
   }
 
   files.job(edit rng)
