@@ -28,6 +28,8 @@ data Target {
   approach: List<List<Int>>,
   // To leave a car here, from each load.
   deliver: List<Int> = [],
+  // The tracks that can only be reached from the finish by way of this one.
+  behind: List<TrackId> = [],
 }
 
 pub type Guide {
@@ -53,6 +55,7 @@ pub fn Guide.new(job: Job, layout: Layout, finish: TrackId) -> Guide {
   loads = load_graph(layout, poses, targets)
   for track, edit target in targets {
     target.deliver = efforts_to(loads, final_drops(layout, track, finish), (_, _) => true)
+    target.behind = layout.behind(track, finish)
   }
 
   Guide { targets, layout, has_roads: layout.has_roads(), poses, loads }
@@ -184,6 +187,9 @@ fn Guide.reach_from(self, from: Size, track: TrackId) -> Int {
 pub fn Guide.between(self, from: TrackId, to: TrackId) -> Int {
   min(@reach_from(pose(from, :west, true), to), @reach_from(pose(from, :east, true), to))
 }
+
+// The tracks that cars on this one would shut off from the finish.
+pub fn Guide.behind(self, track: TrackId) -> [TrackId] { @targets[track].behind }
 
 // The effort of delivering a car that's on one side of the engine.
 pub fn Guide.to_deliver(self, sketch: Sketch, side: Direction, track: TrackId) -> Int {

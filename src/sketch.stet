@@ -53,6 +53,17 @@ pub fn Layout.joined_to(self, start: TrackId, avoiding: [TrackId] = []) -> List<
   is_joined
 }
 
+// The tracks that can only be reached from `start` by way of this one.
+pub fn Layout.behind(self, track: TrackId, start: TrackId) -> List<TrackId> {
+  (is_joined, is_free) = (@joined_to(start), @joined_to(start, avoiding: [track]))
+  var behind = List<TrackId>()
+  for other in 0..is_joined.size {
+    if other != track and is_joined[other] and not is_free[other] { behind.push(other) }
+  }
+
+  behind
+}
+
 // The same layout, with no way onto any other track.
 pub fn Layout.confined_to(self, tracks: Set<TrackId>) -> Layout {
   Layout {

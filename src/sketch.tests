@@ -77,3 +77,13 @@ test "cars that are left on one road track keep the train from crossing another"
   expect can_go_on(cars, [enter(1), enter(2), enter(3, Drop { track: 2, count: 1 })])
   expect not can_go_on(cars, [enter(1), enter(2, Drop { track: 1, count: 1 }), enter(3)])
 }
+
+test "a switchback's dock is behind its tail, and nothing is behind a track that has a bypass" {
+  job = samples.read(
+    "{samples.station}; Lead A C 100; Tail C - 120; Pit - C 180",
+    "on West at 0; engine 50",
+  )
+  layout = Layout.new(job)
+  expect layout.behind(7, west) == [8] and layout.behind(6, west) == [7, 8]
+  expect [west, main, mill].all(track => layout.behind(track, west).is_empty())
+}

@@ -29,14 +29,17 @@ pub fn work_through(searcher: Searcher, job: Job, goal: Goal) -> Staged {
   places = job.shipments.map(each => each.origin)
   start = Shift { goal, places, progress: Progress { sketch: Sketch.new(job) } }
   var shift = serve_all(searcher, job, start)
-  if not shift.stuck.is_empty() { return :stuck(shift.stuck) }
+  moved = job.car_ids().filter(car => goal.places[car] != places[car])
+
+  // A car that was only moved out of the way can't be left out. The last search has to put it back.
+  stuck = shift.stuck.filter(car => moved.has(car))
+  if not stuck.is_empty() { return :stuck(stuck) }
   shift.sort_train(searcher)
   if searcher.find_by_any(shift.progress, goal, Style.all) is some(progress) {
     return :found(progress)
   }
 
   // The cars that go to the finish are the likeliest to keep the train from it.
-  moved = job.car_ids().filter(car => goal.places[car] != places[car])
   aboard = moved.filter(car => shift.places[car] is :train)
   :stuck(if aboard.is_empty() { moved } else { aboard })
 }
@@ -110,21 +113,34 @@ fn Shift.cars_of_station(self, searcher: Searcher, job: Job, car: CarId) -> List
 fn Shift.track_to_serve(self, searcher: Searcher, car: CarId) -> TrackId? {
   if @places[car] == @goal.places[car] or @stuck.has(car) { return none }
   if @places[car] is :track(track) { return track }
-  @track_with_room(searcher, @places, car)
+  @track_to_spot_on(searcher, @places, car)
 }
 
-fn Shift.track_with_room(self, searcher: Searcher, places: [Place], car: CarId) -> TrackId? {
+fn Shift.track_to_spot_on(self, searcher: Searcher, places: [Place], car: CarId) -> TrackId? {
   :track(track) = @goal.places[car] else return none
   var spare = searcher.layout.track_lengths[track] - searcher.layout.car_lengths[car]
   for other, place in places {
     if place == :track(track) { spare -= searcher.layout.car_lengths[other] }
   }
 
-  if spare >= 0 and track != @goal.finish { track } else { none }
+  if spare < 0 or track == @goal.finish or @has_work_behind(searcher, places, track) {
+    none
+  } else {
+    track
+  }
 }
 
-// Makes quick searches for a whole station, then for one track, and then for one car. It returns
-// that car if they all fail.
+// Whether the train has yet to go through a track, as it does through a switchback's tail.
+fn Shift.has_work_behind(self, searcher: Searcher, places: [Place], track: TrackId) -> Bool {
+  searcher.guide.behind(track).any(beyond => any car, place in places {
+    place != @goal.places[car]
+      and not @stuck.has(car)
+      and (place == :track(beyond) or @goal.places[car] == :track(beyond))
+  })
+}
+
+// Makes quick searches for a whole station, then for one track, then for one car, and then to clear
+// the way to it. It returns that car if they all fail.
 fn Shift.serve_next_station(edit self, searcher: Searcher, waiting: [CarId]) -> CarId? {
   by_urgency = @by_urgency(searcher, waiting)
   var tracks = List<TrackId>()
@@ -144,7 +160,8 @@ fn Shift.serve_next_station(edit self, searcher: Searcher, waiting: [CarId]) -> 
     if @reach(searcher, places, [:careful, :hasty]) { return none }
   }
 
-  car
+  cleared = @after_clearing_way_to(searcher, tracks[0])
+  if cleared != @places and @reach(searcher, cleared, [:careful, :hasty]) { none } else { car }
 }
 
 // Outbound cars come out before others are spotted in front of them, starting at the open end.
@@ -195,8 +212,21 @@ fn Shift.after_serving(self, searcher: Searcher, tracks: [TrackId]) -> List<Plac
 
   for car in 0..places.size {
     if places[car] is not :train or @stuck.has(car) { continue }
-    if @track_with_room(searcher, places, car) is some(track) and tracks.has(track) {
+    if @track_to_spot_on(searcher, places, car) is some(track) and tracks.has(track) {
       places[car] = :track(track)
+    }
+  }
+
+  places
+}
+
+// Where the cars would be if those in the way to a track were taken into the train. Any that belong
+// there are spotted again when the work behind them is done.
+fn Shift.after_clearing_way_to(self, searcher: Searcher, track: TrackId) -> List<Place> {
+  var places = copy @places
+  for car, edit place in places {
+    if place is :track(on) and searcher.guide.behind(on).has(track) and not @stuck.has(car) {
+      place = :train
     }
   }
 
@@ -207,7 +237,7 @@ fn Shift.after_serving(self, searcher: Searcher, tracks: [TrackId]) -> List<Plac
 fn Shift.after_moving(self, searcher: Searcher, car: CarId) -> List<List<Place>> {
   var next = List<Place>()
   if @places[car] is not :train { next.push(:train) }
-  if @track_with_room(searcher, @places, car) is some(track) { next.push(:track(track)) }
+  if @track_to_spot_on(searcher, @places, car) is some(track) { next.push(:track(track)) }
   next.map(place => {
     var places = copy @places
     places[car] = place
