@@ -54,3 +54,8 @@ test "a car that's spotted, or that stays, never shuts off the work behind it" {
   var rng = random.new(each(0..20))
   _ = expect_all_delivered(samples.switchback_turn(edit rng))
 }
+
+test "a facing spur in a town with no runaround is served before the train goes there for good" {
+  set_time_limit(120s)
+  _ = expect_all_delivered(day("no_way_back"))
+}

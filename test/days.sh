@@ -9,3 +9,4 @@ plan() { timeout "$2" "$PROGRAM" "$1/tracks" "$1/cars" "$1/waybills" > out; }
 
 plan "$days/plain_line" 10
 plan "$days/switchback" 10
+plan "$days/no_way_back" 10
