@@ -59,3 +59,9 @@ test "a facing spur in a town with no runaround is served before the train goes 
   set_time_limit(120s)
   _ = expect_all_delivered(day("no_way_back"))
 }
+
+test "a train never passes its last runaround while there's work that it couldn't do after that" {
+  set_time_limit(120s)
+  var rng = random.new(each(0..30))
+  _ = expect_all_delivered(samples.one_way_run(edit rng))
+}

@@ -359,3 +359,23 @@ pub fn switchback_turn(edit rng: Rng) -> Job {
 
   files.job(edit rng)
 }
+
+// A run through a town with a runaround, and then over road tracks to one or two that have none. A
+// train that leaves the first town can't come back, though a light engine can. It can bring back
+// the cars from a facing spur, and some of those are for the first town.
+pub fn one_way_run(edit rng: Rng) -> Job {
+  towns = rng.between(2, 3)
+  team = if rng.chance(0.5) { "W1 -" } else { "- E1" }
+  var files = Files {
+    tracks: "Yard - E0 3000; Pass1 W1 E1 1200; Team {team} 400; East E{towns} - 3000;",
+    waybills: "engine to East;",
+  }
+
+  for at in 1..=towns {
+    files.tracks += "Line{at} E{at - 1} W{at} {rng.between(3000, 9000)} road; Main{at} W{at} E{at} 1200;"
+    files.add_spur(edit rng, "Trailing{at}", "- W{at}", 180, ["train", "East"], 0.7)
+    files.add_spur(edit rng, "Facing{at}", "W{at} -", 120, ["train", "East", "Team"], 0.0)
+  }
+
+  files.job(edit rng)
+}
