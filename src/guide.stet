@@ -38,6 +38,7 @@ pub type Guide {
   has_roads: Bool,
   poses: List<List<Edge>>,
   loads: List<List<Edge>>,
+  to_turn: List<Int>,  // From each load, the effort of running around the car.
 }
 
 pub fn Guide.new(job: Job, layout: Layout, finish: TrackId) -> Guide {
@@ -58,7 +59,8 @@ pub fn Guide.new(job: Job, layout: Layout, finish: TrackId) -> Guide {
     target.behind = layout.behind(track, finish)
   }
 
-  Guide { targets, layout, has_roads: layout.has_roads(), poses, loads }
+  to_turn = efforts_to(loads, runarounds(loads), (_, _) => true)
+  Guide { targets, layout, has_roads: layout.has_roads(), poses, loads, to_turn }
 }
 
 fn pose_graph(job: Job, layout: Layout) -> List<List<Edge>> {
@@ -120,6 +122,13 @@ fn load_graph(layout: Layout, poses: [List<Edge>], targets: [Target]) -> List<Li
   }
 
   graph
+}
+
+// The edges between loads that put the car on the engine's other side.
+fn runarounds(loads: [List<Edge>]) -> List<Edge> {
+  var found = List<Edge>()
+  for to, edges in loads { found.append(edges.filter(edge => edge.from % 2 != to % 2)) }
+  found
 }
 
 // The ways to leave a car behind on a track, each followed by some further effort.
@@ -224,6 +233,23 @@ pub fn Guide.haul(self, from: TrackId, to: TrackId) -> Int {
     else unreachable
 }
 
+// Whether a car has to cross a road to get from one track to another, if only to a runaround.
+pub fn Guide.has_to_cross(self, from: TrackId, to: TrackId, finish: TrackId) -> Bool {
+  efforts = @within_town(to, finish)
+  @layout.ways_into(from).all(side => efforts[load(pose(from, side, false), side)] == unreachable)
+}
+
+// Whether the engine could still get around its cars, without shoving them across a road.
+pub fn Guide.can_turn(self, sketch: Sketch) -> Bool {
+  sketch.loaded_sides()
+    .all(side => least_along(sketch, at => @to_turn[load(at, side)]) < unreachable)
+}
+
+// The same, for a train that has just served this track.
+pub fn Guide.can_turn_after(self, track: TrackId) -> Bool {
+  @layout.ways_into(track).any(side => @to_turn[load(pose(track, side, false), side)] < unreachable)
+}
+
 // Where a train may be made up, with the engine at one end, and the efforts of getting there.
 pub type Muster {
   engine: List<Int>,      // From each pose.
@@ -249,13 +275,15 @@ pub fn Guide.are_near_finish(self, tracks: [TrackId], finish: TrackId) -> Bool {
 }
 
 // Makes up a train on an open track, from where its cars can still get to all their `destinations`.
-// With a `stop`, it has to be able to serve that track before it crosses another road.
+// With a `stop`, it has to be able to serve that track before it crosses another road. If it
+// `has_to_turn`, it has to be able to get to a runaround.
 pub fn Guide.muster(
   self,
   is_open: [Bool],
   destinations: [TrackId],
   stop: TrackId?,
   finish: TrackId,
+  has_to_turn: Bool,
 ) -> Muster? {
   to_stop = stop.map(track => @within_town(track, finish))
   var engine_ends = List<Edge>(), ways = List<List<Edge>>()
@@ -267,6 +295,7 @@ pub fn Guide.muster(
         continue
       }
 
+      if has_to_turn and @to_turn[from] == unreachable { continue }
       if destinations.any(track => @targets[track].deliver[from] == unreachable) { continue }
       ends.push(Edge { from, effort: 0 })
       engine_ends.push(Edge { from: at, effort: 0 })

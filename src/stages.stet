@@ -19,6 +19,8 @@ type Shift {
   goal: Goal,
   places: List<Place>,  // Where the cars are now.
   progress: Progress,
+  // The standing cars that a train could no longer deliver, once it was past the last runaround.
+  to_fetch_early: List<CarId>,
   stuck: List<CarId> = [],
   // The track that's being served. Under the road rules, the whole train has come to its town and
   // stays there.
@@ -27,9 +29,15 @@ type Shift {
 
 pub fn work_through(searcher: Searcher, job: Job, goal: Goal) -> Staged {
   places = job.shipments.map(each => each.origin)
-  start = Shift { goal, places, progress: Progress { sketch: Sketch.new(job) } }
-  var shift = serve_all(searcher, job, start)
   moved = job.car_ids().filter(car => goal.places[car] != places[car])
+  to_fetch_early = moved.filter(car => {
+    :track(from) = places[car] else return false
+    searcher.guide.can_turn_after(from)
+      and searcher.guide.has_to_cross(from, room.track_of(goal, goal.places[car]), goal.finish)
+  })
+
+  start = Shift { goal, places, progress: Progress { sketch: Sketch.new(job) }, to_fetch_early }
+  var shift = serve_all(searcher, job, start)
 
   // A car that was only moved out of the way can't be left out. The last search has to put it back.
   stuck = shift.stuck.filter(car => moved.has(car))
@@ -187,9 +195,21 @@ fn Shift.detour(self, searcher: Searcher, car: CarId) -> Int {
 
 fn Shift.by_urgency(self, searcher: Searcher, waiting: [CarId]) -> List<CarId> {
   if not searcher.layout.has_roads() { return waiting.sorted_by(car => @detour(searcher, car)) }
-  tracks = Set.of(waiting.filter_map(car => @track_to_serve(searcher, car))).keys()
+  var tracks = Set.of(waiting.filter_map(car => @track_to_serve(searcher, car))).keys()
+  if @has_to_turn(searcher) and tracks.any(track => searcher.guide.can_turn_after(track)) {
+    tracks.retain(track => searcher.guide.can_turn_after(track))
+  }
+
   itinerary.in_order(searcher.guide, @progress.sketch, tracks, @goal.finish)
     .flat_map(track => waiting.filter(car => @track_to_serve(searcher, car) == track))
+}
+
+// Under the road rules, a train that goes past the last runaround can't come back. So it stays
+// short of that until the engine has fetched the cars that it would be too late for.
+fn Shift.has_to_turn(self, searcher: Searcher) -> Bool {
+  @to_fetch_early.any(
+    car => @places[car] is not :train and @track_to_serve(searcher, car) is not none
+  ) and searcher.guide.can_turn(@progress.sketch)
 }
 
 // Takes the whole train to the town where a track is, if it can. A search for the work there would
@@ -263,7 +283,7 @@ fn Shift.reach(
   ending = @ending_for(searcher, places) else return false
 
   // If quick searches have failed, the order of the train can wait.
-  keeps_order = ending is :made_up(_) and styles.has(:careful)
+  keeps_order = searcher.layout.has_roads() and styles.has(:careful)
   blocking = sorting else if keeps_order { Blocking.new(@progress.sketch, @goal) } else { none }
   stage = Goal { places: copy places, finish: @goal.finish, ending, blocking }
   progress = searcher.find_by_any(@progress, stage, styles) else return false
@@ -293,7 +313,9 @@ fn Shift.ending_for(self, searcher: Searcher, places: [Place]) -> Ending? {
     }
   }
 
-  is_home = places != @places and searcher.guide.are_near_finish(to_visit, @goal.finish)
+  has_to_turn = @has_to_turn(searcher)
+  is_home =
+    places != @places and not has_to_turn and searcher.guide.are_near_finish(to_visit, @goal.finish)
   if destinations.is_empty() or is_home { return :anywhere_on(open_tracks, @stop) }
-  :made_up(try searcher.guide.muster(open_tracks, destinations, @stop, @goal.finish))
+  :made_up(try searcher.guide.muster(open_tracks, destinations, @stop, @goal.finish, has_to_turn))
 }
