@@ -65,3 +65,19 @@ test "a train never passes its last runaround while there's work that it couldn'
   var rng = random.new(each(0..30))
   _ = expect_all_delivered(samples.one_way_run(edit rng))
 }
+
+test "a train that can do its work on the way through never goes back over a road" {
+  set_time_limit(120s)
+  towns = each(2, 3, 4, 5, 6, 8, 12, 20, 30, 40)
+  var rng = random.new(towns)
+  job = samples.road_run(edit rng, towns)
+  plan = planner.plan(job, budget)
+  expect switchlist.write(job, plan).is_complete()
+  for move in plan.moves {
+    :run(:west, ahead) = move else continue
+    for span in ahead {
+      track = job.start.diagram.tracks[span.track]
+      expect not track.is_road or span.length() < track.length
+    }
+  }
+}

@@ -379,3 +379,17 @@ pub fn one_way_run(edit rng: Rng) -> Job {
 
   files.job(edit rng)
 }
+
+// A run straight through towns with road between them. Each has a short runaround, so that its
+// spurs can be served whichever way they face.
+pub fn road_run(edit rng: Rng, towns: Int) -> Job {
+  var files = Files { tracks: "Yard - E0 9000; East E{towns} - 9000;", waybills: "engine to East;" }
+  for at in 1..=towns {
+    feet = rng.between(400, 800)
+    files.tracks += "Line{at} E{at - 1} W{at} {rng.between(7000, 12_000)} road;"
+    files.tracks += "Main{at} W{at} E{at} {feet}; Pass{at} W{at} E{at} {feet};"
+    files.add_spurs(edit rng, at, ["train"])
+  }
+
+  files.job(edit rng)
+}
