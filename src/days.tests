@@ -4,6 +4,7 @@ import ./conductor
 import ./job { Job }
 import ./model
 import ./planner
+import ./railroad { total_length }
 import ./samples
 import ./switchlist
 
@@ -66,18 +67,25 @@ test "a train never passes its last runaround while there's work that it couldn'
   _ = expect_all_delivered(samples.one_way_run(edit rng))
 }
 
-test "a train that can do its work on the way through never goes back over a road" {
+test "a long train that can do its work on the way through never goes back over a road" {
   set_time_limit(120s)
   towns = each(2, 3, 4, 5, 6, 8, 12, 20, 30, 40)
   var rng = random.new(towns)
   job = samples.road_run(edit rng, towns)
   plan = planner.plan(job, budget)
   expect switchlist.write(job, plan).is_complete()
+  var railroad = copy job.start, feet_taken_east = 0
   for move in plan.moves {
-    :run(:west, ahead) = move else continue
-    for span in ahead {
+    railroad.apply(move)
+    :run(heading, ahead) = move else continue
+    has_crossed = ahead.any(span => {
       track = job.start.diagram.tracks[span.track]
-      expect not track.is_road or span.length() < track.length
-    }
+      track.is_road and span.length() == track.length
+    })
+
+    if has_crossed and heading is :east { feet_taken_east = total_length(railroad.train) }
+
+    // The longest runaround holds 800 ft of cars, and the engine is 60 ft.
+    if has_crossed and heading is :west { expect feet_taken_east <= 860 }
   }
 }

@@ -4,7 +4,7 @@
 import ./diagram { Direction, TrackId }
 import ./effort
 import ./goal { Goal }
-import ./job { Job, Place }
+import ./job { Job, Place, engine }
 import ./sketch { Layout, Sketch }
 
 // Stands for "there's no way". Many of these can be added up without overflow.
@@ -192,6 +192,11 @@ fn Guide.reach_from(self, from: Size, track: TrackId) -> Int {
   min(approach[0][from], approach[1][from])
 }
 
+// The effort of taking the engine to a track.
+pub fn Guide.to_reach(self, sketch: Sketch, track: TrackId) -> Int {
+  least_along(sketch, from => @reach_from(from, track))
+}
+
 // The effort of taking the engine from one track to another.
 pub fn Guide.between(self, from: TrackId, to: TrackId) -> Int {
   min(@reach_from(pose(from, :west, true), to), @reach_from(pose(from, :east, true), to))
@@ -263,9 +268,22 @@ pub fn Muster.accepts(self, sketch: Sketch) -> Bool {
 
 // For each load, the effort of leaving it on a track without crossing any road.
 fn Guide.within_town(self, track: TrackId, finish: TrackId) -> List<Int> {
-  efforts_to(@loads, final_drops(@layout, track, finish), (from, to) => {
+  @without_crossing(final_drops(@layout, track, finish))
+}
+
+fn Guide.without_crossing(self, ends: [Edge]) -> List<Int> {
+  efforts_to(@loads, ends, (from, to) => {
     not Direction.all.any(heading => crosses(@layout, from / 2, to / 2, heading))
   })
+}
+
+// Whether the town where a track is has a runaround, but none that holds the train's cars.
+pub fn Guide.has_short_runaround(self, track: TrackId, sketch: Sketch) -> Bool {
+  feet = @layout.length_of(sketch.string.filter(car => car != engine))
+  every_one = runarounds(@loads)
+  long = every_one.filter(edge => @layout.track_lengths[track_of(edge.from / 2)] >= feet)
+  from = load(pose(track, :west, false), :west)
+  @without_crossing(every_one)[from] < unreachable and @without_crossing(long)[from] == unreachable
 }
 
 // Whether all these tracks can be reached from the finish without crossing a road.
@@ -354,12 +372,10 @@ fn Guide.add_up(self, sketch: Sketch, goal: Goal, to_ride: [Int]?) -> Int {
   // If the trip to a station counted for each block, the search would rush there and leave cars
   // behind, to be fetched later.
   if goal.ending is :anywhere_on(_, some(stop)) {
-    tally.shared = max(least_along(sketch, from => @reach_from(from, stop)) - effort.station, 0)
+    tally.shared = max(@to_reach(sketch, stop) - effort.station, 0)
   }
 
-  if goal.ending is :at_finish {
-    tally.longest = least_along(sketch, from => @reach_from(from, goal.finish))
-  }
+  if goal.ending is :at_finish { tally.longest = @to_reach(sketch, goal.finish) }
 
   for index, car in sketch.string {
     place = goal.places[car]

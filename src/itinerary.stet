@@ -2,6 +2,7 @@
 // way a spur faces, since the train turns back only at a runaround, and may never pass that way
 // again.
 import ./diagram { TrackId }
+import ./effort
 import ./guide { Guide, unreachable }
 import ./sketch { Sketch }
 
@@ -36,10 +37,31 @@ pub fn in_order(guide: Guide, sketch: Sketch, tracks: [TrackId], finish: TrackId
     max(tour(guide, stop, other, finish) - tour(guide, other, stop, finish), 0)
   }))
 
+  next_town = town_not_to_pass(guide, sketch, tracks, finish)
   List
     .filled_by(tracks.size, index => index)
-    .sorted_by(index => waste[index])
+    .sorted_by(index => (not next_town.has(tracks[index]), waste[index]))
     .map(index => tracks[index])
+}
+
+// The guide prices turning the whole train as it does running around one car, so it can seem best
+// to pass a facing spur and come back to it. But if all the work is on the way to the finish, the
+// train needn't turn at all. This then returns the tracks of the next town, if its runaround will
+// do for the work there but not for turning the train in one piece.
+fn town_not_to_pass(
+  guide: Guide,
+  sketch: Sketch,
+  tracks: [TrackId],
+  finish: TrackId,
+) -> List<TrackId> {
+  direct = guide.to_reach(sketch, finish)
+  is_on_the_way = tracks.all(track => {
+    guide.to_reach(sketch, track) + guide.between(track, finish) < direct + 2 * effort.crossing
+  })
+
+  nearest = tracks.min_by(track => guide.to_reach(sketch, track)) else return []
+  if not is_on_the_way or not guide.has_short_runaround(nearest, sketch) { return [] }
+  tracks.filter(track => guide.between(nearest, track) < effort.crossing)
 }
 
 // The effort of serving just these two stops, and then going to the finish.
