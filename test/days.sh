@@ -36,3 +36,9 @@ for towns in 30 40; do
   write_run $towns
   plan . 10
 done
+
+# The last town is cramped, so the search may give up on some of the 32 cars. It has to deliver 15.
+code=0
+plan "$days/cramped_town" 60 || code=$?
+test "$code" -le 1
+test "$(grep -c ' stays ' out)" -le 17
