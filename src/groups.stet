@@ -10,15 +10,15 @@ import ./search { Progress, Searcher }
 const steps_to_measure = 100
 const steps_to_inspect = 10_000
 
-// Every search carries on from `progress`.
-type Hunt { searcher: Searcher, progress: Progress, steps_left: Int }
+// Every search carries on from `progress`. The hunt ends when the searcher has spent `stop_at`.
+type Hunt { progress: Progress, stop_at: Int }
 
 type Attempt = found(Progress) | needs_one_of(List<CarId>)
 
 // Carries on from `progress` to a goal that delivers more than `goal`. `obstacles` has why
 // each of the other cars can't be added alone. It spends about as much as two searches in all.
 pub fn find(
-  searcher: Searcher,
+  edit searcher: Searcher,
   job: Job,
   goal: Goal,
   progress: Progress,
@@ -35,11 +35,11 @@ pub fn find(
   })
 
   without_engine = hopeful.filter(car => car != engine)
-  var hunt = Hunt { searcher, progress, steps_left: 2 * searcher.budget }
+  hunt = Hunt { progress, stop_at: searcher.spent + 2 * searcher.budget }
   var queue = Deque.of(hopeful.map(car => List.filled(1, car))), seen = Set<List<CarId>>()
-  while hunt.steps_left > 0 and queue.pop_front() is some(group) {
+  while searcher.spent < hunt.stop_at and queue.pop_front() is some(group) {
     better = goal.delivering(job, group)
-    helpers = match hunt.attempt(job, group, better) {
+    helpers = match hunt.attempt(edit searcher, job, group, better) {
       :found(further) => return (better, further)
       :needs_one_of(cars) => cars
     }
@@ -56,17 +56,17 @@ pub fn find(
   none
 }
 
-fn Hunt.attempt(edit self, job: Job, group: [CarId], goal: Goal) -> Attempt {
-  @steps_left -= steps_to_measure
+fn Hunt.attempt(self, edit searcher: Searcher, job: Job, group: [CarId], goal: Goal) -> Attempt {
+  searcher.spent += steps_to_measure
   if room.spare_feet(job, goal).find_where(feet => feet < 0) is some(track) {
     return :needs_one_of(
       job.car_ids().filter(car => room.track_of(goal, goal.places[car]) == track)
     )
   }
 
-  @steps_left -= steps_to_inspect
+  searcher.spent += steps_to_inspect
   for car in group {
-    if Errand.new(job, car, goal.finish).sole_blocker(@searcher, job, goal) is some(other) {
+    if Errand.new(job, car, goal.finish).sole_blocker(searcher, job, goal) is some(other) {
       return :needs_one_of([other])
     }
   }
@@ -75,16 +75,11 @@ fn Hunt.attempt(edit self, job: Job, group: [CarId], goal: Goal) -> Attempt {
   if group.size == 1 { return :needs_one_of(job.car_ids()) }
 
   // One hard group leaves half of the budget for the rest.
-  budget = @steps_left / 2
-  match Searcher { ..@searcher, budget }.find(@progress, goal) {
+  (outcome, steps) = searcher.find_within((@stop_at - searcher.spent) / 2, @progress, goal)
+  searcher.spent += steps
+  match outcome {
     :found(progress) => :found(progress)
-    :impossible(steps) => {
-      @steps_left -= steps
-      :needs_one_of(job.car_ids())
-    }
-    :gave_up => {
-      @steps_left -= budget
-      :needs_one_of([])
-    }
+    :impossible => :needs_one_of(job.car_ids())
+    :gave_up => :needs_one_of([])
   }
 }

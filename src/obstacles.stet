@@ -74,12 +74,10 @@ fn with_only(sketch: Sketch, cars: [CarId]) -> Sketch {
 }
 
 fn Errand.attempt(self, searcher: Searcher) -> Outcome {
-  Searcher { ..searcher, budget: errand_budget }.find(Progress { sketch: @start }, @goal)
+  searcher.find_within(errand_budget, Progress { sketch: @start }, @goal).0
 }
 
-pub fn Errand.is_impossible(self, searcher: Searcher) -> Bool {
-  @attempt(searcher) is :impossible(_)
-}
+pub fn Errand.is_impossible(self, searcher: Searcher) -> Bool { @attempt(searcher) is :impossible }
 
 // What in the track diagram rules the errand out, if anything does.
 pub fn Errand.track_obstacle(self, searcher: Searcher) -> Obstacle? {

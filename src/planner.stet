@@ -17,8 +17,9 @@ pub data Plan { moves: List<Move>, obstacles: Map<CarId, Obstacle> }
 // `progress` always meets `goal`.
 type Draft { searcher: Searcher, goal: Goal, progress: Progress, obstacles: Map<CarId, Obstacle> }
 
-// `budget` is the most steps that any one search considers.
-pub fn plan(job: Job, budget: Int) -> Plan {
+// `budget` is the most steps that any one search considers. With no clock to read, the plan is the
+// same on every machine.
+pub fn plan(job: Job, budget: Int) -> Plan uses nothing {
   (open, ids) = job.on_open_tracks()
   work = plan_open_job(open, budget)
   var obstacles = Map<CarId, Obstacle>()
@@ -32,19 +33,25 @@ pub fn plan(job: Job, budget: Int) -> Plan {
 
 // Nothing in this job begins or ends on a closed track.
 fn plan_open_job(job: Job, budget: Int) -> Plan {
-  var draft = first_draft(job, job.finish, budget)
-    else first_draft(job, job.start_track(), budget)
-    else panic("doing nothing is a plan")
-  while draft.add_deliveries(job) {}
-
+  draft = last_draft(job, budget)
   moves = crew.moves_for(job, draft.progress.steps, car => draft.goal.is_in_train(car))
   Plan { moves, obstacles: draft.obstacles }
 }
 
+fn last_draft(job: Job, budget: Int) -> Draft {
+  var searcher = Searcher.new(job, job.finish, budget)
+  var draft = first_draft(edit searcher, job, job.finish) else {
+    var homeward = searcher.for_finish(job, job.start_track())
+    first_draft(edit homeward, job, job.start_track()) else panic("doing nothing is a plan")
+  }
+
+  while draft.add_deliveries(job) {}
+  draft
+}
+
 // Tries for all the cars, and leaves out any that get stuck. It returns none if it can't get the
 // train to `finish`.
-fn first_draft(job: Job, finish: TrackId, budget: Int) -> Draft? {
-  searcher = Searcher.new(job, finish, budget)
+fn first_draft(edit searcher: Searcher, job: Job, finish: TrackId) -> Draft? {
   if Errand.new(job, engine, finish).track_obstacle(searcher) is not none { return none }
 
   var wanted = List<CarId>(), obstacles = Map<CarId, Obstacle>()
@@ -59,7 +66,7 @@ fn first_draft(job: Job, finish: TrackId, budget: Int) -> Draft? {
   loop {
     goal = room.admit(job, Goal.nothing_delivered(job, finish), wanted)
     if room.spare_feet(job, goal)[finish] < 0 { return none }
-    match best_way(searcher, job, goal) {
+    match best_way(edit searcher, job, goal) {
       :found(progress) => return Draft { searcher, goal, progress, obstacles }
       :stuck([]) => return none
       :stuck(cars) => wanted.retain(car => not cars.has(car))
@@ -72,7 +79,7 @@ fn is_trapped(searcher: Searcher, job: Job, goal: Goal, car: CarId) -> Bool {
 }
 
 // One search for the whole job does best on a small one, and stages do best on a long line.
-fn best_way(searcher: Searcher, job: Job, goal: Goal) -> Staged {
+fn best_way(edit searcher: Searcher, job: Job, goal: Goal) -> Staged {
   // Leaving out the cars that move may make room for one that's standing in the engine's way.
   moving = job.car_ids().filter(car => goal.places[car] != job.shipments[car].origin)
   if is_trapped(searcher, job, goal, engine) { return :stuck(moving) }
@@ -80,7 +87,7 @@ fn best_way(searcher: Searcher, job: Job, goal: Goal) -> Staged {
   if not trapped.is_empty() { return :stuck(trapped) }
 
   start = Progress { sketch: Sketch.new(job) }
-  match stages.work_through(searcher, job, goal) {
+  match stages.work_through(edit searcher, job, goal) {
     :found(staged) => {
       whole = searcher.find_by_any(start, goal, [:careful, :hasty]) else return :found(staged)
       :found(if whole.effort <= staged.effort { whole } else { staged })
@@ -152,23 +159,28 @@ fn Draft.add_delivery(edit self, job: Job, car: CarId) -> Obstacle? {
       @advance(goal, progress)
       none
     }
-    :impossible(_) => :blocked(errand.blockers(@searcher, job, @goal))
+    :impossible => :blocked(errand.blockers(@searcher, job, @goal))
     :gave_up => :gave_up(errand.blockers(@searcher, job, @goal))
   }
 }
 
 // With road tracks the whole day is planned again, which is too much for one search if it's long.
-fn Draft.search(self, job: Job, from: Progress, goal: Goal) -> Outcome {
+fn Draft.search(edit self, job: Job, from: Progress, goal: Goal) -> Outcome {
   if not @searcher.layout.has_roads() { return @searcher.find(from, goal) }
-  searcher = Searcher.new(job, goal.finish, @searcher.budget)
-  if stages.work_through(searcher, job, goal) is :found(staged) { return :found(staged) }
-  searcher.find(from, goal)
+  var searcher = @searcher.for_finish(job, goal.finish)
+  outcome = match stages.work_through(edit searcher, job, goal) {
+    :found(staged) => :found(staged)
+    :stuck(_) => searcher.find(from, goal)
+  }
+
+  @searcher.spent = searcher.spent
+  outcome
 }
 
 // Some cars can only be delivered together, such as two that each need the other's room.
 fn Draft.add_group(edit self, job: Job) -> Bool {
   (goal, progress) =
-    groups.find(@searcher, job, @goal, @restart_point(job), @obstacles) else return false
+    groups.find(edit @searcher, job, @goal, @restart_point(job), @obstacles) else return false
   @advance(goal, progress)
   true
 }

@@ -162,8 +162,8 @@ fn expect_nothing_more_to_deliver(job: Job) {
     :track(finish) = replace(edit places[engine], :train) else panic("the engine ends on a track")
     goal = Goal { places, finish }
     if room.spare_feet(job, goal).any(feet => feet < 0) { continue }
-    expect Searcher.new(job, finish, 2_000_000).find(Progress { sketch: Sketch.new(job) }, goal)
-      is :impossible(_)
+    var searcher = Searcher.new(job, finish, 2_000_000)
+    expect searcher.find(Progress { sketch: Sketch.new(job) }, goal) is :impossible
   }
 }
 

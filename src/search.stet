@@ -10,9 +10,8 @@ import ./variety { Variety }
 // Steps from the start of the job, and where they lead.
 pub data Progress { sketch: Sketch, steps: List<Step> = [], effort: Int = 0 }
 
-// A search is `impossible` only if it has tried everything that the train can do, in this many
-// steps.
-pub type Outcome = found(Progress) | impossible(steps: Int) | gave_up
+// A search is `impossible` only if it has tried everything that the train can do.
+pub type Outcome = found(Progress) | impossible | gave_up
 
 // Most of the steps that are queued are never taken, so their sketches aren't kept.
 data Candidate { priority: Int, effort: Int, parent: Size, step: Step }
@@ -34,16 +33,21 @@ pub table Style | greed: Int | splits_riders: Bool | seeks_variety: Bool | perce
 fn is_better(a: Candidate, b: Candidate) -> Bool { a.priority < b.priority }
 
 // `budget` limits how many steps a search considers, which makes its answer the same on every
-// machine, as a time limit wouldn't.
-pub data Searcher { layout: Layout, guide: Frozen<Guide>, budget: Int }
+// machine, as a time limit wouldn't. `spent` counts the steps of all its searches.
+pub data Searcher { layout: Layout, guide: Frozen<Guide>, budget: Int, spent: Int = 0 }
 
 pub fn Searcher.new(job: Job, finish: TrackId, budget: Int) -> Searcher {
   layout = Layout.new(job)
   Searcher { layout, guide: Frozen.of(Guide.new(job, layout, finish)), budget }
 }
 
+// The same searcher, for a train that finishes on this track.
+pub fn Searcher.for_finish(self, job: Job, finish: TrackId) -> Searcher {
+  Searcher { ..self, guide: Frozen.of(Guide.new(job, @layout, finish)) }
+}
+
 // Carries on from `start`, in the first of these styles that finds a way.
-pub fn Searcher.find_by_any(self, start: Progress, goal: Goal, styles: [Style]) -> Progress? {
+pub fn Searcher.find_by_any(edit self, start: Progress, goal: Goal, styles: [Style]) -> Progress? {
   for style in styles {
     if @find(start, goal, style) is :found(progress) { return progress }
   }
@@ -51,7 +55,25 @@ pub fn Searcher.find_by_any(self, start: Progress, goal: Goal, styles: [Style]) 
   none
 }
 
-pub fn Searcher.find(self, start: Progress, goal: Goal, style: Style = :exhaustive) -> Outcome {
+pub fn Searcher.find(
+  edit self,
+  start: Progress,
+  goal: Goal,
+  style: Style = :exhaustive,
+) -> Outcome {
+  (outcome, steps) = @find_within(@budget, start, goal, style)
+  @spent += steps
+  outcome
+}
+
+// Searches on a budget of its own, and also returns how many steps it considered.
+pub fn Searcher.find_within(
+  self,
+  budget: Int,
+  start: Progress,
+  goal: Goal,
+  style: Style = :exhaustive,
+) -> (Outcome, Int) {
   var is_rider = List.filled(goal.places.size, false)
   if not style.splits_riders {
     for car in start.sketch.string { is_rider[car] = car != engine and goal.is_in_train(car) }
@@ -72,10 +94,13 @@ pub fn Searcher.find(self, start: Progress, goal: Goal, style: Style = :exhausti
     if not seen.has(key) {
       seen.add(key)
       if goal.is_met(visit.sketch) {
-        return if is_guessing { :gave_up } else { :found(retrace(start, visits, visit)) }
+        return (
+          if is_guessing { :gave_up } else { :found(retrace(start, visits, visit)) },
+          considered,
+        )
       }
 
-      if considered * 100 >= @budget * style.percent_of_budget { return :gave_up }
+      if considered * 100 >= budget * style.percent_of_budget { return (:gave_up, considered) }
       for step in visit.sketch.steps(@layout) {
         if splits(visit.sketch, step, is_rider) { continue }
         var after = copy visit.sketch
@@ -94,7 +119,7 @@ pub fn Searcher.find(self, start: Progress, goal: Goal, style: Style = :exhausti
     if queue.peek() is none { is_guessing = true }
     next = queue.pop(is_better)
       else doubtful.pop(is_better)
-      else return if style.splits_riders { :impossible(considered) } else { :gave_up }
+      else return (if style.splits_riders { :impossible } else { :gave_up }, considered)
     var sketch = copy visits[next.parent].sketch
     sketch.apply(@layout, next.step)
     visit = Visit { sketch, effort: next.effort, came_by: next }

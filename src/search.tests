@@ -5,7 +5,8 @@ import ./wording
 
 fn solve(job: Job, budget: Int = 100_000) -> Outcome {
   goal = Goal { places: job.shipments.map(each => each.destination), finish: job.finish }
-  Searcher.new(job, job.finish, budget).find(Progress { sketch: Sketch.new(job) }, goal)
+  var searcher = Searcher.new(job, job.finish, budget)
+  searcher.find(Progress { sketch: Sketch.new(job) }, goal)
 }
 
 fn instructions(job: Job) -> List<Text> {
@@ -29,7 +30,7 @@ test "a trailing spur is served by backing in" {
 
 test "a facing spur can't be served without a runaround" {
   expect solve(samples.read("West - A 500; East A - 500; Dock A - 100", one_car, "BOX to Dock"))
-    is :impossible(_)
+    is :impossible
   expect solve(samples.read(samples.station, one_car, "BOX to Dock")) is :found(_)
 }
 

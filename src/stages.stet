@@ -27,7 +27,7 @@ type Shift {
   stop: TrackId? = none,
 }
 
-pub fn work_through(searcher: Searcher, job: Job, goal: Goal) -> Staged {
+pub fn work_through(edit searcher: Searcher, job: Job, goal: Goal) -> Staged {
   places = job.shipments.map(each => each.origin)
   moved = job.car_ids().filter(car => goal.places[car] != places[car])
   to_fetch_early = moved.filter(car => {
@@ -37,12 +37,12 @@ pub fn work_through(searcher: Searcher, job: Job, goal: Goal) -> Staged {
   })
 
   start = Shift { goal, places, progress: Progress { sketch: Sketch.new(job) }, to_fetch_early }
-  var shift = serve_all(searcher, job, start)
+  var shift = serve_all(edit searcher, job, start)
 
   // A car that was only moved out of the way can't be left out. The last search has to put it back.
   stuck = shift.stuck.filter(car => moved.has(car))
   if not stuck.is_empty() { return :stuck(stuck) }
-  shift.sort_train(searcher)
+  shift.sort_train(edit searcher)
   if searcher.find_by_any(shift.progress, goal, Style.all) is some(progress) {
     return :found(progress)
   }
@@ -55,40 +55,40 @@ pub fn work_through(searcher: Searcher, job: Job, goal: Goal) -> Staged {
 // The cars that are picked up on the way can leave the train too long to work a cramped station. So
 // when a car gets stuck, this starts again with its station first, and keeps that order if it
 // helps.
-fn serve_all(searcher: Searcher, job: Job, start: Shift) -> Shift {
+fn serve_all(edit searcher: Searcher, job: Job, start: Shift) -> Shift {
   var shift = copy start, head_start = copy start, retried = Set<CarId>()
-  while shift.serve(searcher, job.car_ids(), :curious) is some(car) {
+  while shift.serve(edit searcher, job.car_ids(), :curious) is some(car) {
     cars = shift.cars_of_station(searcher, job, car)
     has_worked_elsewhere = job.car_ids()
       .any(other => not cars.has(other) and shift.places[other] != head_start.places[other])
     if has_worked_elsewhere and not retried.has(car) {
       retried.extend(cars)
       var again = Shift { ..head_start, stuck: shift.stuck }
-      if again.serve(searcher, cars, :persistent) is none {
+      if again.serve(edit searcher, cars, :persistent) is none {
         (shift, head_start) = (again, again)
         continue
       }
     }
 
-    if not shift.move_on(searcher, car, :persistent) { shift.stuck.push(car) }
+    if not shift.move_on(edit searcher, car, :persistent) { shift.stuck.push(car) }
   }
 
   shift
 }
 
 // Works on these cars until there's no more to do, or until one gets stuck, which it returns.
-fn Shift.serve(edit self, searcher: Searcher, cars: [CarId], last_resort: Style) -> CarId? {
+fn Shift.serve(edit self, edit searcher: Searcher, cars: [CarId], last_resort: Style) -> CarId? {
   loop {
     waiting = cars.filter(car => @track_to_serve(searcher, car) is not none)
     if waiting.is_empty() { return none }
-    car = @serve_next_station(searcher, waiting) else continue
-    if not @move_on(searcher, car, last_resort) { return car }
+    car = @serve_next_station(edit searcher, waiting) else continue
+    if not @move_on(edit searcher, car, last_resort) { return car }
   }
 }
 
-fn Shift.move_on(edit self, searcher: Searcher, car: CarId, style: Style) -> Bool {
+fn Shift.move_on(edit self, edit searcher: Searcher, car: CarId, style: Style) -> Bool {
   for places in @after_moving(searcher, car) {
-    if @reach(searcher, places, [style]) { return true }
+    if @reach(edit searcher, places, [style]) { return true }
   }
 
   false
@@ -149,7 +149,7 @@ fn Shift.has_work_behind(self, searcher: Searcher, places: [Place], track: Track
 
 // Makes quick searches for a whole station, then for one track, then for one car, and then to clear
 // the way to it. It returns that car if they all fail.
-fn Shift.serve_next_station(edit self, searcher: Searcher, waiting: [CarId]) -> CarId? {
+fn Shift.serve_next_station(edit self, edit searcher: Searcher, waiting: [CarId]) -> CarId? {
   by_urgency = @by_urgency(searcher, waiting)
   var tracks = List<TrackId>()
   for track in by_urgency.filter_map(car => @track_to_serve(searcher, car)) {
@@ -158,18 +158,18 @@ fn Shift.serve_next_station(edit self, searcher: Searcher, waiting: [CarId]) -> 
     }
   }
 
-  if searcher.layout.has_roads() { @travel_to(searcher, tracks[0]) } else { @stop = tracks[0] }
+  if searcher.layout.has_roads() { @travel_to(edit searcher, tracks[0]) } else { @stop = tracks[0] }
   car = @first_to_pull(searcher, tracks[0]) else by_urgency[0]
   var stages =
     [most_tracks_at_once, 2, 1].map(count => @after_serving(searcher, tracks.first_items(count)))
   stages.extend(@after_moving(searcher, car))
   stages.dedup()
   for places in stages {
-    if @reach(searcher, places, [:careful, :hasty]) { return none }
+    if @reach(edit searcher, places, [:careful, :hasty]) { return none }
   }
 
   cleared = @after_clearing_way_to(searcher, tracks[0])
-  if cleared != @places and @reach(searcher, cleared, [:careful, :hasty]) { none } else { car }
+  if cleared != @places and @reach(edit searcher, cleared, [:careful, :hasty]) { none } else { car }
 }
 
 // Outbound cars come out before others are spotted in front of them, starting at the open end.
@@ -214,10 +214,10 @@ fn Shift.has_to_turn(self, searcher: Searcher) -> Bool {
 
 // Takes the whole train to the town where a track is, if it can. A search for the work there would
 // be slow to find that the way to it may begin by going off to a runaround.
-fn Shift.travel_to(edit self, searcher: Searcher, track: TrackId) {
+fn Shift.travel_to(edit self, edit searcher: Searcher, track: TrackId) {
   @stop = track
   has_arrived = itinerary.is_in_reach(searcher.guide, @progress.sketch, track)
-    and @reach(searcher, @places, [:careful, :hasty, :curious])
+    and @reach(edit searcher, @places, [:careful, :hasty, :curious])
   if not has_arrived { @stop = none }
 }
 
@@ -267,15 +267,15 @@ fn Shift.after_moving(self, searcher: Searcher, car: CarId) -> List<List<Place>>
 
 // Brings the cars for the finishing track to the ends of the train, a cut at a time. One search
 // couldn't sort a long train, and the finish may have nowhere to do it.
-fn Shift.sort_train(edit self, searcher: Searcher) {
+fn Shift.sort_train(edit self, edit searcher: Searcher) {
   while Blocking.sorting(@progress.sketch, @goal) is some(blocking) {
-    if not @reach(searcher, @places, [:careful, :hasty, :curious], blocking) { return }
+    if not @reach(edit searcher, @places, [:careful, :hasty, :curious], blocking) { return }
   }
 }
 
 fn Shift.reach(
   edit self,
-  searcher: Searcher,
+  edit searcher: Searcher,
   places: [Place],
   styles: [Style],
   sorting: Blocking? = none,

@@ -3,7 +3,8 @@ import ./samples
 
 fn work(job: Job) -> Staged {
   goal = Goal { places: job.shipments.map(each => each.destination), finish: job.finish }
-  work_through(Searcher.new(job, job.finish, 200_000), job, goal)
+  var searcher = Searcher.new(job, job.finish, 200_000)
+  work_through(edit searcher, job, goal)
 }
 
 test "a long line is worked in order, without running back and forth" {
