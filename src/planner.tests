@@ -351,3 +351,11 @@ test "with tracks closed, each obstacle is the right one" {
   expect found.count(each => each is :blocked(_)) >= 5
   expect found.count(each => each is :gave_up(_)) >= 5
 }
+
+// At the default effort, that many steps take half a minute or less.
+test "a hard day of up to six towns takes no more steps than a dozen searches" {
+  set_time_limit(120s)
+  var rng = random.new(each(0..6))
+  job = samples.cramped_turn(edit rng)
+  expect last_draft(job, budget).searcher.spent <= 12 * budget
+}

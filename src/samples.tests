@@ -393,3 +393,24 @@ pub fn road_run(edit rng: Rng, towns: Int) -> Job {
 
   files.job(edit rng)
 }
+
+// A day out and back through four to six towns with road between them, and at most 50 cars. The
+// last town has a 400 ft runaround and a 200 ft tail, so a train with all the pickups can't be
+// turned there.
+pub fn cramped_turn(edit rng: Rng) -> Job {
+  loop {
+    towns = rng.between(4, 6)
+    var files = Files { tracks: "Yard - E0 3000; East E{towns} - 200;" }
+    for at in 1..=towns {
+      files.tracks += "Line{at} E{at - 1} W{at} {rng.between(6000, 20_000)} road; Main{at} W{at} E{at} 400;"
+      if at == towns or rng.chance(0.4) { files.tracks += "Pass{at} W{at} E{at} 400;" }
+      for name in ["Spur{at}a", "Spur{at}b", "Spur{at}c"] {
+        ends = if rng.chance(0.5) { "W{at} -" } else { "- E{at}" }
+        files.add_spur(edit rng, name, ends, 180, ["train"], 0.5)
+      }
+    }
+
+    job = files.job(edit rng)
+    if job.shipments.size <= 51 { return job }
+  }
+}
