@@ -35,7 +35,7 @@ pub fn find(
   })
 
   without_engine = hopeful.filter(car => car != engine)
-  hunt = Hunt { progress, stop_at: searcher.spent + 2 * searcher.budget }
+  hunt = Hunt { progress, stop_at: searcher.spent + 2 * searcher.next_budget() }
   var queue = Deque.of(hopeful.map(car => List.filled(1, car))), seen = Set<List<CarId>>()
   while searcher.spent < hunt.stop_at and queue.pop_front() is some(group) {
     better = goal.delivering(job, group)

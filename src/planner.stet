@@ -166,6 +166,7 @@ fn Draft.add_delivery(edit self, job: Job, car: CarId) -> Obstacle? {
 
 // With road tracks the whole day is planned again, which is too much for one search if it's long.
 fn Draft.search(edit self, job: Job, from: Progress, goal: Goal) -> Outcome {
+  if @searcher.next_budget() == 0 { return :gave_up }
   if not @searcher.layout.has_roads() { return @searcher.find(from, goal) }
   var searcher = @searcher.for_finish(job, goal.finish)
   outcome = match stages.work_through(edit searcher, job, goal) {

@@ -41,6 +41,25 @@ pub fn Searcher.new(job: Job, finish: TrackId, budget: Int) -> Searcher {
   Searcher { layout, guide: Frozen.of(Guide.new(job, layout, finish)), budget }
 }
 
+// A day on which search after search gives up would take far too long at the full budget. So that's
+// cut as the day's steps run out, which still leaves enough to find the easy work. They're counted
+// in rations, each of which is one full budget for every 50 cars.
+table percent_allowed(rations_spent: Int) -> Int {
+  0..=3 => 100
+  4..=7 => 10
+  8..=9 => 1
+  else  => 0
+}
+
+const cars_per_ration = 50
+
+// The budget of the next search.
+pub fn Searcher.next_budget(self) -> Int {
+  cars = @layout.car_lengths.size - 1
+  ration = @budget * max(cars.ceil_div(cars_per_ration), 1)
+  @budget * percent_allowed(@spent / ration) / 100
+}
+
 // The same searcher, for a train that finishes on this track.
 pub fn Searcher.for_finish(self, job: Job, finish: TrackId) -> Searcher {
   Searcher { ..self, guide: Frozen.of(Guide.new(job, @layout, finish)) }
@@ -61,7 +80,7 @@ pub fn Searcher.find(
   goal: Goal,
   style: Style = :exhaustive,
 ) -> Outcome {
-  (outcome, steps) = @find_within(@budget, start, goal, style)
+  (outcome, steps) = @find_within(@next_budget(), start, goal, style)
   @spent += steps
   outcome
 }

@@ -37,3 +37,10 @@ test "a facing spur can't be served without a runaround" {
 test "running out of budget isn't mistaken for being impossible" {
   expect solve(samples.read(samples.station, one_car, "BOX to Dock"), budget: 5) == :gave_up
 }
+
+test "searches get less and less as the day's steps run out, and in the end none" {
+  job = samples.read(samples.station, one_car)
+  searcher = Searcher.new(job, job.finish, 1000)
+  expect [0, 3999, 4000, 8000, 10_000].map(spent => Searcher { ..searcher, spent }.next_budget())
+    == [1000, 1000, 100, 10, 0]
+}
