@@ -127,7 +127,10 @@ fn load_graph(layout: Layout, poses: [List<Edge>], targets: [Target]) -> List<Li
 // The edges between loads that put the car on the engine's other side.
 fn runarounds(loads: [List<Edge>]) -> List<Edge> {
   var found = List<Edge>()
-  for to, edges in loads { found.append(edges.filter(edge => edge.from % 2 != to % 2)) }
+  for to, edges in loads {
+    found.append(edges.filter(edge => edge.from % 2 != to % 2 and edge.effort < unreachable))
+  }
+
   found
 }
 
@@ -275,6 +278,11 @@ fn Guide.without_crossing(self, ends: [Edge]) -> List<Int> {
   efforts_to(@loads, ends, (from, to) => {
     not Direction.all.any(heading => crosses(@layout, from / 2, to / 2, heading))
   })
+}
+
+// The feet of cars that any of the runarounds would hold.
+pub fn Guide.shortest_runaround(self) -> Int? {
+  runarounds(@loads).map(edge => @layout.track_lengths[track_of(edge.from / 2)]).min()
 }
 
 // Whether the town where a track is has a runaround, but none that holds the train's cars.

@@ -18,16 +18,21 @@ data Candidate { priority: Int, effort: Int, parent: Size, step: Step }
 
 data Visit { sketch: Sketch, effort: Int, came_by: Candidate? }
 
+// Where a search may split the riders, the cars that are only along for the ride. With fewer places
+// it has far fewer steps to try, but may miss a way. Pieces are as long as a runaround, and are all
+// that it takes to turn a long train.
+type Splitting = nowhere | into_pieces | anywhere
+
 // `greed` is how much more the effort that's left counts than the effort so far. A larger one finds
-// a plan sooner, and a smaller one finds a shorter plan. A style that doesn't split the riders, the
-// cars that are only along for the ride, has far fewer steps to try but may miss a way.
-// One that seeks variety finds ways that have to get much worse before they get better.
-pub table Style | greed: Int | splits_riders: Bool | seeks_variety: Bool | percent_of_budget: Int {
-  careful       | 1          | false               | false               | 5
-  hasty         | 3          | false               | false               | 5
-  curious       | 2          | true                | true                | 10
-  persistent    | 2          | true                | true                | 50
-  exhaustive    | 2          | true                | false               | 100
+// a plan sooner, and a smaller one finds a shorter plan. A style that seeks variety finds ways that
+// have to get much worse before they get better.
+pub table Style | greed: Int | splitting: Splitting | seeks_variety: Bool | percent_of_budget: Int {
+  careful       | 1          | :nowhere             | false               | 5
+  hasty         | 3          | :nowhere             | false               | 5
+  piecemeal     | 2          | :into_pieces         | true                | 5
+  curious       | 2          | :anywhere            | true                | 10
+  persistent    | 2          | :anywhere            | true                | 50
+  exhaustive    | 2          | :anywhere            | false               | 100
 }
 
 fn is_better(a: Candidate, b: Candidate) -> Bool { a.priority < b.priority }
@@ -93,14 +98,7 @@ pub fn Searcher.find_within(
   goal: Goal,
   style: Style = :exhaustive,
 ) -> (Outcome, Int) {
-  var is_rider = List.filled(goal.places.size, false)
-  if not style.splits_riders {
-    for car in start.sketch.string { is_rider[car] = car != engine and goal.is_in_train(car) }
-    if goal.blocking is some(blocking) {
-      for car in blocking.cuts { is_rider[car] = false }
-    }
-  }
-
+  pieces = @pieces_of(start.sketch, goal, style.splitting)
   twins = twins_of(@layout, goal)
   var visits = List<Visit>(), seen = Set<List<u32>>(), queue = Heap<Candidate>(), considered = 0
   var variety = if style.seeks_variety { Variety.new(start.sketch, goal) } else { none }
@@ -121,7 +119,7 @@ pub fn Searcher.find_within(
 
       if considered * 100 >= budget * style.percent_of_budget { return (:gave_up, considered) }
       for step in visit.sketch.steps(@layout) {
-        if splits(visit.sketch, step, is_rider) { continue }
+        if splits(visit.sketch, step, pieces) { continue }
         var after = copy visit.sketch
         after.apply(@layout, step)
         total = visit.effort + effort_of(@layout, visit.sketch, step)
@@ -138,18 +136,35 @@ pub fn Searcher.find_within(
     if queue.peek() is none { is_guessing = true }
     next = queue.pop(is_better)
       else doubtful.pop(is_better)
-      else return (if style.splits_riders { :impossible } else { :gave_up }, considered)
+      else return (if style.splitting is :anywhere { :impossible } else { :gave_up }, considered)
     var sketch = copy visits[next.parent].sketch
     sketch.apply(@layout, next.step)
     visit = Visit { sketch, effort: next.effort, came_by: next }
   }
 }
 
-// Whether a step uncouples one rider from another.
-fn splits(sketch: Sketch, step: Step, is_rider: [Bool]) -> Bool {
+// Numbers the pieces of the train that mustn't be split, and gives each rider the one that it's in.
+fn Searcher.pieces_of(self, start: Sketch, goal: Goal, splitting: Splitting) -> List<Int?> {
+  var pieces: List<Int?> = goal.places.map(_ => none), piece = 0, feet = 0
+  if splitting is :anywhere { return pieces }
+  most_feet = if splitting is :into_pieces { @guide.shortest_runaround() } else { none }
+  for car in start.string {
+    if car == engine or not goal.is_in_train(car) { continue }
+    length = @layout.car_lengths[car]
+    if most_feet is some(most) and feet + length > most { (piece, feet) = (piece + 1, 0) }
+    feet += length
+    if goal.blocking?.cuts.has(car) != true { pieces[car] = piece }
+  }
+
+  pieces
+}
+
+// Whether a step uncouples two cars of one piece.
+fn splits(sketch: Sketch, step: Step, pieces: [Int?]) -> Bool {
   drop = step.drop else return false
   at = if step.motion is :reverse { sketch.string.size - drop.count } else { drop.count }
-  is_rider[sketch.string[at - 1]] and is_rider[sketch.string[at]]
+  piece = pieces[sketch.string[at]] else return false
+  pieces[sketch.string[at - 1]] == piece
 }
 
 fn effort_of(layout: Layout, sketch: Sketch, step: Step) -> Int {

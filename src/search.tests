@@ -44,3 +44,17 @@ test "searches get less and less as the day's steps run out, and in the end none
   expect [0, 3999, 4000, 8000, 10_000].map(spent => Searcher { ..searcher, spent }.next_budget())
     == [1000, 1000, 100, 10, 0]
 }
+
+test "a train that's three times as long as its runaround is turned in pieces, in few steps" {
+  train = List.filled_by(12, car => "C{car} {39 + car};").join("")
+  job = samples.read(
+    "Yard - A 900; Line A B 9000 road; Main B C 200; Pass B C 200; East C - 900",
+    "on East at 0; {train} engine 60",
+    "engine to Yard",
+  )
+  goal = Goal.nothing_delivered(job, job.finish)
+  var searcher = Searcher.new(job, job.finish, 100_000)
+  start = Progress { sketch: Sketch.new(job) }
+  expect searcher.find(start, goal, :hasty) == :gave_up
+  expect searcher.find(start, goal, :piecemeal) is :found(_)
+}

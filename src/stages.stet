@@ -217,7 +217,7 @@ fn Shift.has_to_turn(self, searcher: Searcher) -> Bool {
 fn Shift.travel_to(edit self, edit searcher: Searcher, track: TrackId) {
   @stop = track
   has_arrived = itinerary.is_in_reach(searcher.guide, @progress.sketch, track)
-    and @reach(edit searcher, @places, [:careful, :hasty, :curious])
+    and @reach(edit searcher, @places, [:careful, :hasty, :piecemeal, :curious])
   if not has_arrived { @stop = none }
 }
 
