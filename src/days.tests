@@ -89,3 +89,11 @@ test "a long train that can do its work on the way through never goes back over 
     if has_crossed and heading is :west { expect feet_taken_east <= 860 }
   }
 }
+
+test "if a cramped town would strand the train, the towns before it are still worked" {
+  set_time_limit(120s)
+  job = day("cramped_town")
+  list = switchlist.write(job, planner.plan(job, budget / 10))
+  _ = conductor.follow(job, list.text())
+  expect list.report.all(line => line.contains("Ind3") or line.contains("Ind4"))
+}

@@ -25,6 +25,7 @@ type Shift {
   // The track that's being served. Under the road rules, the whole train has come to its town and
   // stays there.
   stop: TrackId? = none,
+  last_served: TrackId? = none,  // Where a car was last pulled or spotted.
 }
 
 pub fn work_through(edit searcher: Searcher, job: Job, goal: Goal) -> Staged {
@@ -47,6 +48,12 @@ pub fn work_through(edit searcher: Searcher, job: Job, goal: Goal) -> Staged {
     return :found(progress)
   }
 
+  // Under the road rules, a train that turns back sooner may get home.
+  if searcher.layout.has_roads() and shift.last_served is some(track) {
+    there = cars_of_station(searcher, job, goal, track).filter(car => moved.has(car))
+    if not there.is_empty() { return :stuck(there) }
+  }
+
   // The cars that go to the finish are the likeliest to keep the train from it.
   aboard = moved.filter(car => shift.places[car] is :train)
   :stuck(if aboard.is_empty() { moved } else { aboard })
@@ -58,7 +65,8 @@ pub fn work_through(edit searcher: Searcher, job: Job, goal: Goal) -> Staged {
 fn serve_all(edit searcher: Searcher, job: Job, start: Shift) -> Shift {
   var shift = copy start, head_start = copy start, retried = Set<CarId>()
   while shift.serve(edit searcher, job.car_ids(), :curious) is some(car) {
-    cars = shift.cars_of_station(searcher, job, car)
+    here = shift.track_to_serve(searcher, car) else panic("only a waiting car gets stuck")
+    cars = cars_of_station(searcher, job, shift.goal, here)
     has_worked_elsewhere = job.car_ids()
       .any(other => not cars.has(other) and shift.places[other] != head_start.places[other])
     if has_worked_elsewhere and not retried.has(car) {
@@ -70,7 +78,15 @@ fn serve_all(edit searcher: Searcher, job: Job, start: Shift) -> Shift {
       }
     }
 
-    if not shift.move_on(edit searcher, car, :persistent) { shift.stuck.push(car) }
+    if shift.move_on(edit searcher, car, :persistent) { continue }
+
+    // Every other car would get stuck too, and none of them is to blame.
+    if shift.last_served is some(track) and shift.is_stranded(edit searcher) {
+      shift.stuck.extend(cars_of_station(searcher, job, shift.goal, track))
+      break
+    }
+
+    shift.stuck.push(car)
   }
 
   shift
@@ -94,6 +110,13 @@ fn Shift.move_on(edit self, edit searcher: Searcher, car: CarId, style: Style) -
   false
 }
 
+// Under the road rules, a train can be too long to get out of a cramped town.
+fn Shift.is_stranded(self, edit searcher: Searcher) -> Bool {
+  if not searcher.layout.has_roads() { return false }
+  straight_home = Goal { places: @places, finish: @goal.finish }
+  searcher.find_by_any(@progress, straight_home, [:careful, :piecemeal, :curious]) is none
+}
+
 fn is_same_station(searcher: Searcher, from: TrackId, to: TrackId) -> Bool {
   searcher.guide.between(from, to) <= effort.station
 }
@@ -106,11 +129,10 @@ fn are_served_together(searcher: Searcher, first: TrackId, other: TrackId) -> Bo
     and (not layout.has_roads() or layout.ways_into(first) == layout.ways_into(other))
 }
 
-// The cars that begin or end at the station where this one is waiting to be pulled or spotted.
-fn Shift.cars_of_station(self, searcher: Searcher, job: Job, car: CarId) -> List<CarId> {
-  here = @track_to_serve(searcher, car) else panic("only a waiting car gets stuck")
+// The cars that begin or end at the station where a track is.
+fn cars_of_station(searcher: Searcher, job: Job, goal: Goal, here: TrackId) -> List<CarId> {
   job.car_ids().filter(other => {
-    [job.shipments[other].origin, @goal.places[other]].any(place => {
+    [job.shipments[other].origin, goal.places[other]].any(place => {
       place is :track(track) and is_same_station(searcher, here, track)
     })
   })
@@ -287,6 +309,11 @@ fn Shift.reach(
   blocking = sorting else if keeps_order { Blocking.new(@progress.sketch, @goal) } else { none }
   stage = Goal { places: copy places, finish: @goal.finish, ending, blocking }
   progress = searcher.find_by_any(@progress, stage, styles) else return false
+  for car, place in places {
+    if place == @places[car] { continue }
+    @last_served = room.track_of(@goal, if place is :train { @places[car] } else { place })
+  }
+
   (@places, @progress) = (stage.places, progress)
   true
 }
