@@ -97,3 +97,14 @@ test "if a cramped town would strand the train, the towns before it are still wo
   _ = conductor.follow(job, list.text())
   expect list.report.all(line => line.contains("Ind3") or line.contains("Ind4"))
 }
+
+test "a car on a lead in a town with no runaround is fetched on the way home" {
+  set_time_limit(120s)
+  _ = expect_all_delivered(
+    samples.read(
+      "Lead2 Y2 E2 250; Yard E0 - 2500; East - E2 1500; Ind1a - W1 124; Ind2b - W2 186; Mill1q - Y1 180; Main2 E2 W2 600; Ind2a - W2 186; Mill2p - Y2 180; Main1 E1 W1 900; Mill2q - Y2 180; Mill1p - Y1 180; Line1 W1 E0 2613 road; Pass2 E2 W2 600; Lead1 Y1 W1 250; Ind1b W1 - 124; Line2 W2 E1 9881 road",
+      "on Ind2b at 44; C17 40; C16 60; on Ind1b at 23; C7 40; C6 50; on Mill2q at 5; C12 50; on Lead1 at 86; C1 55; on Ind2a at 7; C15 55; C14 50; C13 55; on Mill1p at 20; C5 55; C4 40; on Mill2p at 38; C10 60; C9 50; on Yard at 2185; engine 60; C2 50; C3 40; C11 55; C8 60; C18 50",
+      "C15 to train; C10 to train; C7 to train; C4 to train; C12 to train; C13 to train; C1 to train; C6 to train; C3 to Lead1; C9 to train; C18 to Ind2b; C5 to train; C8 to Ind1b; C2 to Lead1; C11 to Mill2p; C17 to train",
+    )
+  )
+}

@@ -30,6 +30,8 @@ data Target {
   deliver: List<Int> = [],
   // The tracks that can only be reached from the finish by way of this one.
   behind: List<TrackId> = [],
+  // The loads that a car makes when it's picked up here. A lead is only entered by its open end.
+  pickups: List<Size> = [],
 }
 
 pub type Guide {
@@ -57,6 +59,12 @@ pub fn Guide.new(job: Job, layout: Layout, finish: TrackId) -> Guide {
   for track, edit target in targets {
     target.deliver = efforts_to(loads, final_drops(layout, track, finish), (_, _) => true)
     target.behind = layout.behind(track, finish)
+    target.pickups = Direction.all
+      .filter(
+        heading => target.approach[Int(heading)][pose(job.start_track(), heading, false)]
+          < unreachable
+      )
+      .map(heading => load(pose(track, heading, false), heading))
   }
 
   to_turn = efforts_to(loads, runarounds(loads), (_, _) => true)
@@ -244,7 +252,7 @@ pub fn Guide.haul(self, from: TrackId, to: TrackId) -> Int {
 // Whether a car has to cross a road to get from one track to another, if only to a runaround.
 pub fn Guide.has_to_cross(self, from: TrackId, to: TrackId, finish: TrackId) -> Bool {
   efforts = @within_town(to, finish)
-  @layout.ways_into(from).all(side => efforts[load(pose(from, side, false), side)] == unreachable)
+  @targets[from].pickups.all(each => efforts[each] == unreachable)
 }
 
 // Whether the engine could still get around its cars, without shoving them across a road.
@@ -255,7 +263,7 @@ pub fn Guide.can_turn(self, sketch: Sketch) -> Bool {
 
 // The same, for a train that has just served this track.
 pub fn Guide.can_turn_after(self, track: TrackId) -> Bool {
-  @layout.ways_into(track).any(side => @to_turn[load(pose(track, side, false), side)] < unreachable)
+  @targets[track].pickups.any(each => @to_turn[each] < unreachable)
 }
 
 // Where a train may be made up, with the engine at one end, and the efforts of getting there.

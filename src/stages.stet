@@ -217,12 +217,10 @@ fn Shift.detour(self, searcher: Searcher, car: CarId) -> Int {
 
 fn Shift.by_urgency(self, searcher: Searcher, waiting: [CarId]) -> List<CarId> {
   if not searcher.layout.has_roads() { return waiting.sorted_by(car => @detour(searcher, car)) }
-  var tracks = Set.of(waiting.filter_map(car => @track_to_serve(searcher, car))).keys()
-  if @has_to_turn(searcher) and tracks.any(track => searcher.guide.can_turn_after(track)) {
-    tracks.retain(track => searcher.guide.can_turn_after(track))
-  }
-
+  tracks = Set.of(waiting.filter_map(car => @track_to_serve(searcher, car))).keys()
+  has_to_turn = @has_to_turn(searcher)
   itinerary.in_order(searcher.guide, @progress.sketch, tracks, @goal.finish)
+    .sorted_by(track => has_to_turn and not searcher.guide.can_turn_after(track))
     .flat_map(track => waiting.filter(car => @track_to_serve(searcher, car) == track))
 }
 
