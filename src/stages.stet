@@ -110,9 +110,12 @@ fn Shift.move_on(edit self, edit searcher: Searcher, car: CarId, style: Style) -
   false
 }
 
-// Under the road rules, a train can be too long to get out of a cramped town.
+// Under the road rules, a train can be too long to get out of a cramped town. There's no telling,
+// while it's too long for its finishing track.
 fn Shift.is_stranded(self, edit searcher: Searcher) -> Bool {
-  if not searcher.layout.has_roads() { return false }
+  fits = searcher.layout.length_of(@progress.sketch.string)
+    <= searcher.layout.track_lengths[@goal.finish]
+  if not searcher.layout.has_roads() or not fits { return false }
   straight_home = Goal { places: @places, finish: @goal.finish }
   searcher.find_by_any(@progress, straight_home, [:careful, :piecemeal, :curious]) is none
 }
