@@ -1,10 +1,7 @@
 # Notes
 
 ## Open questions about the spec
-- Should a car that stands on a closed track, with a waybill to somewhere else, be reported? The
-  ticket for `--closed` says to ignore whatever stands there, but rule 5 and SPEC.md say that every
-  car that isn't delivered is reported. The rule is kept: the car has no effect on the plan, but it's
-  reported, as in `HOP4 to the train stays on Mill: Mill is out of service`, and the exit code is 1.
+None.
 
 ## Rules that must always hold
 1. A car moves only while it's coupled to the engine.
@@ -21,13 +18,19 @@
 9. No list crosses a road track with a car ahead of the engine, or while cars stand on another road
    track.
 10. No part of the train ever enters a closed track.
+11. The same input always gives the same switchlist, on a fast machine or a slow one.
 
 ## Other rules
 - A waybill may name a track, or `train` for a collected car that leaves with the engine.
 - The engine finishes on the track where it began, unless it has a waybill of its own.
 - A car with no waybill may be moved, to get at another, and is then put back on its track.
-- The planner adds deliveries for as long as it finds any, and needn't trade one for another.
-  Another choice might deliver more cars, or get the engine to its finish.
+- The planner adds deliveries for as long as it finds any and has steps left for the day, and needn't
+  trade one for another. Another choice might deliver more cars, or get the engine to its finish.
+- Giving up on a car is better than a long wait. A day of up to six towns and 50 cars is answered in
+  about a minute at the default effort, with the work that was found.
+- A plain line of up to 20 towns is worked in about one trip out and back.
+- A track that's the only way to other work, such as a switchback's tail, gets its cars after that
+  work is done.
 - Cars are never left across a switch, even for a moment. The train itself may reach across any
   number of them while it works, but it starts and finishes in the clear on one track.
 - Nothing can be turned, so a diagram can't have a wye or a reversing loop, and one in which going
@@ -51,7 +54,8 @@
   million steps, whatever the effort, so on a line of hundreds of tracks a trap could go unnamed.
 - With no road track, a town whose runaround and tail are shorter than the train is still worked in
   full. If the cars picked up on the way would make that too hard, the train goes there first, past
-  other work. With road tracks, the search may give up on such a town.
+  other work. With road tracks, the search may give up on such a town, and the train then turns
+  back before it.
 - Any car may be shoved for any distance or used to reach another, subject to the road rules, and
   the engine may finish in the middle of its train.
 - A word after `road` is a mistake, unless it begins a comment.
@@ -60,7 +64,8 @@
   crossing again, so long as its rear hasn't yet come onto the road track.
 - If the only way to deliver a car has the train reach over a whole road track, and depends on just
   where other cars stand, the car is reported as given up on, whatever the effort.
+- A car that stands on a closed track and is billed elsewhere has no effect on the plan, but it's
+  reported, and the exit code is 1.
 - A car that's on one closed track and billed to another is reported with the one it's billed to.
 - A car that's billed to the closed track where it already stands is delivered.
 - A car that's billed to a closed track may still be moved to get at another, and is then put back.
-- The same input always gives the same switchlist.

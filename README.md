@@ -105,10 +105,29 @@ the open tracks. The next three come before the rest, and alone, and are judged 
 marked `road`. The fifth comes next, also alone. In the rest, and in what it means to trap a car, an
 order of moves is one that keeps the road rules.
 
-The search favors few moves and little running, but doesn't promise the fewest. An ordinary day's
-work takes a second or so, and a line with 50 stations and 200 waybills about five. A day with a town
-whose runaround and tail are shorter than the train takes a few. Sorting dozens of cars over a short
-lead can take a minute or more, and so can a job in which the search gives up.
+## How long it takes, and where it may give up
+An ordinary day of up to 20 towns takes a second or two, and a line with 50 stations and 200 waybills
+about three. Switchbacks, or a town whose runaround and tail are shorter than the train, can make it a
+few seconds. Sorting dozens of cars over a short lead can take 15.
+
+On a hard day the search runs out of steps, and prints the work that it has found. With up to six
+towns and 50 cars that takes 10 to 30 seconds and about 600 MB, so allow a minute on a slow machine.
+The steps are counted and not timed, so the list is the same on any machine. A day gets as many again
+for each further 50 cars, so a hard one with hundreds can take many minutes. `--effort N` gives it N
+times as many.
+
+It may still give up on a car that a crew could deliver:
+- With road tracks, when the train is too long to be turned in a cramped town, when the runarounds
+  hold only a few cars, or when the train is longer than a road track.
+- With road tracks, when cars stand on the only track through a town, or when a long train has to
+  leave its cars and go on alone to a town with no runaround.
+- When switchbacks and leads hold only a car or two, and there's little room to set others aside.
+- On a line of 50 towns or more, when the train grows longer than the tracks at its far end.
+
+The search favors few moves and little running, but doesn't promise the fewest. A day out and back on
+a plain line usually runs 2.5 to 3 times the line's length, switching included. A facing spur that's
+miles from any runaround costs a trip of its own, which can double that. After the search has given
+up on some cars, it may fetch others a trip at a time.
 
 ## Road track
 Mark the open line between towns with `road`, and the train runs over it with the engine leading. A
@@ -173,8 +192,9 @@ BOX7 rides past Dock to the runaround, and is brought back while FLAT5 waits.
     Finish on East at 0 ft. Train, west to east: FLAT5 engine
 
 A day out and back through up to six towns takes a second or two, if its last runaround and tail each
-hold the whole train. If a long train has to be turned or taken home in pieces, or is longer than a
-road track, the search may take minutes, and may give up.
+hold the whole train, and so does a run straight through 40. A train that's longer than a runaround is
+turned in pieces. One that's going past its last runaround waits there first, while the engine fetches
+any cars that have to come back.
 
 ## Closing a track
 `--closed TRACK` takes a track out of service for the day, with no change to the files. Give it once
@@ -229,7 +249,8 @@ It's also **proved** that, once its command line is accepted, the command exits 
 printing that list, and with 0 just when every car and the engine are delivered.
 
 Nothing proves that a reported car couldn't have been delivered, or that the list is short. The search
-can give up on a car that a crew could deliver, or send the train on needless trips (see REVIEWS.md).
+can give up on a car that a crew could deliver, or send the train on needless trips. The compiler does
+check that the planner reads no clock, nor anything else but the job.
 
 **Only tested:**
 - Reading the command line and the files, which includes marking the tracks that `--closed` names.
@@ -241,7 +262,9 @@ can give up on a car that a crew could deliver, or send the train on needless tr
   their reported cars may be one that could have been delivered as well. Sample days on longer lines
   have to be delivered in full. They have spurs up to four cars deep, trains that run through or come
   back, a last town with a 400 ft runaround and a 200 ft tail, or road tracks. On those with road
-  tracks, no shove may be over a mile.
+  tracks, no shove may be over a mile. Others have switchbacks, or run on past their last runaround.
+- How far the train runs, and how long a day takes. Plain lines of 8 to 20 towns are held to four times
+  their length, a long train that needn't turn back mustn't, and hard days are held to a number of steps.
 - That a day with closed tracks gets the same moves and other obstacles as it would if they were cut
   out of the files by hand.
 - That an obstacle is true, and is the right one. On small jobs, the model confirms that a track

@@ -1,4 +1,6 @@
 # Reviews
+The four bugs below have since been fixed. The gaps stand, though a slow day now ends sooner (see
+README.md).
 
 ## 2027-01-07, at 9866210
 Two bugs were found, both in finding a plan. No printed move was impossible, no car was lost or went
