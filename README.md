@@ -108,7 +108,8 @@ order of moves is one that keeps the road rules.
 ## How long it takes, and where it may give up
 An ordinary day of up to 20 towns takes a second or two, and a line with 50 stations and 200 waybills
 about three. Switchbacks, or a town whose runaround and tail are shorter than the train, can make it a
-few seconds. Sorting dozens of cars over a short lead can take 15.
+few seconds. Sorting dozens of cars over a short lead can take 15, and a line of 100 towns with
+pickups for the yard can take a few minutes.
 
 On a hard day the search runs out of steps, and prints the work that it has found. With up to six
 towns and 50 cars that takes 10 to 30 seconds and about 600 MB, so allow a minute on a slow machine.
@@ -122,7 +123,7 @@ It may still give up on a car that a crew could deliver:
 - With road tracks, when cars stand on the only track through a town, or when a long train has to
   leave its cars and go on alone to a town with no runaround.
 - When switchbacks and leads hold only a car or two, and there's little room to set others aside.
-- On a line of 50 towns or more, when the train grows longer than the tracks at its far end.
+- When the train grows to several times the length of the tracks at the far end of the line.
 
 The search favors few moves and little running, but doesn't promise the fewest. A day out and back on
 a plain line usually runs 2.5 to 3 times the line's length, switching included. A facing spur that's

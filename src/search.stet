@@ -19,8 +19,8 @@ data Candidate { priority: Int, effort: Int, parent: Size, step: Step }
 data Visit { sketch: Sketch, effort: Int, came_by: Candidate? }
 
 // Where a search may split the riders, the cars that are only along for the ride. With fewer places
-// it has far fewer steps to try, but may miss a way. Pieces are as long as a runaround, and are all
-// that it takes to turn a long train.
+// it has far fewer steps to try, but may miss a way. Pieces are as long as a runaround, and are
+// often all that it takes to turn a long train or to get it out of the way.
 type Splitting = nowhere | into_pieces | anywhere
 
 // `greed` is how much more the effort that's left counts than the effort so far. A larger one finds

@@ -104,7 +104,7 @@ fn Shift.serve(edit self, edit searcher: Searcher, cars: [CarId], last_resort: S
 
 fn Shift.move_on(edit self, edit searcher: Searcher, car: CarId, style: Style) -> Bool {
   for places in @after_moving(searcher, car) {
-    if @reach(edit searcher, places, [style]) { return true }
+    if @reach(edit searcher, places, [:piecemeal, style]) { return true }
   }
 
   false
