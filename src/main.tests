@@ -375,3 +375,60 @@ test "a mistake in the files is still one if it's about a closed track" with sce
   )
   expect_result(tracks, cars, waybills, refused(message), "--closed Dock --closed Line")
 }
+
+const exact_switchback = "Yard - A 110; Lead A X 100; Tail X - 110; Dock - X 50"
+const one_box = "on Yard at 0; BOX 50; engine 60"
+
+test "a switchback is served when its tail just holds the engine and the car" with scenarios {
+  work = """
+    Start on Yard at 0 ft. Train, west to east: BOX engine
+
+    1. Pull east through Lead onto Tail, until clear of switch X.
+    2. Shove west onto Dock, to spot BOX on Dock at 0 ft.
+    3. Uncouple engine from BOX, leaving BOX on Dock at 0 ft.
+    4. Run light east along Tail, until clear of switch X.
+    5. Run light west through Lead onto Yard, until clear of switch A.
+
+    Finish on Yard at 50 ft. Train, west to east: engine
+
+    """
+  if each(true, false) {
+    expect_result(exact_switchback, one_box, "BOX to Dock", CommandResult { stdout: work })
+  } else {
+    report = "\nNot delivered:\n  HOP to Yard stays on Mill: Mill is out of service.\n"
+    expect_result(
+      "{exact_switchback}; Mill - X 50",
+      "{one_box}; on Mill at 0; HOP 50",
+      "HOP to Yard; BOX to Dock",
+      CommandResult { exit_code: 1, stdout: work + report },
+      "--closed Mill",
+    )
+  }
+}
+
+test "a switchback that can't be served is reported with the obstacle" with scenarios {
+  (tracks, cars, waybills, options, line) = each(
+    (
+      "{exact_switchback}",
+      "{one_box}; on Tail at 60; OUT 50",
+      "BOX to Dock",
+      "",
+      "BOX to Dock stays in the train: no order of moves gets it past OUT on Tail.",
+    ),
+    (
+      exact_switchback.replace("X - 110", "X - 109"),
+      "{one_box}",
+      "BOX to Dock",
+      "",
+      "BOX to Dock stays in the train: Tail is too short (109 ft, needs 110 ft).",
+    ),
+    (
+      "{exact_switchback}",
+      "{one_box}; on Dock at 0; HOP 50",
+      "HOP to train",
+      "--closed Dock",
+      "HOP to the train stays on Dock: Dock is out of service.",
+    ),
+  )
+  expect_result(tracks, cars, waybills, stuck_in_yard("BOX engine", [line]), options)
+}
