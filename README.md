@@ -264,8 +264,9 @@ check that the planner reads no clock, nor anything else but the job.
   have to be delivered in full. They have spurs up to four cars deep, trains that run through or come
   back, a last town with a 400 ft runaround and a 200 ft tail, or road tracks. On those with road
   tracks, no shove may be over a mile. Others have switchbacks, or run on past their last runaround.
-- How far the train runs, and how long a day takes. Plain lines of 8 to 20 towns are held to four times
-  their length, a long train that needn't turn back mustn't, and hard days are held to a number of steps.
+- How far the train runs, and how long a day takes. On sample plain lines of 8 to 20 towns it may run
+  at most four times their length. On sample runs through, a long train may not turn back. Sample
+  cramped days are held to a number of steps.
 - That a day with closed tracks gets the same moves and other obstacles as it would if they were cut
   out of the files by hand.
 - That an obstacle is true, and is the right one. On small jobs, the model confirms that a track
