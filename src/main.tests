@@ -1,20 +1,40 @@
 // These tests run the real main on a simulated machine.
 import server/scenarios { CommandResult, run_command }
 
-fn with_files(scene: fn()) {
-  files: List<(Str, [u8])> = [
-    ("tracks", "Main - A 500\nSpur A - 100\n"),
-    ("cars", "on Main at 100\nengine 60\nBOX 50\n"),
-    ("waybills", "BOX to Spur\n"),
-    ("stranded", "on Main at 100\nBOX 50\nengine 60\n"),
-    ("overlong", "engine to Spur\n"),
-    ("misspelled", "# today\nBOX to Spr\n"),
-    ("old_mac", "# today\rBOX to Spur\r"),
-    ("empty", ""),
-    ("binary", [0xff]),
-  ]
-  scenarios.run(main, autostart: false, files: files, scene)
+// Runs the command on three files, each given with semicolons between its lines.
+fn run(
+  tracks: [u8],
+  cars: [u8],
+  waybills: [u8],
+  options: Str = "",
+  operands: Str = "tracks cars waybills",
+) -> CommandResult {
+  texts = [tracks, cars, waybills].map(text => text.replace("; ", "\n"))
+  files: List<(Str, [u8])> = [("tracks", texts[0]), ("cars", texts[1]), ("waybills", texts[2])]
+  var result: CommandResult? = none
+  scenarios.run(main, autostart: false, files: files, () => {
+    result = run_command("{operands} {options}".trim())
+  })
+
+  result else panic("the command has run")
 }
+
+fn refused(message: Str) -> CommandResult {
+  CommandResult { exit_code: 2, stderr: "switchlist: {message}\n" }
+}
+
+// The result when the list is this work, and then these lines of its report.
+fn printed(work: Str, report: [Text] = []) -> CommandResult {
+  if report.is_empty() { return CommandResult { stdout: work } }
+  CommandResult { exit_code: 1, stdout: "{work}\nNot delivered:\n  {report.join("\n  ")}\n" }
+}
+
+fn no_moves(train: Str, report: [Text] = []) -> CommandResult {
+  printed("Start {train}\n\nNo moves.\n\nFinish {train}\n", report)
+}
+
+const one_spur = "Main - A 500; Spur A - 100"
+const box_ahead = "on Main at 100; engine 60; BOX 50"
 
 test "a finished job exits with 0" with scenarios {
   stdout = """
@@ -27,9 +47,7 @@ test "a finished job exits with 0" with scenarios {
     Finish on Main at 440 ft. Train, west to east: engine
 
     """
-  with_files(() => {
-    expect run_command("tracks cars waybills") == CommandResult { stdout }
-  })
+  expect run(one_spur, box_ahead, "BOX to Spur") == CommandResult { stdout }
 }
 
 test "an undelivered car exits with 1" with scenarios {
@@ -44,56 +62,35 @@ test "an undelivered car exits with 1" with scenarios {
       BOX to Spur stays in the train: the engine has to get to the car's other end, and there's no runaround.
 
     """
-  with_files(() => {
-    expect run_command("tracks stranded waybills") == CommandResult { exit_code: 1, stdout }
-  })
+  expect run(one_spur, "on Main at 100; BOX 50; engine 60", "BOX to Spur")
+    == CommandResult { exit_code: 1, stdout }
 }
 
 test "an engine that can't finish where it should exits with 1" with scenarios {
-  with_files(() => {
-    result = run_command("tracks cars overlong")
-    expect result.exit_code == 1
-    expect result.stdout.ends_with(
-      "Not delivered:\n  engine to Spur: Spur has no room (100 ft, needs 110 ft with the other cars that end there).\n"
-    )
-  })
+  result = run(one_spur, box_ahead, "engine to Spur")
+  expect result.exit_code == 1
+  expect result.stdout.ends_with(
+    "Not delivered:\n  engine to Spur: Spur has no room (100 ft, needs 110 ft with the other cars that end there).\n"
+  )
 }
 
 test "a comment doesn't hide the waybills below it when lines end in CR alone" with scenarios {
-  with_files(() => {
-    expect run_command("tracks cars old_mac") == run_command("tracks cars waybills")
-  })
+  expect run(one_spur, box_ahead, "# today\rBOX to Spur\r")
+    == run(one_spur, box_ahead, "BOX to Spur\n")
 }
 
-fn refused(message: Str) -> CommandResult {
-  CommandResult { exit_code: 2, stderr: "switchlist: {message}\n" }
+test "bad input exits with 2, and names the file as it was given" with scenarios {
+  expect run(one_spur, box_ahead, "# today; BOX to Spr", operands: "tracks cars ./waybills")
+    == refused("./waybills:2: there's no track named Spr")
+  expect run(one_spur, "", "BOX to Spur") == refused("cars: no car is named engine")
+  expect run(one_spur, box_ahead, "BOX to Spur", operands: "x cars waybills")
+    == refused("x: no such file or folder")
+  expect run([0xff], box_ahead, "BOX to Spur").exit_code == 2
 }
 
-test "bad input exits with 2, and names the file" with scenarios {
-  with_files(() => {
-    expect run_command("tracks cars misspelled")
-      == refused("misspelled:2: there's no track named Spr")
-    expect run_command("tracks empty waybills") == refused("empty: no car is named engine")
-    expect run_command("x cars waybills") == refused("x: no such file or folder")
-    expect run_command("binary cars waybills").exit_code == 2
-    expect run_command("tracks cars").exit_code == 2
-    expect run_command("tracks cars waybills --effort 0").exit_code == 2
-  })
-}
-
-// Runs the command on three files, each given with semicolons between its lines.
-fn expect_result(
-  tracks: Str,
-  cars: Str,
-  waybills: Str,
-  expected: CommandResult,
-  options: Str = "",
-) {
-  texts = [tracks, cars, waybills].map(text => text.replace("; ", "\n"))
-  files: List<(Str, [u8])> = [("tracks", texts[0]), ("cars", texts[1]), ("waybills", texts[2])]
-  scenarios.run(main, autostart: false, files: files, () => {
-    expect run_command("tracks cars waybills {options}".trim()) == expected
-  })
+test "a wrong command line exits with 2" with scenarios {
+  expect run(one_spur, box_ahead, "BOX to Spur", operands: "tracks cars").exit_code == 2
+  expect run(one_spur, box_ahead, "BOX to Spur", "--effort 0").exit_code == 2
 }
 
 const town = "West - A 1200; Main A B 300; Siding A B 300; East B - 1200; Mill - B 110; Dock A - 80"
@@ -106,7 +103,7 @@ test "a name that begins with # and a digit is refused, in any of the files" wit
     ("{town}", "{town_cars}; 12 50", "#12 to train", "waybills:1"),
     ("{town} #2 door", "{town_cars}", "", "tracks:6"),
   )
-  expect_result(tracks, cars, waybills, refused("{line}: {advice}"))
+  expect run(tracks, cars, waybills) == refused("{line}: {advice}")
 }
 
 test "other comments, and names with # inside them, are read as they're written" with scenarios {
@@ -121,47 +118,38 @@ test "other comments, and names with # inside them, are read as they're written"
       BOX7 to Mill stays in the train: Mill has no room (110 ft, needs 145 ft with the other cars that end there).
 
     """
-  expect_result(
-    "{town} # door #2",
-    "{town_cars}; No#2 50; # 12 50",
-    "#HOP4 to train; BOX7 to Mill",
-    CommandResult { exit_code: 1, stdout },
-  )
+  expect run("{town} # door #2", "{town_cars}; No#2 50; # 12 50", "#HOP4 to train; BOX7 to Mill")
+    == CommandResult { exit_code: 1, stdout }
 }
 
 // The result when a light engine on Tail can do nothing, with these lines in its report.
 fn stuck_on_tail(report: [Text]) -> CommandResult {
-  stuck("on Tail at 0 ft. Train, west to east: engine", report)
-}
-
-fn stuck(train: Str, report: [Text]) -> CommandResult {
-  work = "Start {train}\n\nNo moves.\n\nFinish {train}\n"
-  CommandResult { exit_code: 1, stdout: "{work}\nNot delivered:\n  {report.join("\n  ")}\n" }
+  no_moves("on Tail at 0 ft. Train, west to east: engine", report)
 }
 
 const short_tail = "Dock - A 50; Pocket - A 200; Tail A - 100"
 
 test "a car that's trapped and has no room is reported with both" with scenarios {
-  expect_result(
+  expect run(
     "Mill - A 110; {short_tail}",
     "on Tail at 0; engine 50; on Mill at 0; BOX1 50; FLAT2 60; on Dock at 0; BOX3 50",
     "BOX1 to Dock; BOX3 to Mill",
-    stuck_on_tail([
+  )
+    == stuck_on_tail([
       "BOX1 to Dock stays on Mill: no order of moves gets it past FLAT2 on Mill, and Dock has no room (50 ft, needs 100 ft with the other cars that end there).",
       "BOX3 to Mill stays on Dock: Mill has no room (110 ft, needs 160 ft with the other cars that end there).",
-    ]),
-  )
+    ])
 }
 
 test "every car that traps another is named, and a harmless one isn't" with scenarios {
-  expect_result(
+  expect run(
     "Mill - A 220; {short_tail}",
     "on Tail at 0; engine 50; on Mill at 0; BOX1 50; FLAT2 60; FLAT4 60; HOP5 50",
     "BOX1 to Dock",
-    stuck_on_tail([
-      "BOX1 to Dock stays on Mill: no order of moves gets it past FLAT2 FLAT4 on Mill.",
-    ]),
   )
+    == stuck_on_tail([
+      "BOX1 to Dock stays on Mill: no order of moves gets it past FLAT2 FLAT4 on Mill.",
+    ])
 }
 
 const branch =
@@ -176,12 +164,7 @@ test "a wrong road mark is refused" with scenarios {
     ("East C - 500", "East C - 500 road", "4: a road track can't have a dead end"),
     ("Yard - A 500", "Yard - A 500 road", "1: a road track can't have a dead end"),
   )
-  expect_result(
-    branch.replace(right, wrong),
-    eastbound,
-    "BOX7 to Mill",
-    refused("tracks:{message}"),
-  )
+  expect run(branch.replace(right, wrong), eastbound, "BOX7 to Mill") == refused("tracks:{message}")
 }
 
 test "nothing begins or ends on a road track" with scenarios {
@@ -193,7 +176,7 @@ test "nothing begins or ends on a road track" with scenarios {
     ("{eastbound}", "BOX7 to Mill; engine to Line", "waybills:2: {no_waybill}"),
     ("{eastbound}", "BOX7 to Line", "waybills:1: {no_waybill}"),
   )
-  expect_result(branch, cars, waybills, refused(message))
+  expect run(branch, cars, waybills) == refused(message)
 }
 
 test "a train is pulled across a road track" with scenarios {
@@ -205,46 +188,38 @@ test "a train is pulled across a road track" with scenarios {
     Finish on East at 0 ft. Train, west to east: BOX7 engine
 
     """
-  expect_result(branch, eastbound, "engine to East", CommandResult { stdout })
+  expect run(branch, eastbound, "engine to East") == CommandResult { stdout }
 }
 
 // The result when the train stays in the yard, with these lines in its report.
 fn stuck_in_yard(consist: Str, report: [Text]) -> CommandResult {
-  stuck("on Yard at 0 ft. Train, west to east: {consist}", report)
+  no_moves("on Yard at 0 ft. Train, west to east: {consist}", report)
 }
 
 test "a car that would have to be shoved across a road track is reported" with scenarios {
-  expect_result(
-    branch,
-    "on Yard at 0; engine 60; BOX7 50",
-    "BOX7 to Dock",
-    stuck_in_yard("engine BOX7", [
+  expect run(branch, "on Yard at 0; engine 60; BOX7 50", "BOX7 to Dock")
+    == stuck_in_yard("engine BOX7", [
       "BOX7 to Dock stays in the train: road rules on Line prevent it.",
-    ]),
-  )
+    ])
 }
 
 test "a missing runaround comes first, and only the roads to blame are named" with scenarios {
-  expect_result(
+  expect run(
     "Yard - A 500; Line1 A B 9000 road; Halt B C 300; Line2 C D 7000 road; Main D E 300; Mill - E 100; Line3 E F 8000 road; East F - 500; Dock D - 100",
     "{eastbound}; on Mill at 0; HOP4 45",
     "BOX7 to Dock; HOP4 to train",
-    stuck_in_yard("BOX7 engine", [
+  )
+    == stuck_in_yard("BOX7 engine", [
       "BOX7 to Dock stays in the train: the engine has to get to the car's other end, and there's no runaround.",
       "HOP4 to the train stays on Mill: road rules on Line1 and Line2 prevent it.",
-    ]),
-  )
+    ])
 }
 
 test "an engine that can't get ahead of its train stays where it began" with scenarios {
-  expect_result(
-    branch,
-    "on Yard at 0; engine 60; BOX7 50",
-    "engine to East",
-    stuck_in_yard("engine BOX7", [
+  expect run(branch, "on Yard at 0; engine 60; BOX7 50", "engine to East")
+    == stuck_in_yard("engine BOX7", [
       "engine to East: no order of moves gets it past the other cars in the train.",
-    ]),
-  )
+    ])
 }
 
 const loop_town =
@@ -260,32 +235,25 @@ fn run_through(track: Str, report: [Text] = []) -> CommandResult {
     Finish on East at 0 ft. Train, west to east: BOX7 engine
 
     """
-  if report.is_empty() { return CommandResult { stdout: work } }
-  CommandResult { exit_code: 1, stdout: "{work}\nNot delivered:\n  {report.join("\n  ")}\n" }
+  printed(work, report)
 }
 
 test "the train goes around a closed track" with scenarios {
-  expect_result(loop_town, eastbound, "engine to East", run_through("Siding"), "--closed Main")
+  expect run(loop_town, eastbound, "engine to East", "--closed Main") == run_through("Siding")
 }
 
 test "several tracks may be closed, one of them twice and one with a car on it" with scenarios {
-  expect_result(
+  expect run(
     loop_town,
     "{eastbound}; on Mill at 0; HOP4 45",
     "engine to East",
-    run_through("Main"),
     "--closed Siding --closed Mill --closed Siding",
-  )
+  ) == run_through("Main")
 }
 
 test "a car for a closed track is reported with that alone, and the rest is done" with scenarios {
-  expect_result(
-    loop_town,
-    eastbound,
-    "BOX7 to Dock; engine to East",
-    run_through("Main", ["BOX7 to Dock stays in the train: Dock is out of service."]),
-    "--closed Dock --closed Siding",
-  )
+  expect run(loop_town, eastbound, "BOX7 to Dock; engine to East", "--closed Dock --closed Siding")
+    == run_through("Main", ["BOX7 to Dock stays in the train: Dock is out of service."])
 }
 
 test "a car on a closed track is reported if its waybill is to anywhere else" with scenarios {
@@ -295,23 +263,17 @@ test "a car on a closed track is reported if its waybill is to anywhere else" wi
     ("Dock", ["HOP4 to Dock stays on Mill: Dock is out of service."]),
     ("Mill", []),
   )
-  expect_result(
+  expect run(
     loop_town,
     "{eastbound}; on Mill at 0; HOP4 45",
     "HOP4 to {place}; engine to East",
-    run_through("Main", report),
     "--closed Siding --closed Mill --closed Dock",
-  )
+  ) == run_through("Main", report)
 }
 
 test "an engine that's billed to a closed track finishes where it began" with scenarios {
-  expect_result(
-    loop_town,
-    eastbound,
-    "engine to East",
-    stuck_in_yard("BOX7 engine", ["engine to East: East is out of service."]),
-    "--closed East",
-  )
+  expect run(loop_town, eastbound, "engine to East", "--closed East")
+    == stuck_in_yard("BOX7 engine", ["engine to East: East is out of service."])
 }
 
 test "the other obstacles are judged on the open tracks" with scenarios {
@@ -327,20 +289,20 @@ test "the other obstacles are judged on the open tracks" with scenarios {
     (loop_town, "engine to East", "--closed Main --closed Siding", not_joined),
     (branch, "engine to East", "--closed Line", not_joined),
   )
-  expect_result(tracks, eastbound, waybills, stuck_in_yard("BOX7 engine", [line]), options)
+  expect run(tracks, eastbound, waybills, options) == stuck_in_yard("BOX7 engine", [line])
 }
 
 test "a trap is named rightly when cars on a closed track are listed before it" with scenarios {
-  expect_result(
+  expect run(
     "Mill - A 110; {short_tail}",
     "on Tail at 0; engine 50; on Pocket at 0; HOP4 45; on Mill at 0; BOX1 50; FLAT2 60",
     "HOP4 to train; BOX1 to Dock",
-    stuck_on_tail([
-      "HOP4 to the train stays on Pocket: Pocket is out of service.",
-      "BOX1 to Dock stays on Mill: no order of moves gets it past FLAT2 on Mill.",
-    ]),
     "--closed Pocket",
   )
+    == stuck_on_tail([
+      "HOP4 to the train stays on Pocket: Pocket is out of service.",
+      "BOX1 to Dock stays on Mill: no order of moves gets it past FLAT2 on Mill.",
+    ])
 }
 
 test "a track can't be closed if it isn't in the diagram, or the train begins there"
@@ -349,7 +311,7 @@ test "a track can't be closed if it isn't in the diagram, or the train begins th
     ("BOX7 to Dock", "--closed Dok", "--closed: there's no track named Dok"),
     ("engine to East", "--closed Yard", "cars:1: the train begins on Yard, so it can't be closed"),
   )
-  expect_result(loop_town, eastbound, waybills, refused(message), options)
+  expect run(loop_town, eastbound, waybills, options) == refused(message)
 }
 
 test "a mistake in the files is still one if it's about a closed track" with scenarios {
@@ -373,37 +335,36 @@ test "a mistake in the files is still one if it's about a closed track" with sce
       "waybills:1: Line is a road track, so nothing can be sent to it",
     ),
   )
-  expect_result(tracks, cars, waybills, refused(message), "--closed Dock --closed Line")
+  expect run(tracks, cars, waybills, "--closed Dock --closed Line") == refused(message)
 }
 
 const exact_switchback = "Yard - A 110; Lead A X 100; Tail X - 110; Dock - X 50"
 const one_box = "on Yard at 0; BOX 50; engine 60"
 
+const box_to_dock = """
+  Start on Yard at 0 ft. Train, west to east: BOX engine
+
+  1. Pull east through Lead onto Tail, until clear of switch X.
+  2. Shove west onto Dock, to spot BOX on Dock at 0 ft.
+  3. Uncouple engine from BOX, leaving BOX on Dock at 0 ft.
+  4. Run light east along Tail, until clear of switch X.
+  5. Run light west through Lead onto Yard, until clear of switch A.
+
+  Finish on Yard at 50 ft. Train, west to east: engine
+
+  """
+
 test "a switchback is served when its tail just holds the engine and the car" with scenarios {
-  work = """
-    Start on Yard at 0 ft. Train, west to east: BOX engine
+  expect run(exact_switchback, one_box, "BOX to Dock") == printed(box_to_dock)
+}
 
-    1. Pull east through Lead onto Tail, until clear of switch X.
-    2. Shove west onto Dock, to spot BOX on Dock at 0 ft.
-    3. Uncouple engine from BOX, leaving BOX on Dock at 0 ft.
-    4. Run light east along Tail, until clear of switch X.
-    5. Run light west through Lead onto Yard, until clear of switch A.
-
-    Finish on Yard at 50 ft. Train, west to east: engine
-
-    """
-  if each(true, false) {
-    expect_result(exact_switchback, one_box, "BOX to Dock", CommandResult { stdout: work })
-  } else {
-    report = "\nNot delivered:\n  HOP to Yard stays on Mill: Mill is out of service.\n"
-    expect_result(
-      "{exact_switchback}; Mill - X 50",
-      "{one_box}; on Mill at 0; HOP 50",
-      "HOP to Yard; BOX to Dock",
-      CommandResult { exit_code: 1, stdout: work + report },
-      "--closed Mill",
-    )
-  }
+test "a switchback is served in the same way when a track beside it is closed" with scenarios {
+  expect run(
+    "{exact_switchback}; Mill - X 50",
+    "{one_box}; on Mill at 0; HOP 50",
+    "HOP to Yard; BOX to Dock",
+    "--closed Mill",
+  ) == printed(box_to_dock, ["HOP to Yard stays on Mill: Mill is out of service."])
 }
 
 test "a switchback that can't be served is reported with the obstacle" with scenarios {
@@ -430,5 +391,5 @@ test "a switchback that can't be served is reported with the obstacle" with scen
       "HOP to the train stays on Dock: Dock is out of service.",
     ),
   )
-  expect_result(tracks, cars, waybills, stuck_in_yard("BOX engine", [line]), options)
+  expect run(tracks, cars, waybills, options) == stuck_in_yard("BOX engine", [line])
 }
