@@ -393,3 +393,115 @@ test "a switchback that can't be served is reported with the obstacle" with scen
   )
   expect run(tracks, cars, waybills, options) == stuck_in_yard("BOX engine", [line])
 }
+
+const long_mill =
+  "West - A 1200; Main A B 300; Siding A B 300; East B - 1200; Mill - B 160; Dock A - 80"
+
+const hoppers = "on East at 100; engine 60; on Mill at 20; HOP4 45; HOP9 45"
+
+test "cars that are already where they're billed need no moves" with scenarios {
+  expect run(
+    long_mill,
+    "on West at 100; BOX7 50; engine 60; on Mill at 20; HOP4 45",
+    "HOP4 to Mill; BOX7 to train",
+  ) == no_moves("on West at 100 ft. Train, west to east: BOX7 engine")
+}
+
+test "a whole cut is picked up by one coupling, with a larger --effort" with scenarios {
+  work = """
+    Start on East at 100 ft. Train, west to east: engine
+
+    1. Run light west onto Mill, up to HOP9.
+    2. Couple engine to HOP9, picking up HOP4 HOP9.
+    3. Pull east along East, until clear of switch B.
+
+    Finish on East at 0 ft. Train, west to east: HOP4 HOP9 engine
+
+    """
+  expect run(long_mill, hoppers, "HOP4 to train; HOP9 to train", "--effort 2") == printed(work)
+}
+
+test "a car that's in the way is put back on its track, though at another spot" with scenarios {
+  work = """
+    Start on East at 100 ft. Train, west to east: engine
+
+     1. Run light west onto Mill, up to HOP9.
+     2. Couple engine to HOP9, picking up HOP4 HOP9.
+     3. Pull east along East, until clear of switch B.
+     4. Shove west onto Siding, to spot HOP4 on Siding at 255 ft.
+     5. Uncouple HOP9 from HOP4, leaving HOP4 on Siding at 255 ft.
+     6. Pull east along East, until clear of switch B.
+     7. Shove west onto Mill, to spot HOP9 on Mill at 115 ft.
+     8. Uncouple engine from HOP9, leaving HOP9 on Mill at 115 ft.
+     9. Run light east along East, until clear of switch B.
+    10. Run light west onto Siding, up to HOP4.
+    11. Couple engine to HOP4.
+    12. Pull east along East, until clear of switch B.
+
+    Finish on East at 0 ft. Train, west to east: HOP4 engine
+
+    """
+  expect run(long_mill, hoppers, "HOP4 to train") == printed(work)
+}
+
+test "the engine runs around a car for a facing spur" with scenarios {
+  work = """
+    Start on West at 900 ft. Train, west to east: BOX7 engine
+
+     1. Pull east through Siding onto East, to spot BOX7 on Siding at 250 ft.
+     2. Uncouple engine from BOX7, leaving BOX7 on Siding at 250 ft.
+     3. Run light east along East, until clear of switch B.
+     4. Run light west through Main onto West, until clear of switch A.
+     5. Run light east onto Siding, up to BOX7.
+     6. Couple engine to BOX7.
+     7. Pull west onto West, until clear of switch A.
+     8. Shove east onto Dock, to spot BOX7 on Dock at 0 ft.
+     9. Uncouple engine from BOX7, leaving BOX7 on Dock at 0 ft.
+    10. Run light west along West, until clear of switch A.
+
+    Finish on West at 1140 ft. Train, west to east: engine
+
+    """
+  expect run(long_mill, "on West at 900; BOX7 50; engine 60", "BOX7 to Dock") == printed(work)
+}
+
+test "a car for the finishing track is left there after the last crossing" with scenarios {
+  work = """
+    Start on Yard at 0 ft. Train, west to east: BOX7 CAB engine
+
+    1. Pull east through Line onto East, to spot BOX7 on East at 0 ft.
+    2. Uncouple CAB from BOX7, leaving BOX7 on East at 0 ft.
+
+    Finish on East at 50 ft. Train, west to east: CAB engine
+
+    """
+  expect run(
+    "Yard - A 500; Line A B 9000 road; East B - 500",
+    "on Yard at 0; BOX7 50; CAB 30; engine 60",
+    "BOX7 to East; engine to East",
+  ) == printed(work)
+}
+
+test "every track that's too short is named" with scenarios {
+  expect run(
+    "West - A 500; Tail A - 100; Mill - A 40",
+    "on West at 0; BOX7 50; engine 60",
+    "BOX7 to Mill",
+  )
+    == no_moves("on West at 0 ft. Train, west to east: BOX7 engine", [
+      "BOX7 to Mill stays in the train: Mill is too short (40 ft, needs 50 ft) and Tail is too short (100 ft, needs 110 ft).",
+    ])
+}
+
+test "cuts that overlap by a foot are refused" with scenarios {
+  expect run(
+    long_mill,
+    "on West at 100; BOX7 50; engine 60; on West at 209; HOP4 45",
+    "BOX7 to Mill",
+  ) == refused("cars:4: these cars overlap the cut with BOX7")
+}
+
+test "an --effort of 0 is refused by name" with scenarios {
+  result = run(long_mill, "on West at 100; BOX7 50; engine 60", "BOX7 to Mill", "--effort 0")
+  expect result.exit_code == 2 and result.stdout.is_empty() and result.stderr.contains("effort")
+}
