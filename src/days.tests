@@ -90,7 +90,7 @@ test "a long train that can do its work on the way through never goes back over 
   }
 }
 
-test "if a cramped town would strand the train, the towns before it are still worked" {
+test "if a cramped town would cut the train off, the towns before it are still worked" {
   set_time_limit(120s)
   job = day("cramped_town")
   list = switchlist.write(job, planner.plan(job, budget / 10))

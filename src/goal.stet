@@ -1,5 +1,5 @@
 // Where a search has to get the cars and the engine.
-import ./blocking { Blocking }
+import ./train_order { TrainOrder }
 import ./diagram { TrackId }
 import ./guide { Muster }
 import ./job { CarId, Job, Place, engine }
@@ -13,12 +13,12 @@ pub type Ending =
   // There's a road to cross, so the engine is at one end of the train.
   | made_up(Muster)
 
-// There's a place for each car. `blocking` limits how mixed up the train may be.
+// There's a place for each car. `order` limits how mixed up the train may be.
 pub data Goal {
   places: List<Place>,
   finish: TrackId,
   ending: Ending = :at_finish,
-  blocking: Blocking? = none,
+  order: TrainOrder? = none,
 }
 
 // Every car stays where it is, and the train goes to `finish`.
@@ -38,7 +38,7 @@ pub fn Goal.is_in_train(self, car: CarId) -> Bool { @places[car] is :train }
 
 pub fn Goal.is_met(self, sketch: Sketch) -> Bool {
   if not sketch.standing.all(spot => @places[spot.car] == :track(spot.track)) { return false }
-  if @blocking?.accepts(sketch) == false { return false }
+  if @order?.accepts(sketch) == false { return false }
 
   if @ending is :anywhere_on(is_open, _) {
     return is_open[sketch.front_track()] and sketch.string.all(car => @is_in_train(car))

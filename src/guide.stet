@@ -377,7 +377,7 @@ pub fn Guide.estimate(self, sketch: Sketch, goal: Goal) -> Int {
     :at_finish | :anywhere_on(_, _) => @add_up(sketch, goal, none)
   }
 
-  work + (goal.blocking?.joints(sketch) else 0) * effort.extra_cut
+  work + (goal.order?.joints(sketch) else 0) * effort.extra_cut
 }
 
 // Under the road rules, even a car that stays in the train can be on the wrong side of the engine.

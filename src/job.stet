@@ -80,7 +80,7 @@ pub fn Job.closure_stopping(self, car: CarId) -> TrackId? {
 // The same job without the cars on closed tracks, or the waybills to them. The list gives each car
 // that's left its id in the whole job.
 pub fn Job.on_open_tracks(self) -> (Job, List<CarId>) {
-  var open = Job.new(@start.without_stranded_cars())
+  var open = Job.new(@start.without_cars_on_closed_tracks())
   ids = open.shipments.map(each => @find(each.car.name) else panic("every car has a shipment"))
   for car, id in ids {
     if @closure_stopping(id) is not none { continue }

@@ -257,7 +257,7 @@ test "with road tracks, each obstacle is the right one" {
   expect found.count(each => each is :blocked(_)) >= 5
 }
 
-test "a car isn't taken across a road track if that would strand another" {
+test "a car isn't taken across a road track if another could then never come back" {
   tracks = "Yard - A 500; Line A B 9000 road; East B - 500; Mill - B 100"
   job = samples.read(tracks, "on Yard at 0; CAB 30; BOX 50; engine 60", "BOX to Mill")
   expect conductor.follow(job, switchlist.write(job, plan(job, budget)).text())

@@ -162,7 +162,7 @@ pub fn Railroad.place(edit self, cut: Cut) {
 }
 
 // The same railroad, with nothing standing on its closed tracks.
-pub fn Railroad.without_stranded_cars(self) -> Railroad {
+pub fn Railroad.without_cars_on_closed_tracks(self) -> Railroad {
   Railroad { ..self, standing: @standing.filter(cut => not @diagram.is_closed(cut.span.track)) }
 }
 

@@ -153,7 +153,7 @@ fn Searcher.pieces_of(self, start: Sketch, goal: Goal, splitting: Splitting) -> 
     length = @layout.car_lengths[car]
     if most_feet is some(most) and feet + length > most { (piece, feet) = (piece + 1, 0) }
     feet += length
-    if goal.blocking?.cuts.has(car) != true { pieces[car] = piece }
+    if goal.order?.cuts.has(car) != true { pieces[car] = piece }
   }
 
   pieces

@@ -1,6 +1,6 @@
 // Works a long job a station at a time, as a conductor would. Each stage pulls the outbound cars
 // from a few tracks and spots the inbound ones, and ends with the train back in one piece.
-import ./blocking { Blocking }
+import ./train_order { TrainOrder }
 import ./diagram { TrackId }
 import ./effort
 import ./goal { Ending, Goal }
@@ -81,7 +81,7 @@ fn serve_all(edit searcher: Searcher, job: Job, start: Shift) -> Shift {
     if shift.move_on(edit searcher, car, :persistent) { continue }
 
     // Every other car would get stuck too, and none of them is to blame.
-    if shift.last_served is some(track) and shift.is_stranded(edit searcher) {
+    if shift.last_served is some(track) and shift.is_cut_off(edit searcher) {
       shift.stuck.extend(cars_of_station(searcher, job, shift.goal, track))
       break
     }
@@ -112,7 +112,7 @@ fn Shift.move_on(edit self, edit searcher: Searcher, car: CarId, style: Style) -
 
 // Under the road rules, a train can be too long to get out of a cramped town. There's no telling,
 // while it's too long for its finishing track.
-fn Shift.is_stranded(self, edit searcher: Searcher) -> Bool {
+fn Shift.is_cut_off(self, edit searcher: Searcher) -> Bool {
   fits = searcher.layout.length_of(@progress.sketch.string)
     <= searcher.layout.track_lengths[@goal.finish]
   if not searcher.layout.has_roads() or not fits { return false }
@@ -291,8 +291,8 @@ fn Shift.after_moving(self, searcher: Searcher, car: CarId) -> List<List<Place>>
 // Brings the cars for the finishing track to the ends of the train, a cut at a time. One search
 // couldn't sort a long train, and the finish may have nowhere to do it.
 fn Shift.sort_train(edit self, edit searcher: Searcher) {
-  while Blocking.sorting(@progress.sketch, @goal) is some(blocking) {
-    if not @reach(edit searcher, @places, [:careful, :hasty, :curious], blocking) { return }
+  while TrainOrder.one_gap_fewer(@progress.sketch, @goal) is some(order) {
+    if not @reach(edit searcher, @places, [:careful, :hasty, :curious], order) { return }
   }
 }
 
@@ -301,14 +301,14 @@ fn Shift.reach(
   edit searcher: Searcher,
   places: [Place],
   styles: [Style],
-  sorting: Blocking? = none,
+  sorting: TrainOrder? = none,
 ) -> Bool {
   ending = @ending_for(searcher, places) else return false
 
   // If quick searches have failed, the order of the train can wait.
   keeps_order = searcher.layout.has_roads() and styles.has(:careful)
-  blocking = sorting else if keeps_order { Blocking.new(@progress.sketch, @goal) } else { none }
-  stage = Goal { places: copy places, finish: @goal.finish, ending, blocking }
+  order = sorting else if keeps_order { TrainOrder.no_worse(@progress.sketch, @goal) } else { none }
+  stage = Goal { places: copy places, finish: @goal.finish, ending, order }
   progress = searcher.find_by_any(@progress, stage, styles) else return false
   for car, place in places {
     if place == @places[car] { continue }
@@ -319,8 +319,8 @@ fn Shift.reach(
   true
 }
 
-// How a stage has to leave the train. It's none if the road rules would strand a car wherever it
-// ended.
+// How a stage has to leave the train. It's none if, wherever it ended, the road rules would keep
+// a car from its destination.
 fn Shift.ending_for(self, searcher: Searcher, places: [Place]) -> Ending? {
   var spotted = List<TrackId>()
   for car, place in places {

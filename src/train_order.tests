@@ -9,7 +9,7 @@ fn allows(before: Str, after: List<CarId>) -> Bool {
   )
   start = Sketch.new(job)
   goal = Goal.nothing_delivered(job, job.finish).delivering(job, job.car_ids())
-  Blocking.new(start, goal).accepts(Sketch { ..start, string: after })
+  TrainOrder.no_worse(start, goal).accepts(Sketch { ..start, string: after })
 }
 
 expect allows("A 9; B 9; IN 9; CAB 9", [0, 4, 1, 3, 2])
@@ -25,8 +25,8 @@ fn cuts_to_sort(train: Str) -> Text? {
     "Y1 to West; Y2 to West; Y3 to West",
   )
   goal = Goal.nothing_delivered(job, job.finish).delivering(job, job.car_ids())
-  blocking = try Blocking.sorting(Sketch.new(job), goal)
-  blocking.cuts.map(car => job.shipments[car].car.name).join(" ")
+  order = try TrainOrder.one_gap_fewer(Sketch.new(job), goal)
+  order.cuts.map(car => job.shipments[car].car.name).join(" ")
 }
 
 expect cuts_to_sort("Y1 A engine B Y2 Y3") is none

@@ -5,21 +5,22 @@ import ./goal { Goal }
 import ./job { CarId, Place }
 import ./sketch { Sketch }
 
-// `blocks` has where each car ends, if it rides as far as the finish. A joint is where a car of one
-// block follows a car of the other, not counting any between them that are set out on the way.
+// Limits how mixed up a stage may leave the train. The cars that ride as far as the finish make two
+// blocks, and `blocks` has where each of those cars ends. A joint is where a car of one block
+// follows a car of the other, not counting any between them that are set out on the way.
 // A gap is where cars for the finishing track are between two that stay coupled.
-pub type Blocking {
+pub type TrainOrder {
   blocks: List<Place?>,
   pub readonly cuts: List<CarId>,  // The joints at which a quick search may cut the train.
   most_gaps: Int,
 }
 
 // A stage that begins at `start` mustn't leave the train more mixed up than it was.
-pub fn Blocking.new(start: Sketch, goal: Goal) -> Blocking {
+pub fn TrainOrder.no_worse(start: Sketch, goal: Goal) -> TrainOrder {
   blocks: List<Place?> = goal.places.map(
     place => if place is :train or place == :track(goal.finish) { place } else { none }
   )
-  Blocking {
+  TrainOrder {
     blocks,
     cuts: joints_in(blocks, start.string),
     most_gaps: gaps_in(blocks, start.string),
@@ -28,15 +29,15 @@ pub fn Blocking.new(start: Sketch, goal: Goal) -> Blocking {
 
 // A stage that closes a gap, if there is one. It takes the gap that's nearest to an end of the
 // train, which needs only three cuts.
-pub fn Blocking.sorting(start: Sketch, goal: Goal) -> Blocking? {
-  Blocking { blocks, cuts: joints, most_gaps } = Blocking.new(start, goal)
+pub fn TrainOrder.one_gap_fewer(start: Sketch, goal: Goal) -> TrainOrder? {
+  TrainOrder { blocks, cuts: joints, most_gaps } = TrainOrder.no_worse(start, goal)
   if most_gaps == 0 { return none }
   is_behind = gaps_in(blocks, start.string[..start.engine_index() + 1]) > 0
   cuts = if is_behind { joints.first_items(3) } else { joints.last_items(3) }
-  Blocking { blocks, cuts: copy cuts, most_gaps: most_gaps - 1 }
+  TrainOrder { blocks, cuts: copy cuts, most_gaps: most_gaps - 1 }
 }
 
-pub fn Blocking.accepts(self, sketch: Sketch) -> Bool {
+pub fn TrainOrder.accepts(self, sketch: Sketch) -> Bool {
   gaps_in(@blocks, sketch.string) <= @most_gaps
 }
 
@@ -47,7 +48,7 @@ fn gaps_in(blocks: [Place?], string: [CarId]) -> Int {
 }
 
 // The joints in the string and on every track.
-pub fn Blocking.joints(self, sketch: Sketch) -> Int {
+pub fn TrainOrder.joints(self, sketch: Sketch) -> Int {
   var joints = joints_in(@blocks, sketch.string).size
   for row in sketch.standing.chunks_by(spot => spot.track) {
     joints += joints_in(@blocks, row.map(spot => spot.car)).size
