@@ -66,7 +66,8 @@ fn Hunt.attempt(self, edit searcher: Searcher, job: Job, group: [CarId], goal: G
 
   searcher.spent += steps_to_inspect
   for car in group {
-    if Errand.new(job, car, goal.finish).sole_blocker(searcher, job, goal) is some(other) {
+    if Errand.new(job, car, goal.finish).first_stopper_on_route(searcher, job, goal)
+        is some(other) {
       return :needs_one_of([other])
     }
   }

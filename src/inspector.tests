@@ -34,8 +34,8 @@ pub fn expect_right_obstacle(job: Job, ending: [Place], car: Int, obstacle: Obst
     :road_rules(blamed) => complaint.expect_road_rules(blamed)
     :trapped(cars, no_room) => {
       expect complaint.works_alone(complaint.lengths())
-      expect not cars.is_empty() and cars.map(((other, _)) => other) == complaint.traps()
-      for (other, track) in cars { expect complaint.ends(other).has(:track(track)) }
+      expect not cars.is_empty() and cars.map(each => each.car) == complaint.traps()
+      for each in cars { expect complaint.ends(each.car).has(:track(each.track)) }
       if no_room is some(shortfall) { complaint.expect_no_room(shortfall) }
     }
     :no_room(shortfall) => complaint.expect_no_room(shortfall)
@@ -46,7 +46,7 @@ pub fn expect_right_obstacle(job: Job, ending: [Place], car: Int, obstacle: Obst
 
       // More effort is only worth a try if none of the cars named would stop it single-handed.
       if obstacle is :gave_up(_) {
-        for (other, _) in blockers.cars { expect complaint.works_beside(other) }
+        for each in blockers.cars { expect complaint.works_beside(each.car) }
       }
     }
   }
@@ -199,12 +199,12 @@ fn Complaint.routes(self) -> List<List<Int>> {
 // The cars that are named are all of those that begin or end on some one route.
 fn Complaint.expect_on_route(self, blockers: Blockers) {
   others = @job.car_ids().filter(car => car != engine and car != @car)
-  named = blockers.cars.map(((car, _)) => car)
-  for (car, track) in blockers.cars { expect @ends(car).has(:track(track)) }
+  named = blockers.cars.map(each => each.car)
+  for each in blockers.cars { expect @ends(each.car).has(:track(each.track)) }
   expect blockers.has_train == others.any(car => not named.has(car) and @ends(car).has(:train))
   expect @routes().any(route => {
     on_route = others.filter(car => route.any(track => @ends(car).has(:track(track))))
-    named == on_route and blockers.cars.all(((_, track)) => route.has(track))
+    named == on_route and blockers.cars.all(each => route.has(each.track))
   })
 }
 

@@ -8,8 +8,11 @@ import ./sketch { Sketch, Spot }
 
 pub data Shortfall { track: TrackId, needed: Int }
 
-// `cars` stand on the route at the start or the end of the job.
-pub data Blockers { cars: List<(CarId, TrackId)>, has_train: Bool }
+// A car that's in the way, and the track where it stands at the start or the end of the job.
+pub data Blocker { car: CarId, track: TrackId }
+
+// What an errand meets on its route. `has_train` is for any other cars that ride in the train.
+pub data Blockers { cars: List<Blocker>, has_train: Bool }
 
 pub fn Blockers.is_empty(self) -> Bool { @cars.is_empty() and not @has_train }
 
@@ -19,7 +22,7 @@ pub type Obstacle =
   | no_runaround
   | too_short(List<Shortfall>)
   | road_rules(List<TrackId>)  // It could be done if none of these were marked.
-  | trapped(cars: List<(CarId, TrackId)>, no_room: Shortfall?)  // Any one of them would stop it.
+  | trapped(cars: List<Blocker>, no_room: Shortfall?)  // Any one of them would stop it.
   | no_room(Shortfall)  // What it needs includes the other cars that end up there.
   | blocked(Blockers)  // No order of moves would do.
   | gave_up(Blockers)
@@ -47,8 +50,8 @@ pub fn Obstacle.renumbered(self, ids: [CarId]) -> Obstacle {
   }
 }
 
-fn renumber(cars: [(CarId, TrackId)], ids: [CarId]) -> List<(CarId, TrackId)> {
-  cars.map(((car, track)) => (ids[car], track))
+fn renumber(cars: [Blocker], ids: [CarId]) -> List<Blocker> {
+  cars.map(each => Blocker { ..each, car: ids[each.car] })
 }
 
 // The job with just the engine and one car. For the engine's own trip, that car is the engine too.
@@ -179,7 +182,7 @@ pub fn Errand.blockers(self, searcher: Searcher, job: Job, end: Goal) -> Blocker
     places: List<Place> = [shipment.origin, end.places[car]]
     if places.first_where(place => place is :track(track) and route.has(track))
         is some(:track(on)) {
-      blockers.cars.push((car, on))
+      blockers.cars.push(Blocker { car, track: on })
     } else if places.has(:train) {
       blockers.has_train = true
     }
@@ -188,10 +191,12 @@ pub fn Errand.blockers(self, searcher: Searcher, job: Job, end: Goal) -> Blocker
   blockers
 }
 
-// Whether `other` rules out `goal` even when it's the only other car, and not for lack of room.
+// Whether `other` stops this errand: it rules out `goal` even when it's the only other car, and not
+// for lack of room. Such a car is a trap if it begins or ends standing, and otherwise a rider.
+//
 // `from` is the start of the job, or the end of a plan that can be undone. Two cars have
 // many more sketches than one, but few if one is shut in, which is the case to find.
-fn Errand.is_trapped_by(self, searcher: Searcher, from: Sketch, goal: Goal, other: CarId) -> Bool {
+fn Errand.is_stopped_by(self, searcher: Searcher, from: Sketch, goal: Goal, other: CarId) -> Bool {
   var cars: List<CarId> = [engine, other]
   cars.push_unique(@car)
   for track, there in cars.group_by(car => room.track_of(goal, goal.places[car])) {
@@ -201,34 +206,35 @@ fn Errand.is_trapped_by(self, searcher: Searcher, from: Sketch, goal: Goal, othe
   Errand { car: @car, start: with_only(from, cars), goal }.is_impossible(searcher)
 }
 
-// A car on the route that traps this one. A search of the whole job would seldom live to find that
-// out.
-pub fn Errand.sole_blocker(self, searcher: Searcher, job: Job, goal: Goal) -> CarId? {
+// A quick test of whether `goal` is worth a search, which would seldom live to find that one car
+// stops the errand. It tries only the cars on one route and the riders, so it may miss a trap.
+pub fn Errand.first_stopper_on_route(self, searcher: Searcher, job: Job, goal: Goal) -> CarId? {
   start = Sketch.new(job)
-  others = @blockers(searcher, job, goal).cars.map(((other, _)) => other)
-  others.first_where(other => @is_trapped_by(searcher, start, goal, other))
-    else @blocking_rider(searcher, job, goal)
+  others = @blockers(searcher, job, goal).cars.map(each => each.car)
+  others.first_where(other => @is_stopped_by(searcher, start, goal, other))
+    else @first_stopping_rider(searcher, job, goal)
 }
 
-// A car that stays in the train, and is enough to stop this one under the road rules.
-pub fn Errand.blocking_rider(self, searcher: Searcher, job: Job, goal: Goal) -> CarId? {
+// The first rider that stops this errand. It looks only on a line with road tracks, where the train
+// can't always leave a rider behind.
+pub fn Errand.first_stopping_rider(self, searcher: Searcher, job: Job, goal: Goal) -> CarId? {
   if not searcher.layout.has_roads() { return none }
   start = Sketch.new(job)
   riders = start.string.filter(car => car != engine and car != @car and goal.is_in_train(car))
-  riders.first_where(rider => @is_trapped_by(searcher, start, goal, rider))
+  riders.first_where(rider => @is_stopped_by(searcher, start, goal, rider))
 }
 
-// All the cars that trap this one, on any route or none. `from` is the start of the job, or
-// the end of a plan that can be undone and that meets all of `goal` but this errand.
-pub fn Errand.traps(
+// Every trap for this errand, on any route or none, for the report to name. `from` is the start of
+// the job, or the end of a plan that can be undone and that meets all of `goal` but this errand.
+pub fn Errand.all_traps(
   self,
   searcher: Searcher,
   job: Job,
   goal: Goal,
   from: Sketch,
-) -> List<(CarId, TrackId)> {
+) -> List<Blocker> {
   route = Errand { ..self, start: with_only(from, [@car]) }.route(searcher, Set())
-  var traps = List<(CarId, TrackId)>(), verdicts = Map<(Int, List<CarId?>, List<Spot>), Bool>()
+  var traps = List<Blocker>(), verdicts = Map<(Int, List<CarId?>, List<Spot>), Bool>()
   for other, shipment in job.shipments {
     if other == @car { continue }
     place = goal.places[other]
@@ -238,7 +244,7 @@ pub fn Errand.traps(
       // A car that's already in its place, off the route, lets the errand be run from there.
       :track(last) => {
         is_aside = route?.has(last) == false and from.standing.has(Spot { track: last, car: other })
-        not is_aside and @is_trapped_by(searcher, from, goal, other)
+        not is_aside and @is_stopped_by(searcher, from, goal, other)
       }
       // A long train has many cars that are alike in their length and their place in this pair.
       :train => {
@@ -246,17 +252,17 @@ pub fn Errand.traps(
         order: List<CarId?> = pair.string.map(car => if car == other { none } else { car })
         verdicts.get_or_insert_by(
           (shipment.car.length, order, pair.standing),
-          () => @is_trapped_by(searcher, from, goal, other),
+          () => @is_stopped_by(searcher, from, goal, other),
         )
       }
     }
 
-    if is_trap { traps.push((other, track)) }
+    if is_trap { traps.push(Blocker { car: other, track }) }
   }
 
   if traps.is_empty() { return traps }
 
   // A car that moves is named with the track where it's in the way, if there is one.
   on_route = @blockers(searcher, job, goal).cars
-  traps.map(trap => on_route.first_where(each => each.0 == trap.0) else trap)
+  traps.map(trap => on_route.first_where(each => each.car == trap.car) else trap)
 }

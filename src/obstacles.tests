@@ -37,7 +37,7 @@ test "only cars on the route are blockers" {
   job = samples.read(samples.station, cars, "BOX to Mill")
   expect Errand.new(job, 1, 0)
       .blockers(Searcher.new(job, job.finish, 0), job, Goal.nothing_delivered(job, 0))
-    == Blockers { cars: [(3, 4)], has_train: true }
+    == Blockers { cars: [Blocker { car: 3, track: 4 }], has_train: true }
 }
 
 test "a car on a track that the search only wandered into isn't a blocker" {
@@ -46,7 +46,10 @@ test "a car on a track that the search only wandered into isn't a blocker" {
   job = samples.read(tracks, cars, "B to T0")
   expect Errand.new(job, 3, 0)
       .blockers(Searcher.new(job, job.finish, 0), job, Goal.nothing_delivered(job, 0))
-    == Blockers { cars: [(2, 3), (4, 3)], has_train: false }
+    == Blockers {
+      cars: [Blocker { car: 2, track: 3 }, Blocker { car: 4, track: 3 }],
+      has_train: false,
+    }
 }
 
 test "a track is too short or not, as if no track were marked" {

@@ -74,17 +74,17 @@ fn first_draft(edit searcher: Searcher, job: Job, finish: TrackId) -> Draft? {
   }
 }
 
-fn is_trapped(searcher: Searcher, job: Job, goal: Goal, car: CarId) -> Bool {
-  Errand.new(job, car, goal.finish).sole_blocker(searcher, job, goal) is not none
+fn is_stopped(searcher: Searcher, job: Job, goal: Goal, car: CarId) -> Bool {
+  Errand.new(job, car, goal.finish).first_stopper_on_route(searcher, job, goal) is not none
 }
 
 // One search for the whole job does best on a small one, and stages do best on a long line.
 fn best_way(edit searcher: Searcher, job: Job, goal: Goal) -> Staged {
   // Leaving out the cars that move may make room for one that's standing in the engine's way.
   moving = job.car_ids().filter(car => goal.places[car] != job.shipments[car].origin)
-  if is_trapped(searcher, job, goal, engine) { return :stuck(moving) }
-  trapped = moving.filter(car => is_trapped(searcher, job, goal, car))
-  if not trapped.is_empty() { return :stuck(trapped) }
+  if is_stopped(searcher, job, goal, engine) { return :stuck(moving) }
+  stopped = moving.filter(car => is_stopped(searcher, job, goal, car))
+  if not stopped.is_empty() { return :stuck(stopped) }
 
   start = Progress { sketch: Sketch.new(job) }
   match stages.work_through(edit searcher, job, goal) {
@@ -141,13 +141,13 @@ fn Draft.add_delivery(edit self, job: Job, car: CarId) -> Obstacle? {
   needed = job.start.diagram.tracks[track].length - spare
   no_room = if spare < 0 { Shortfall { track, needed } } else { none }
   from = @restart_point(job)
-  traps = errand.traps(@searcher, job, goal, from.sketch)
+  traps = errand.all_traps(@searcher, job, goal, from.sketch)
   if not traps.is_empty() { return :trapped(traps, no_room) }
   if no_room is some(shortfall) { return :no_room(shortfall) }
 
   // A longer train might reach over a short road track, and do what the pair couldn't.
   if not @searcher.layout.has_short_road()
-      and errand.blocking_rider(@searcher, job, goal) is not none {
+      and errand.first_stopping_rider(@searcher, job, goal) is not none {
     return :blocked(errand.blockers(@searcher, job, @goal))
   }
 

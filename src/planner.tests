@@ -3,7 +3,7 @@ import ./conductor
 import ./inspector
 import ./job { Place }
 import ./model
-import ./obstacles { Blockers }
+import ./obstacles { Blocker, Blockers }
 import ./samples
 import ./switchlist
 
@@ -57,19 +57,27 @@ const switchback = "Mill - A 150; Pocket - A 50; Tail A - 100"
 
 test "a car is trapped if there's nowhere to put the cars in front of it" {
   cars = "on Tail at 0; engine 50; on Mill at 0; A 50; B 50; C 50"
-  expect obstacles_of(switchback, cars, "A to Pocket") == [("A", :trapped([(2, 0), (3, 0)], none))]
+  expect obstacles_of(switchback, cars, "A to Pocket")
+    == [("A", :trapped([Blocker { car: 2, track: 0 }, Blocker { car: 3, track: 0 }], none))]
   expect obstacles_of(switchback, cars, "C to Pocket").is_empty()
 
   // With a second pocket, it takes both cars to stop it.
-  expect obstacles_of("{switchback}; Dock - A 50", cars, "A to Pocket")
-    == [("A", :blocked(Blockers { cars: [(2, 0), (3, 0)], has_train: false }))]
+  expect obstacles_of("{switchback}; Dock - A 50", cars, "A to Pocket") == [
+    (
+      "A",
+      :blocked(Blockers {
+        cars: [Blocker { car: 2, track: 0 }, Blocker { car: 3, track: 0 }],
+        has_train: false,
+      }),
+    ),
+  ]
 }
 
 test "a car behind one that can never come out is trapped, however many others there are" {
   tracks = "{samples.station}; Lead A C 100; Tail C - 115; Pit - C 150"
   train = "on West at 0; D 41; E 42; F 43; G 44; H 45; engine 60"
   expect obstacles_of(tracks, "{train}; on Pit at 0; A 50; LONG 70", "A to train; H to Mill")
-    == [("A", :trapped([(7, 8)], none))]
+    == [("A", :trapped([Blocker { car: 7, track: 8 }], none))]
 }
 
 test "a train that can't finish where it should does its work and comes back" {
@@ -98,8 +106,12 @@ test "a search that runs out of budget says so" {
 test "when a search gives up, its blockers allow for the deliveries that are made after that" {
   tracks = "T0 - A 2; T1 D - 5; T2 A B 4; T3 B C 3; T4 C D 4; T5 A D 6; T6 B C 3"
   cars = "on T5 at 0; engine 1; on T1 at 0; W 2; X 2; on T6 at 0; Y 3; on T2 at 0; Z 1"
-  expect plan(samples.read(tracks, cars, "Y to train; Z to train"), 5000).obstacles.values()
-    == [:gave_up(Blockers { cars: [(1, 1), (2, 1)], has_train: true })]
+  expect plan(samples.read(tracks, cars, "Y to train; Z to train"), 5000).obstacles.values() == [
+    :gave_up(Blockers {
+      cars: [Blocker { car: 1, track: 1 }, Blocker { car: 2, track: 1 }],
+      has_train: true,
+    }),
+  ]
 }
 
 // Compares a plan with every way that the job could have ended.

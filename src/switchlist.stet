@@ -189,8 +189,8 @@ fn no_way_past(job: Job, blockers: Blockers) -> Text {
 
 fn blocker_names(job: Job, blockers: Blockers) -> Text {
   var names = List<Text>()
-  for track, cars in blockers.cars.group_by(((_, track)) => track) {
-    cut = cars.map(((car, _)) => job.shipments[car].car)
+  for track, cars in blockers.cars.group_by(each => each.track) {
+    cut = cars.map(each => job.shipments[each.car].car)
     names.push("{consist(cut)} on {job.start.diagram.tracks[track].name}")
   }
 
