@@ -1,16 +1,13 @@
 // Finds cars that can be delivered together, though none of them can be by itself. A group starts
 // as one car, and grows by each car whose delivery could remove what's in its way.
+import ./budget { Budget }
 import ./goal { Goal }
 import ./job { CarId, Job, engine }
 import ./obstacles { Errand, Obstacle }
 import ./room
 import ./search { Progress, Searcher }
 
-// Groups can be very many, so looking one over is charged to the budget, as this many steps.
-const steps_to_measure = 100
-const steps_to_inspect = 10_000
-
-// Every search carries on from `progress`. The hunt ends when the searcher has spent `stop_at`.
+// Every search carries on from `progress`. The hunt ends when the day has spent `stop_at`.
 type Hunt { progress: Progress, stop_at: Int }
 
 type Attempt = found(Progress) | needs_one_of(List<CarId>)
@@ -18,7 +15,8 @@ type Attempt = found(Progress) | needs_one_of(List<CarId>)
 // Carries on from `progress` to a goal that delivers more than `goal`. `obstacles` has why
 // each of the other cars can't be added alone. It spends about as much as two searches in all.
 pub fn find(
-  edit searcher: Searcher,
+  searcher: Searcher,
+  edit budget: Budget,
   job: Job,
   goal: Goal,
   progress: Progress,
@@ -35,11 +33,11 @@ pub fn find(
   })
 
   without_engine = hopeful.filter(car => car != engine)
-  hunt = Hunt { progress, stop_at: searcher.spent + 2 * searcher.next_budget() }
+  hunt = Hunt { progress, stop_at: budget.spent + 2 * budget.next_search() }
   var queue = Deque.of(hopeful.map(car => List.filled(1, car))), seen = Set<List<CarId>>()
-  while searcher.spent < hunt.stop_at and queue.pop_front() is some(group) {
+  while budget.spent < hunt.stop_at and queue.pop_front() is some(group) {
     better = goal.delivering(job, group)
-    helpers = match hunt.attempt(edit searcher, job, group, better) {
+    helpers = match hunt.attempt(searcher, edit budget, job, group, better) {
       :found(further) => return (better, further)
       :needs_one_of(cars) => cars
     }
@@ -56,15 +54,22 @@ pub fn find(
   none
 }
 
-fn Hunt.attempt(self, edit searcher: Searcher, job: Job, group: [CarId], goal: Goal) -> Attempt {
-  searcher.spent += steps_to_measure
+fn Hunt.attempt(
+  self,
+  searcher: Searcher,
+  edit budget: Budget,
+  job: Job,
+  group: [CarId],
+  goal: Goal,
+) -> Attempt {
+  budget.charge(:measuring_a_group)
   if room.spare_feet(job, goal).find_where(feet => feet < 0) is some(track) {
     return :needs_one_of(
       job.car_ids().filter(car => room.track_of(goal, goal.places[car]) == track)
     )
   }
 
-  searcher.spent += steps_to_inspect
+  budget.charge(:inspecting_a_group)
   for car in group {
     if Errand.new(job, car, goal.finish).first_stopper_on_route(searcher, job, goal)
         is some(other) {
@@ -76,9 +81,7 @@ fn Hunt.attempt(self, edit searcher: Searcher, job: Job, group: [CarId], goal: G
   if group.size == 1 { return :needs_one_of(job.car_ids()) }
 
   // One hard group leaves half of the budget for the rest.
-  (outcome, steps) = searcher.find_within((@stop_at - searcher.spent) / 2, @progress, goal)
-  searcher.spent += steps
-  match outcome {
+  match searcher.find(edit budget, @progress, goal, most_steps: (@stop_at - budget.spent) / 2) {
     :found(progress) => :found(progress)
     :impossible => :needs_one_of(job.car_ids())
     :gave_up => :needs_one_of([])

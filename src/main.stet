@@ -1,6 +1,7 @@
 import cli
 import io
 import system
+import ./budget { steps_per_effort }
 import ./diagram
 import ./job { Job }
 import ./lines { Mistake }
@@ -23,9 +24,6 @@ Options is cli.Cli {
 }
 
 type Effort = Int where 1 <= it <= 1000
-
-// A search of this many steps takes a second or two.
-const steps_per_effort = 2_000_000
 
 type BadInput { message: Text }
 

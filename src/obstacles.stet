@@ -3,7 +3,7 @@ import ./diagram { TrackId }
 import ./goal { Goal }
 import ./job { CarId, Job, Place, engine }
 import ./room
-import ./search { Outcome, Progress, Searcher }
+import ./search { Outcome, Searcher }
 import ./sketch { Sketch, Spot }
 
 pub data Shortfall { track: TrackId, needed: Int }
@@ -58,9 +58,6 @@ fn renumber(cars: [Blocker], ids: [CarId]) -> List<Blocker> {
 // Other cars never help, so what can't be done here can't be done at all.
 pub data Errand { car: CarId, start: Sketch, goal: Goal }
 
-// An errand has few sketches, so this is enough to try them all, even on a long line.
-const errand_budget = 5_000_000
-
 pub fn Errand.new(job: Job, car: CarId, finish: TrackId) -> Errand {
   var goal = Goal.nothing_delivered(job, finish)
   goal.places[car] = job.shipments[car].destination
@@ -76,9 +73,7 @@ fn with_only(sketch: Sketch, cars: [CarId]) -> Sketch {
   }
 }
 
-fn Errand.attempt(self, searcher: Searcher) -> Outcome {
-  searcher.find_within(errand_budget, Progress { sketch: @start }, @goal).0
-}
+fn Errand.attempt(self, searcher: Searcher) -> Outcome { searcher.find_for_errand(@start, @goal) }
 
 pub fn Errand.is_impossible(self, searcher: Searcher) -> Bool { @attempt(searcher) is :impossible }
 

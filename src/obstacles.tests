@@ -4,7 +4,7 @@ const one_car = "on West at 0; BOX 50; engine 60"
 
 fn obstacle(tracks: Str, waybills: Str) -> Obstacle? {
   job = samples.read(tracks, one_car, waybills)
-  Errand.new(job, 1, job.finish).track_obstacle(Searcher.new(job, job.finish, 0))
+  Errand.new(job, 1, job.finish).track_obstacle(Searcher.new(job, job.finish))
 }
 
 expect obstacle(samples.station, "BOX to Dock") is none
@@ -36,7 +36,7 @@ test "only cars on the route are blockers" {
   cars = "{one_car}; CAB 30; on Mill at 0; A 40; on Dock at 0; B 40"
   job = samples.read(samples.station, cars, "BOX to Mill")
   expect Errand.new(job, 1, 0)
-      .blockers(Searcher.new(job, job.finish, 0), job, Goal.nothing_delivered(job, 0))
+      .blockers(Searcher.new(job, job.finish), job, Goal.nothing_delivered(job, 0))
     == Blockers { cars: [Blocker { car: 3, track: 4 }], has_train: true }
 }
 
@@ -45,7 +45,7 @@ test "a car on a track that the search only wandered into isn't a blocker" {
   cars = "on T0 at 0; engine 2; on T1 at 0; ASIDE 1; on T3 at 0; A 1; B 1; C 2"
   job = samples.read(tracks, cars, "B to T0")
   expect Errand.new(job, 3, 0)
-      .blockers(Searcher.new(job, job.finish, 0), job, Goal.nothing_delivered(job, 0))
+      .blockers(Searcher.new(job, job.finish), job, Goal.nothing_delivered(job, 0))
     == Blockers {
       cars: [Blocker { car: 2, track: 3 }, Blocker { car: 4, track: 3 }],
       has_train: false,
@@ -55,7 +55,7 @@ test "a car on a track that the search only wandered into isn't a blocker" {
 test "a track is too short or not, as if no track were marked" {
   tracks = "West - A 500; Line A B 900 road; Dock B - 40"
   job = samples.read(tracks, "on West at 0; engine 60; BOX 50", "BOX to Dock")
-  expect Errand.new(job, 1, 0).track_obstacle(Searcher.new(job, 0, 0))
+  expect Errand.new(job, 1, 0).track_obstacle(Searcher.new(job, 0))
     == :too_short([Shortfall { track: 2, needed: 50 }])
 }
 

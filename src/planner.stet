@@ -1,4 +1,5 @@
 // Chooses which cars to deliver, finds the moves, and names an obstacle for each of the rest.
+import ./budget { Budget }
 import ./crew
 import ./diagram { TrackId }
 import ./goal { Goal }
@@ -17,11 +18,12 @@ pub data Plan { moves: List<Move>, obstacles: Map<CarId, Obstacle> }
 // `progress` always meets `goal`.
 type Draft { searcher: Searcher, goal: Goal, progress: Progress, obstacles: Map<CarId, Obstacle> }
 
-// `budget` is the most steps that any one search considers. With no clock to read, the plan is the
-// same on every machine.
-pub fn plan(job: Job, budget: Int) -> Plan uses nothing {
+// `full_search` is the most steps that any one search considers. With no clock to read, the plan is
+// the same on every machine.
+pub fn plan(job: Job, full_search: Int) -> Plan uses nothing {
   (open, ids) = job.on_open_tracks()
-  work = plan_open_job(open, budget)
+  var budget = Budget.new(open, full_search)
+  work = plan_open_job(edit budget, open)
   var obstacles = Map<CarId, Obstacle>()
   for car, obstacle in work.obstacles { obstacles[ids[car]] = obstacle.renumbered(ids) }
   for car in job.car_ids() {
@@ -32,26 +34,25 @@ pub fn plan(job: Job, budget: Int) -> Plan uses nothing {
 }
 
 // Nothing in this job begins or ends on a closed track.
-fn plan_open_job(job: Job, budget: Int) -> Plan {
-  draft = last_draft(job, budget)
+fn plan_open_job(edit budget: Budget, job: Job) -> Plan {
+  draft = last_draft(edit budget, job)
   moves = crew.moves_for(job, draft.progress.steps, car => draft.goal.is_in_train(car))
   Plan { moves, obstacles: draft.obstacles }
 }
 
-fn last_draft(job: Job, budget: Int) -> Draft {
-  var searcher = Searcher.new(job, job.finish, budget)
-  var draft = first_draft(edit searcher, job, job.finish) else {
-    var homeward = searcher.for_finish(job, job.start_track())
-    first_draft(edit homeward, job, job.start_track()) else panic("doing nothing is a plan")
-  }
+fn last_draft(edit budget: Budget, job: Job) -> Draft {
+  var draft = first_draft(edit budget, job, job.finish)
+    else first_draft(edit budget, job, job.start_track())
+    else panic("doing nothing is a plan")
 
-  while draft.add_deliveries(job) {}
+  while draft.add_deliveries(edit budget, job) {}
   draft
 }
 
 // Tries for all the cars, and leaves out any that get stuck. It returns none if it can't get the
 // train to `finish`.
-fn first_draft(edit searcher: Searcher, job: Job, finish: TrackId) -> Draft? {
+fn first_draft(edit budget: Budget, job: Job, finish: TrackId) -> Draft? {
+  searcher = Searcher.new(job, finish)
   if Errand.new(job, engine, finish).track_obstacle(searcher) is not none { return none }
 
   var wanted = List<CarId>(), obstacles = Map<CarId, Obstacle>()
@@ -66,7 +67,7 @@ fn first_draft(edit searcher: Searcher, job: Job, finish: TrackId) -> Draft? {
   loop {
     goal = room.admit(job, Goal.nothing_delivered(job, finish), wanted)
     if room.spare_feet(job, goal)[finish] < 0 { return none }
-    match best_way(edit searcher, job, goal) {
+    match best_way(searcher, edit budget, job, goal) {
       :found(progress) => return Draft { searcher, goal, progress, obstacles }
       :stuck([]) => return none
       :stuck(cars) => wanted.retain(car => not cars.has(car))
@@ -79,7 +80,7 @@ fn is_stopped(searcher: Searcher, job: Job, goal: Goal, car: CarId) -> Bool {
 }
 
 // One search for the whole job does best on a small one, and stages do best on a long line.
-fn best_way(edit searcher: Searcher, job: Job, goal: Goal) -> Staged {
+fn best_way(searcher: Searcher, edit budget: Budget, job: Job, goal: Goal) -> Staged {
   // Leaving out the cars that move may make room for one that's standing in the engine's way.
   moving = job.car_ids().filter(car => goal.places[car] != job.shipments[car].origin)
   if is_stopped(searcher, job, goal, engine) { return :stuck(moving) }
@@ -87,12 +88,13 @@ fn best_way(edit searcher: Searcher, job: Job, goal: Goal) -> Staged {
   if not stopped.is_empty() { return :stuck(stopped) }
 
   start = Progress { sketch: Sketch.new(job) }
-  match stages.work_through(edit searcher, job, goal) {
+  match stages.work_through(searcher, edit budget, job, goal) {
     :found(staged) => {
-      whole = searcher.find_by_any(start, goal, [:careful, :hasty]) else return :found(staged)
+      whole = searcher.find_by_any(edit budget, start, goal, [:careful, :hasty])
+        else return :found(staged)
       :found(if whole.effort <= staged.effort { whole } else { staged })
     }
-    :stuck(cars) => if searcher.find(start, goal) is :found(whole) {
+    :stuck(cars) => if searcher.find(edit budget, start, goal) is :found(whole) {
       :found(whole)
     } else {
       :stuck(cars)
@@ -110,18 +112,18 @@ fn Draft.is_done(self, job: Job, car: CarId) -> Bool {
 
 // Tries each job that's left over, and records why it can't be done. It
 // returns true if it added one, since that may have cleared the way for another.
-fn Draft.add_deliveries(edit self, job: Job) -> Bool {
+fn Draft.add_deliveries(edit self, edit budget: Budget, job: Job) -> Bool {
   var has_added = false
   for car in job.car_ids() {
     if @is_done(job, car) or (@obstacles.get(car) is some(known) and known.is_final()) { continue }
-    if @add_delivery(job, car) is some(obstacle) {
+    if @add_delivery(edit budget, job, car) is some(obstacle) {
       @obstacles[car] = obstacle
     } else {
       has_added = true
     }
   }
 
-  has_added or @add_group(job)
+  has_added or @add_group(edit budget, job)
 }
 
 // Where to search from, to deliver more. With no road track every move can be undone, so whatever
@@ -131,7 +133,7 @@ fn Draft.restart_point(self, job: Job) -> Progress {
   if @searcher.layout.has_roads() { Progress { sketch: Sketch.new(job) } } else { @progress }
 }
 
-fn Draft.add_delivery(edit self, job: Job, car: CarId) -> Obstacle? {
+fn Draft.add_delivery(edit self, edit budget: Budget, job: Job, car: CarId) -> Obstacle? {
   goal = @goal.delivering(job, [car])
   errand = Errand.new(job, car, goal.finish)
   if errand.track_obstacle(@searcher) is some(obstacle) { return obstacle }
@@ -153,7 +155,7 @@ fn Draft.add_delivery(edit self, job: Job, car: CarId) -> Obstacle? {
 
   // A search that gave up isn't repeated, but the cars in its way may have changed since.
   has_given_up = @obstacles.get(car) is some(:gave_up(_))
-  outcome = if has_given_up { :gave_up } else { @search(job, from, goal) }
+  outcome = if has_given_up { :gave_up } else { @search(edit budget, job, from, goal) }
   match outcome {
     :found(progress) => {
       @advance(goal, progress)
@@ -165,23 +167,26 @@ fn Draft.add_delivery(edit self, job: Job, car: CarId) -> Obstacle? {
 }
 
 // With road tracks the whole day is planned again, which is too much for one search if it's long.
-fn Draft.search(edit self, job: Job, from: Progress, goal: Goal) -> Outcome {
-  if @searcher.next_budget() == 0 { return :gave_up }
-  if not @searcher.layout.has_roads() { return @searcher.find(from, goal) }
-  var searcher = @searcher.for_finish(job, goal.finish)
-  outcome = match stages.work_through(edit searcher, job, goal) {
+fn Draft.search(self, edit budget: Budget, job: Job, from: Progress, goal: Goal) -> Outcome {
+  if budget.next_search() == 0 { return :gave_up }
+  if not @searcher.layout.has_roads() { return @searcher.find(edit budget, from, goal) }
+  searcher = Searcher.new(job, goal.finish)
+  match stages.work_through(searcher, edit budget, job, goal) {
     :found(staged) => :found(staged)
-    :stuck(_) => searcher.find(from, goal)
+    :stuck(_) => searcher.find(edit budget, from, goal)
   }
-
-  @searcher.spent = searcher.spent
-  outcome
 }
 
 // Some cars can only be delivered together, such as two that each need the other's room.
-fn Draft.add_group(edit self, job: Job) -> Bool {
-  (goal, progress) =
-    groups.find(edit @searcher, job, @goal, @restart_point(job), @obstacles) else return false
+fn Draft.add_group(edit self, edit budget: Budget, job: Job) -> Bool {
+  (goal, progress) = groups.find(
+    @searcher,
+    edit budget,
+    job,
+    @goal,
+    @restart_point(job),
+    @obstacles,
+  ) else return false
   @advance(goal, progress)
   true
 }

@@ -1,4 +1,5 @@
 import random
+import ./budget { steps_per_effort }
 import ./conductor
 import ./inspector
 import ./job { Place }
@@ -7,11 +8,12 @@ import ./obstacles { Blocker, Blockers }
 import ./samples
 import ./switchlist
 
-const budget = 200_000
+// This is a tenth of the default effort, and is enough to search a small job in full.
+const full_search = 200_000
 
 fn obstacles_of(tracks: Str, cars: Str, waybills: Str) -> List<(Text, Obstacle)> {
   job = samples.read(tracks, cars, waybills)
-  plan(job, budget).obstacles.map((car, obstacle) => (job.shipments[car].car.name, obstacle))
+  plan(job, full_search).obstacles.map((car, obstacle) => (job.shipments[car].car.name, obstacle))
 }
 
 test "cars change places on full spurs that face opposite ways" {
@@ -83,7 +85,7 @@ test "a car behind one that can never come out is trapped, however many others t
 test "a train that can't finish where it should does its work and comes back" {
   cars = "on West at 0; A 50; B 50; C 50; engine 50"
   job = samples.read(samples.station, cars, "A to Mill; engine to Dock")
-  result = plan(job, budget)
+  result = plan(job, full_search)
   expect result.obstacles
     == Map.of_pairs([(engine, Obstacle.no_room(Shortfall { track: 5, needed: 150 }))])
   expect conductor.follow(job, switchlist.write(job, result).text())
@@ -116,7 +118,7 @@ test "when a search gives up, its blockers allow for the deliveries that are mad
 
 // Compares a plan with every way that the job could have ended.
 fn expect_true_obstacles(job: Job) {
-  result = plan(job, budget)
+  result = plan(job, full_search)
   places = conductor.follow(job, switchlist.write(job, result).text())
   wanted = model.wanted_places(job)
   endings = model.all_endings(job)
@@ -161,7 +163,7 @@ test "the same holds with three cars, for which the model is too slow to try man
 
 // Searches in full for each way of adding some of the reported cars to what the plan delivers.
 fn expect_nothing_more_to_deliver(job: Job) {
-  result = plan(job, 2_000_000)
+  result = plan(job, steps_per_effort)
   ending = conductor.follow(job, switchlist.write(job, result).text())
   wanted = model.wanted_places(job)
   reported = result.obstacles.keys()
@@ -174,8 +176,9 @@ fn expect_nothing_more_to_deliver(job: Job) {
     :track(finish) = replace(edit places[engine], :train) else panic("the engine ends on a track")
     goal = Goal { places, finish }
     if room.spare_feet(job, goal).any(feet => feet < 0) { continue }
-    var searcher = Searcher.new(job, finish, 2_000_000)
-    expect searcher.find(Progress { sketch: Sketch.new(job) }, goal) is :impossible
+    var budget = Budget.new(job, steps_per_effort)
+    expect Searcher.new(job, finish).find(edit budget, Progress { sketch: Sketch.new(job) }, goal)
+      is :impossible
   }
 }
 
@@ -272,7 +275,7 @@ test "with road tracks, each obstacle is the right one" {
 test "a car isn't taken across a road track if another could then never come back" {
   tracks = "Yard - A 500; Line A B 9000 road; East B - 500; Mill - B 100"
   job = samples.read(tracks, "on Yard at 0; CAB 30; BOX 50; engine 60", "BOX to Mill")
-  expect conductor.follow(job, switchlist.write(job, plan(job, budget)).text())
+  expect conductor.follow(job, switchlist.write(job, plan(job, full_search)).text())
     == model.wanted_places(job)
 }
 
@@ -296,14 +299,14 @@ test "with no runaround, the engine leaves its train to fetch cars, and ends bet
     "on Yard at 0; {six_cars}; BOX 50; engine 60; on Dock at 0; A 50; B 51; C 52",
     "BOX to Mill; A to train; C to train",
   )
-  expect conductor.follow(job, switchlist.write(job, plan(job, budget)).text())
+  expect conductor.follow(job, switchlist.write(job, plan(job, full_search)).text())
     == model.wanted_places(job)
 }
 
 test "a train that's longer than a road track backs up without crossing it" {
   tracks = "Yard - A 500; Mill - A 100; Lead A B 20; Line B C 30 road; East C - 500"
   job = samples.read(tracks, "on Yard at 0; BOX 50; engine 60", "BOX to Mill")
-  expect conductor.follow(job, switchlist.write(job, plan(job, budget)).text())
+  expect conductor.follow(job, switchlist.write(job, plan(job, full_search)).text())
     == model.wanted_places(job)
 }
 
@@ -318,7 +321,7 @@ test "with short road tracks, a car that's said to be stopped really is" {
   for seed in 0..200 {
     var rng = random.new(seed)
     job = samples.road_tangle(edit rng, 2, are_short: true)
-    result = plan(job, budget)
+    result = plan(job, full_search)
     places = conductor.follow(job, switchlist.write(job, result).text())
     endings = model.all_endings(job)
     for car, obstacle in result.obstacles {
@@ -369,5 +372,7 @@ test "a hard day of up to six towns takes no more steps than a dozen searches" {
   set_time_limit(120s)
   var rng = random.new(each(0..6))
   job = samples.cramped_turn(edit rng)
-  expect last_draft(job, budget).searcher.spent <= 12 * budget
+  var budget = Budget.new(job, full_search)
+  _ = last_draft(edit budget, job)
+  expect budget.spent <= 12 * full_search
 }

@@ -1,4 +1,5 @@
 // A best-first search for steps that meet a goal.
+import ./budget { Budget, steps_per_errand }
 import ./diagram { TrackId }
 import ./effort
 import ./goal { Goal }
@@ -37,66 +38,55 @@ pub table Style | greed: Int | splitting: Splitting | seeks_variety: Bool | perc
 
 fn is_better(a: Candidate, b: Candidate) -> Bool { a.priority < b.priority }
 
-// `budget` limits how many steps a search considers, which makes its answer the same on every
-// machine, as a time limit wouldn't. `spent` counts the steps of all its searches.
-pub data Searcher { layout: Layout, guide: Frozen<Guide>, budget: Int, spent: Int = 0 }
+pub data Searcher { layout: Layout, guide: Frozen<Guide> }
 
-pub fn Searcher.new(job: Job, finish: TrackId, budget: Int) -> Searcher {
+pub fn Searcher.new(job: Job, finish: TrackId) -> Searcher {
   layout = Layout.new(job)
-  Searcher { layout, guide: Frozen.of(Guide.new(job, layout, finish)), budget }
-}
-
-// A day on which search after search gives up would take far too long at the full budget. So that's
-// cut as the day's steps run out, which still leaves enough to find the easy work. They're counted
-// in rations, each of which is one full budget for every 50 cars.
-table percent_allowed(rations_spent: Int) -> Int {
-  0..=3 => 100
-  4..=7 => 10
-  8..=9 => 1
-  else  => 0
-}
-
-const cars_per_ration = 50
-
-// The budget of the next search.
-pub fn Searcher.next_budget(self) -> Int {
-  cars = @layout.car_lengths.size - 1
-  ration = @budget * max(cars.ceil_div(cars_per_ration), 1)
-  @budget * percent_allowed(@spent / ration) / 100
-}
-
-// The same searcher, for a train that finishes on this track.
-pub fn Searcher.for_finish(self, job: Job, finish: TrackId) -> Searcher {
-  Searcher { ..self, guide: Frozen.of(Guide.new(job, @layout, finish)) }
+  Searcher { layout, guide: Frozen.of(Guide.new(job, layout, finish)) }
 }
 
 // Carries on from `start`, in the first of these styles that finds a way.
-pub fn Searcher.find_by_any(edit self, start: Progress, goal: Goal, styles: [Style]) -> Progress? {
+pub fn Searcher.find_by_any(
+  self,
+  edit budget: Budget,
+  start: Progress,
+  goal: Goal,
+  styles: [Style],
+) -> Progress? {
   for style in styles {
-    if @find(start, goal, style) is :found(progress) { return progress }
+    if @find(edit budget, start, goal, style) is :found(progress) { return progress }
   }
 
   none
 }
 
+// It considers as many steps as the budget allows, unless it's given its own `most_steps`. Either
+// way they're charged to the day.
 pub fn Searcher.find(
-  edit self,
+  self,
+  edit budget: Budget,
   start: Progress,
   goal: Goal,
   style: Style = :exhaustive,
+  most_steps: Int? = none,
 ) -> Outcome {
-  (outcome, steps) = @find_within(@next_budget(), start, goal, style)
-  @spent += steps
+  (outcome, steps) = @explore(start, goal, style, most_steps else budget.next_search())
+  budget.charge(:search(steps))
   outcome
 }
 
-// Searches on a budget of its own, and also returns how many steps it considered.
-pub fn Searcher.find_within(
+// The one kind of search that isn't charged to the day. The budget module says why.
+pub fn Searcher.find_for_errand(self, start: Sketch, goal: Goal) -> Outcome {
+  @explore(Progress { sketch: start }, goal, :exhaustive, steps_per_errand).0
+}
+
+// Also returns how many steps it considered.
+fn Searcher.explore(
   self,
-  budget: Int,
   start: Progress,
   goal: Goal,
-  style: Style = :exhaustive,
+  style: Style,
+  most_steps: Int,
 ) -> (Outcome, Int) {
   pieces = @pieces_of(start.sketch, goal, style.splitting)
   twins = twins_of(@layout, goal)
@@ -117,7 +107,7 @@ pub fn Searcher.find_within(
         )
       }
 
-      if considered * 100 >= budget * style.percent_of_budget { return (:gave_up, considered) }
+      if considered * 100 >= most_steps * style.percent_of_budget { return (:gave_up, considered) }
       for step in visit.sketch.steps(@layout) {
         if splits(visit.sketch, step, pieces) { continue }
         var after = copy visit.sketch

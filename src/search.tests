@@ -3,10 +3,10 @@ import ./job { Job }
 import ./samples
 import ./wording
 
-fn solve(job: Job, budget: Int = 100_000) -> Outcome {
+fn solve(job: Job, steps: Int = 100_000) -> Outcome {
   goal = Goal { places: job.shipments.map(each => each.destination), finish: job.finish }
-  var searcher = Searcher.new(job, job.finish, budget)
-  searcher.find(Progress { sketch: Sketch.new(job) }, goal)
+  var budget = Budget.new(job, steps)
+  Searcher.new(job, job.finish).find(edit budget, Progress { sketch: Sketch.new(job) }, goal)
 }
 
 fn instructions(job: Job) -> List<Text> {
@@ -35,14 +35,7 @@ test "a facing spur can't be served without a runaround" {
 }
 
 test "running out of budget isn't mistaken for being impossible" {
-  expect solve(samples.read(samples.station, one_car, "BOX to Dock"), budget: 5) == :gave_up
-}
-
-test "searches get less and less as the day's steps run out, and in the end none" {
-  job = samples.read(samples.station, one_car)
-  searcher = Searcher.new(job, job.finish, 1000)
-  expect [0, 3999, 4000, 8000, 10_000].map(spent => Searcher { ..searcher, spent }.next_budget())
-    == [1000, 1000, 100, 10, 0]
+  expect solve(samples.read(samples.station, one_car, "BOX to Dock"), steps: 5) == :gave_up
 }
 
 test "a train that's three times as long as its runaround is turned in pieces, in few steps" {
@@ -53,8 +46,9 @@ test "a train that's three times as long as its runaround is turned in pieces, i
     "engine to Yard",
   )
   goal = Goal.nothing_delivered(job, job.finish)
-  var searcher = Searcher.new(job, job.finish, 100_000)
+  searcher = Searcher.new(job, job.finish)
+  var budget = Budget.new(job, 100_000)
   start = Progress { sketch: Sketch.new(job) }
-  expect searcher.find(start, goal, :hasty) == :gave_up
-  expect searcher.find(start, goal, :piecemeal) is :found(_)
+  expect searcher.find(edit budget, start, goal, :hasty) == :gave_up
+  expect searcher.find(edit budget, start, goal, :piecemeal) is :found(_)
 }

@@ -1,6 +1,7 @@
 // Works a long job a station at a time, as a conductor would. Each stage pulls the outbound cars
 // from a few tracks and spots the inbound ones, and ends with the train back in one piece.
 import ./train_order { TrainOrder }
+import ./budget { Budget }
 import ./diagram { TrackId }
 import ./effort
 import ./goal { Ending, Goal }
@@ -28,7 +29,7 @@ type Shift {
   last_served: TrackId? = none,  // Where a car was last pulled or spotted.
 }
 
-pub fn work_through(edit searcher: Searcher, job: Job, goal: Goal) -> Staged {
+pub fn work_through(searcher: Searcher, edit budget: Budget, job: Job, goal: Goal) -> Staged {
   places = job.shipments.map(each => each.origin)
   moved = job.car_ids().filter(car => goal.places[car] != places[car])
   to_fetch_early = moved.filter(car => {
@@ -38,13 +39,13 @@ pub fn work_through(edit searcher: Searcher, job: Job, goal: Goal) -> Staged {
   })
 
   start = Shift { goal, places, progress: Progress { sketch: Sketch.new(job) }, to_fetch_early }
-  var shift = serve_all(edit searcher, job, start)
+  var shift = serve_all(searcher, edit budget, job, start)
 
   // A car that was only moved out of the way can't be left out. The last search has to put it back.
   stuck = shift.stuck.filter(car => moved.has(car))
   if not stuck.is_empty() { return :stuck(stuck) }
-  shift.sort_train(edit searcher)
-  if searcher.find_by_any(shift.progress, goal, Style.all) is some(progress) {
+  shift.sort_train(searcher, edit budget)
+  if searcher.find_by_any(edit budget, shift.progress, goal, Style.all) is some(progress) {
     return :found(progress)
   }
 
@@ -62,9 +63,9 @@ pub fn work_through(edit searcher: Searcher, job: Job, goal: Goal) -> Staged {
 // The cars that are picked up on the way can leave the train too long to work a cramped station. So
 // when a car gets stuck, this starts again with its station first, and keeps that order if it
 // helps.
-fn serve_all(edit searcher: Searcher, job: Job, start: Shift) -> Shift {
+fn serve_all(searcher: Searcher, edit budget: Budget, job: Job, start: Shift) -> Shift {
   var shift = copy start, head_start = copy start, retried = Set<CarId>()
-  while shift.serve(edit searcher, job.car_ids(), :curious) is some(car) {
+  while shift.serve(searcher, edit budget, job.car_ids(), :curious) is some(car) {
     here = shift.track_to_serve(searcher, car) else panic("only a waiting car gets stuck")
     cars = cars_of_station(searcher, job, shift.goal, here)
     has_worked_elsewhere = job.car_ids()
@@ -72,16 +73,16 @@ fn serve_all(edit searcher: Searcher, job: Job, start: Shift) -> Shift {
     if has_worked_elsewhere and not retried.has(car) {
       retried.extend(cars)
       var again = Shift { ..head_start, stuck: shift.stuck }
-      if again.serve(edit searcher, cars, :persistent) is none {
+      if again.serve(searcher, edit budget, cars, :persistent) is none {
         (shift, head_start) = (again, again)
         continue
       }
     }
 
-    if shift.move_on(edit searcher, car, :persistent) { continue }
+    if shift.move_on(searcher, edit budget, car, :persistent) { continue }
 
     // Every other car would get stuck too, and none of them is to blame.
-    if shift.last_served is some(track) and shift.is_cut_off(edit searcher) {
+    if shift.last_served is some(track) and shift.is_cut_off(searcher, edit budget) {
       shift.stuck.extend(cars_of_station(searcher, job, shift.goal, track))
       break
     }
@@ -93,18 +94,30 @@ fn serve_all(edit searcher: Searcher, job: Job, start: Shift) -> Shift {
 }
 
 // Works on these cars until there's no more to do, or until one gets stuck, which it returns.
-fn Shift.serve(edit self, edit searcher: Searcher, cars: [CarId], last_resort: Style) -> CarId? {
+fn Shift.serve(
+  edit self,
+  searcher: Searcher,
+  edit budget: Budget,
+  cars: [CarId],
+  last_resort: Style,
+) -> CarId? {
   loop {
     waiting = cars.filter(car => @track_to_serve(searcher, car) is not none)
     if waiting.is_empty() { return none }
-    car = @serve_next_station(edit searcher, waiting) else continue
-    if not @move_on(edit searcher, car, last_resort) { return car }
+    car = @serve_next_station(searcher, edit budget, waiting) else continue
+    if not @move_on(searcher, edit budget, car, last_resort) { return car }
   }
 }
 
-fn Shift.move_on(edit self, edit searcher: Searcher, car: CarId, style: Style) -> Bool {
+fn Shift.move_on(
+  edit self,
+  searcher: Searcher,
+  edit budget: Budget,
+  car: CarId,
+  style: Style,
+) -> Bool {
   for places in @after_moving(searcher, car) {
-    if @reach(edit searcher, places, [:piecemeal, style]) { return true }
+    if @reach(searcher, edit budget, places, [:piecemeal, style]) { return true }
   }
 
   false
@@ -112,12 +125,13 @@ fn Shift.move_on(edit self, edit searcher: Searcher, car: CarId, style: Style) -
 
 // Under the road rules, a train can be too long to get out of a cramped town. There's no telling,
 // while it's too long for its finishing track.
-fn Shift.is_cut_off(self, edit searcher: Searcher) -> Bool {
+fn Shift.is_cut_off(self, searcher: Searcher, edit budget: Budget) -> Bool {
   fits = searcher.layout.length_of(@progress.sketch.string)
     <= searcher.layout.track_lengths[@goal.finish]
   if not searcher.layout.has_roads() or not fits { return false }
   straight_home = Goal { places: @places, finish: @goal.finish }
-  searcher.find_by_any(@progress, straight_home, [:careful, :piecemeal, :curious]) is none
+  searcher.find_by_any(edit budget, @progress, straight_home, [:careful, :piecemeal, :curious])
+    is none
 }
 
 fn is_same_station(searcher: Searcher, from: TrackId, to: TrackId) -> Bool {
@@ -174,7 +188,12 @@ fn Shift.has_work_behind(self, searcher: Searcher, places: [Place], track: Track
 
 // Makes quick searches for a whole station, then for one track, then for one car, and then to clear
 // the way to it. It returns that car if they all fail.
-fn Shift.serve_next_station(edit self, edit searcher: Searcher, waiting: [CarId]) -> CarId? {
+fn Shift.serve_next_station(
+  edit self,
+  searcher: Searcher,
+  edit budget: Budget,
+  waiting: [CarId],
+) -> CarId? {
   by_urgency = @by_urgency(searcher, waiting)
   var tracks = List<TrackId>()
   for track in by_urgency.filter_map(car => @track_to_serve(searcher, car)) {
@@ -183,18 +202,27 @@ fn Shift.serve_next_station(edit self, edit searcher: Searcher, waiting: [CarId]
     }
   }
 
-  if searcher.layout.has_roads() { @travel_to(edit searcher, tracks[0]) } else { @stop = tracks[0] }
+  if searcher.layout.has_roads() {
+    @travel_to(searcher, edit budget, tracks[0])
+  } else {
+    @stop = tracks[0]
+  }
+
   car = @first_to_pull(searcher, tracks[0]) else by_urgency[0]
   var stages =
     [most_tracks_at_once, 2, 1].map(count => @after_serving(searcher, tracks.first_items(count)))
   stages.extend(@after_moving(searcher, car))
   stages.dedup()
   for places in stages {
-    if @reach(edit searcher, places, [:careful, :hasty]) { return none }
+    if @reach(searcher, edit budget, places, [:careful, :hasty]) { return none }
   }
 
   cleared = @after_clearing_way_to(searcher, tracks[0])
-  if cleared != @places and @reach(edit searcher, cleared, [:careful, :hasty]) { none } else { car }
+  if cleared != @places and @reach(searcher, edit budget, cleared, [:careful, :hasty]) {
+    none
+  } else {
+    car
+  }
 }
 
 // Outbound cars come out before others are spotted in front of them, starting at the open end.
@@ -237,10 +265,10 @@ fn Shift.has_to_turn(self, searcher: Searcher) -> Bool {
 
 // Takes the whole train to the town where a track is, if it can. A search for the work there would
 // be slow to find that the way to it may begin by going off to a runaround.
-fn Shift.travel_to(edit self, edit searcher: Searcher, track: TrackId) {
+fn Shift.travel_to(edit self, searcher: Searcher, edit budget: Budget, track: TrackId) {
   @stop = track
   has_arrived = itinerary.is_in_reach(searcher.guide, @progress.sketch, track)
-    and @reach(edit searcher, @places, [:careful, :hasty, :piecemeal, :curious])
+    and @reach(searcher, edit budget, @places, [:careful, :hasty, :piecemeal, :curious])
   if not has_arrived { @stop = none }
 }
 
@@ -290,15 +318,16 @@ fn Shift.after_moving(self, searcher: Searcher, car: CarId) -> List<List<Place>>
 
 // Brings the cars for the finishing track to the ends of the train, a cut at a time. One search
 // couldn't sort a long train, and the finish may have nowhere to do it.
-fn Shift.sort_train(edit self, edit searcher: Searcher) {
+fn Shift.sort_train(edit self, searcher: Searcher, edit budget: Budget) {
   while TrainOrder.one_gap_fewer(@progress.sketch, @goal) is some(order) {
-    if not @reach(edit searcher, @places, [:careful, :hasty, :curious], order) { return }
+    if not @reach(searcher, edit budget, @places, [:careful, :hasty, :curious], order) { return }
   }
 }
 
 fn Shift.reach(
   edit self,
-  edit searcher: Searcher,
+  searcher: Searcher,
+  edit budget: Budget,
   places: [Place],
   styles: [Style],
   sorting: TrainOrder? = none,
@@ -309,7 +338,7 @@ fn Shift.reach(
   keeps_order = searcher.layout.has_roads() and styles.has(:careful)
   order = sorting else if keeps_order { TrainOrder.no_worse(@progress.sketch, @goal) } else { none }
   stage = Goal { places: copy places, finish: @goal.finish, ending, order }
-  progress = searcher.find_by_any(@progress, stage, styles) else return false
+  progress = searcher.find_by_any(edit budget, @progress, stage, styles) else return false
   for car, place in places {
     if place == @places[car] { continue }
     @last_served = room.track_of(@goal, if place is :train { @places[car] } else { place })

@@ -3,8 +3,8 @@ import ./samples
 
 fn work(job: Job) -> Staged {
   goal = Goal { places: job.shipments.map(each => each.destination), finish: job.finish }
-  var searcher = Searcher.new(job, job.finish, 200_000)
-  work_through(edit searcher, job, goal)
+  var budget = Budget.new(job, 200_000)
+  work_through(Searcher.new(job, job.finish), edit budget, job, goal)
 }
 
 test "a long line is worked in order, without running back and forth" {
