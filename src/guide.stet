@@ -4,23 +4,12 @@
 import ./diagram { Direction, TrackId }
 import ./effort
 import ./goal { Goal }
+import ./graph {
+  Edge, Load, Pose, efforts_by_some_edges, efforts_to, least_along, load, pickup, pose, pose_of,
+  track_of, unreachable,
+}
 import ./job { Job, Place, engine }
 import ./sketch { Layout, Sketch }
-
-// Stands for "there's no way". Many of these can be added up without overflow.
-pub const unreachable = 1 << 40
-
-// A pose is where the engine is and which way it's going. A load is a pose with a car on one side.
-fn pose(track: TrackId, heading: Direction, is_at_exit: Bool) -> Size {
-  track * 4 + Int(heading) * 2 + Int(is_at_exit)
-}
-
-fn track_of(pose: Size) -> TrackId { pose / 4 }
-
-fn load(pose: Size, side: Direction) -> Size { pose * 2 + Int(side) }
-
-// An edge of a graph that's searched backward, so it's listed under the node that it leads to.
-data Edge { from: Size, effort: Int }
 
 // Each list of efforts is indexed by where the engine starts.
 data Target {
@@ -31,7 +20,7 @@ data Target {
   // The tracks that can only be reached from the finish by way of this one.
   behind: List<TrackId> = [],
   // The loads that a car makes when it's picked up here. A lead is only entered by its open end.
-  pickups: List<Size> = [],
+  pickups: List<Load> = [],
 }
 
 pub type Guide {
@@ -44,10 +33,10 @@ pub type Guide {
 }
 
 pub fn Guide.new(job: Job, layout: Layout, finish: TrackId) -> Guide {
-  poses = pose_graph(job, layout)
+  poses = graph.pose_graph(job, layout)
   var targets = List.filled_by(layout.track_lengths.size, track => Target {
     approach: Direction.all.map(heading => {
-      efforts_to(
+      efforts_by_some_edges(
         poses,
         [Edge { from: pose(track, heading, false), effort: 0 }],
         (from, _) => track_of(from) != track,
@@ -55,149 +44,26 @@ pub fn Guide.new(job: Job, layout: Layout, finish: TrackId) -> Guide {
     }),
   })
 
-  loads = load_graph(layout, poses, targets)
+  loads = graph.load_graph(layout, poses, (track, heading, from) => {
+    targets[track].approach[Int(heading)][from]
+  })
+
   for track, edit target in targets {
-    target.deliver = efforts_to(loads, final_drops(layout, track, finish), (_, _) => true)
+    target.deliver = efforts_to(loads, graph.final_drops(layout, track, finish))
     target.behind = layout.behind(track, finish)
     target.pickups = Direction.all
       .filter(
         heading => target.approach[Int(heading)][pose(job.start_track(), heading, false)]
           < unreachable
       )
-      .map(heading => load(pose(track, heading, false), heading))
+      .map(heading => pickup(track, heading))
   }
 
-  to_turn = efforts_to(loads, runarounds(loads), (_, _) => true)
+  to_turn = efforts_to(loads, graph.runarounds(loads))
   Guide { targets, layout, has_roads: layout.has_roads(), poses, loads, to_turn }
 }
 
-fn pose_graph(job: Job, layout: Layout) -> List<List<Edge>> {
-  // Cars that have no waybill are a nuisance on any track that the train has to pass through.
-  stored =
-    Set.of(job.shipments.filter(each => each.origin == each.destination).map(each => each.origin))
-  var graph = List.filled(layout.track_lengths.size * 4, List<Edge>())
-  for track in 0..layout.track_lengths.size {
-    nuisance = if stored.has(:track(track)) { effort.extra_cut } else { 0 }
-    for heading in Direction.all {
-      for is_at_exit in [false, true] {
-        from = pose(track, heading, is_at_exit)
-        graph[pose(track, heading.opposite(), not is_at_exit)].push(Edge {
-          from,
-          effort: effort.reversal,
-        })
-
-        for next in layout.beyond(track, heading) {
-          graph[pose(next, heading, false)].push(Edge {
-            from,
-            effort: if is_at_exit { 0 } else { layout.effort_along(track) + nuisance },
-          })
-        }
-      }
-    }
-  }
-
-  graph
-}
-
-// Whether an edge between poses takes the engine across a road track, in this direction.
-fn crosses(layout: Layout, from: Size, to: Size, heading: Direction) -> Bool {
-  track = track_of(from)
-  layout.is_road[track] and from == pose(track, heading, false) and track_of(to) != track
-}
-
-// A car stays on its side of the engine, unless the engine runs around it. It's never shoved across
-// a road track.
-fn load_graph(layout: Layout, poses: [List<Edge>], targets: [Target]) -> List<List<Edge>> {
-  var graph = List<List<Edge>>()
-  for to, edges in poses {
-    for side in Direction.all {
-      allowed = edges.filter(edge => not crosses(layout, edge.from, to, side))
-      graph.push(allowed.map(edge => Edge { ..edge, from: load(edge.from, side) }))
-    }
-  }
-
-  shortest_car = layout.car_lengths[1..].min() else 0
-  for track, target in targets {
-    if layout.track_lengths[track] < shortest_car or layout.is_road[track] { continue }
-    for heading in Direction.all {
-      for next in layout.beyond(track, heading) {
-        around = target.approach[Int(heading)][pose(next, heading, false)] + effort.coupling
-        graph[load(pose(track, heading, false), heading)].append(
-          drops(layout, track, heading, around)
-        )
-      }
-    }
-  }
-
-  graph
-}
-
-// The edges between loads that put the car on the engine's other side.
-fn runarounds(loads: [List<Edge>]) -> List<Edge> {
-  var found = List<Edge>()
-  for to, edges in loads {
-    found.append(edges.filter(edge => edge.from % 2 != to % 2 and edge.effort < unreachable))
-  }
-
-  found
-}
-
-// The ways to leave a car behind on a track, each followed by some further effort.
-fn drops(layout: Layout, track: TrackId, heading: Direction, further: Int) -> List<Edge> {
-  [false, true].map(is_at_exit => Edge {
-    from: load(pose(track, heading, is_at_exit), heading.opposite()),
-    effort: effort.uncoupling + further + if is_at_exit { 0 } else { layout.track_lengths[track] },
-  })
-}
-
-// A car has to be left so that the engine isn't shut in behind it.
-fn final_drops(layout: Layout, track: TrackId, finish: TrackId) -> List<Edge> {
-  var edges = List<Edge>()
-  is_free = layout.joined_to(finish, avoiding: [track])
-  for heading in Direction.all {
-    if track == finish {
-      for side in Direction.all {
-        edges.push(Edge { from: load(pose(track, heading, false), side), effort: 0 })
-        edges.push(Edge { from: load(pose(track, heading, true), side), effort: 0 })
-      }
-    } else if layout.beyond(track, heading).any(next => is_free[next]) {
-      edges.append(drops(layout, track, heading, 0))
-    }
-  }
-
-  edges
-}
-
-// The least effort from each node to one of the ends, by Dijkstra's method.
-fn efforts_to(graph: [List<Edge>], ends: [Edge], may_step: fn(Size, Size) -> Bool) -> List<Int> {
-  var efforts = List.filled(graph.size, unreachable), queue = Heap.of(copy ends, is_less)
-  while queue.pop(is_less) is some(reached) {
-    if reached.effort >= efforts[reached.from] { continue }
-    efforts[reached.from] = reached.effort
-    for edge in graph[reached.from] {
-      total = reached.effort + edge.effort
-      if total < efforts[edge.from] and may_step(edge.from, reached.from) {
-        queue.push(Edge { from: edge.from, effort: total }, is_less)
-      }
-    }
-  }
-
-  efforts
-}
-
-fn is_less(a: Edge, b: Edge) -> Bool { a.effort < b.effort }
-
-// A long train counts as being on whichever of its tracks is best.
-fn least_along(sketch: Sketch, effort_from: fn(Size) -> Int) -> Int {
-  var least = effort_from(pose(sketch.front_track(), sketch.heading, sketch.is_at_exit))
-  for track in sketch.path[..sketch.path.size - 1] {
-    least = min(least, effort_from(pose(track, sketch.heading, true)))
-  }
-
-  least
-}
-
-fn Guide.reach_from(self, from: Size, track: TrackId) -> Int {
+fn Guide.reach_from(self, from: Pose, track: TrackId) -> Int {
   if track_of(from) == track { return 0 }
   approach = @targets[track].approach
   min(approach[0][from], approach[1][from])
@@ -231,11 +97,11 @@ pub fn Guide.to_fetch(self, sketch: Sketch, track: TrackId, place: Place) -> Int
 }
 
 // `onward` gives the effort that's left, from the load that the car makes.
-fn Guide.to_fetch_and(self, sketch: Sketch, track: TrackId, onward: fn(Size) -> Int) -> Int {
+fn Guide.to_fetch_and(self, sketch: Sketch, track: TrackId, onward: fn(Load) -> Int) -> Int {
   var least = unreachable
   for heading in Direction.all {
     there = least_along(sketch, from => @targets[track].approach[Int(heading)][from])
-    least = min(least, there + effort.coupling + onward(load(pose(track, heading, false), heading)))
+    least = min(least, there + effort.coupling + onward(pickup(track, heading)))
   }
 
   least
@@ -243,9 +109,7 @@ fn Guide.to_fetch_and(self, sketch: Sketch, track: TrackId, onward: fn(Size) -> 
 
 // The effort of taking a car from one track to another, once the engine has hold of it.
 pub fn Guide.haul(self, from: TrackId, to: TrackId) -> Int {
-  @layout.ways_into(from)
-      .map(side => @targets[to].deliver[load(pose(from, side, false), side)])
-      .min()
+  @layout.ways_into(from).map(side => @targets[to].deliver[pickup(from, side)]).min()
     else unreachable
 }
 
@@ -279,33 +143,38 @@ pub fn Muster.accepts(self, sketch: Sketch) -> Bool {
 
 // For each load, the effort of leaving it on a track without crossing any road.
 fn Guide.within_town(self, track: TrackId, finish: TrackId) -> List<Int> {
-  @without_crossing(final_drops(@layout, track, finish))
+  @without_crossing(graph.final_drops(@layout, track, finish))
 }
 
 fn Guide.without_crossing(self, ends: [Edge]) -> List<Int> {
-  efforts_to(@loads, ends, (from, to) => {
-    not Direction.all.any(heading => crosses(@layout, from / 2, to / 2, heading))
+  efforts_by_some_edges(@loads, ends, (from, to) => {
+    not Direction.all.any(heading => graph.crosses(@layout, pose_of(from), pose_of(to), heading))
   })
 }
 
+// Stands for a whole track that isn't a road, in asking what can be reached without crossing one.
+// Every load there gets the same answer. The engine can reverse and leave by either end, a
+// runaround works in both directions, and only a crossing cares which side the car is on.
+fn any_load_on(track: TrackId) -> Load { pickup(track, :west) }
+
 // The feet of cars that any of the runarounds would hold.
 pub fn Guide.shortest_runaround(self) -> Int? {
-  runarounds(@loads).map(edge => @layout.track_lengths[track_of(edge.from / 2)]).min()
+  graph.runarounds(@loads).map(edge => @layout.track_lengths[track_of(pose_of(edge.from))]).min()
 }
 
 // Whether the town where a track is has a runaround, but none that holds the train's cars.
 pub fn Guide.has_short_runaround(self, track: TrackId, sketch: Sketch) -> Bool {
   feet = @layout.length_of(sketch.string.filter(car => car != engine))
-  every_one = runarounds(@loads)
-  long = every_one.filter(edge => @layout.track_lengths[track_of(edge.from / 2)] >= feet)
-  from = load(pose(track, :west, false), :west)
+  every_one = graph.runarounds(@loads)
+  long = every_one.filter(edge => @layout.track_lengths[track_of(pose_of(edge.from))] >= feet)
+  from = any_load_on(track)
   @without_crossing(every_one)[from] < unreachable and @without_crossing(long)[from] == unreachable
 }
 
 // Whether all these tracks can be reached from the finish without crossing a road.
 pub fn Guide.are_near_finish(self, tracks: [TrackId], finish: TrackId) -> Bool {
   efforts = @within_town(finish, finish)
-  tracks.all(track => efforts[load(pose(track, :west, false), :west)] < unreachable)
+  tracks.all(track => efforts[any_load_on(track)] < unreachable)
 }
 
 // Makes up a train on an open track, from where its cars can still get to all their `destinations`.
@@ -339,15 +208,15 @@ pub fn Guide.muster(
   }
 
   if engine_ends.is_empty() { return none }
-  var cars = ways.map(ends => efforts_to(@loads, ends, (_, _) => true))
+  var cars = ways.map(ends => efforts_to(@loads, ends))
 
   // With no runaround, the engine has to stay between the cars that it has on its two sides.
   if ways[0].all(end => cars[1][end.from] == unreachable)
       and ways[1].all(end => cars[0][end.from] == unreachable) {
-    cars = [efforts_to(@loads, ways[0] + ways[1], (_, _) => true)]
+    cars = [efforts_to(@loads, ways[0] + ways[1])]
   }
 
-  Muster { engine: efforts_to(@poses, engine_ends, (_, _) => true), cars }
+  Muster { engine: efforts_to(@poses, engine_ends), cars }
 }
 
 fn Guide.to_finish(self, from: TrackId, goal: Goal) -> Int {

@@ -3,7 +3,8 @@
 // again.
 import ./diagram { TrackId }
 import ./effort
-import ./guide { Guide, unreachable }
+import ./graph { unreachable }
+import ./guide { Guide }
 import ./sketch { Sketch }
 
 // If the whole train couldn't get to a track, or couldn't get home from it, then most of it has to
