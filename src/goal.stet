@@ -1,9 +1,9 @@
 // Where a search has to get the cars and the engine.
-import ./train_order { TrainOrder }
 import ./diagram { TrackId }
-import ./guide { Muster }
 import ./job { CarId, Job, Place, engine }
+import ./muster { Muster }
 import ./sketch { Sketch }
+import ./train_order { TrainOrder }
 
 pub type Ending =
   // The train is in the clear on the last track of the job.

@@ -1,5 +1,5 @@
-// The railroad as two graphs, in which the train is a point and the tracks are empty. The nodes of
-// one are poses, and those of the other are loads.
+// The railroad as two graphs, in which the train is a point that standing cars never stop. The
+// nodes of one are poses, and those of the other are loads.
 import ./diagram { Direction, TrackId }
 import ./effort
 import ./job { Job }

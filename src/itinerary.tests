@@ -7,6 +7,6 @@ test "trailing spurs are served on the way out, and facing ones on the way back"
     "Facing1 B - 99; Facing2 D - 99; Trailing2 - E 99; Trailing1 - C 99; {line}; Pass2 D E 300; Tail E - 300; {each("", "Pass1 B C 300")}",
     "on Yard at 0; BOX 50; engine 60",
   )
-  guide = Guide.new(job, Layout.new(job), job.finish)
-  expect in_order(guide, Sketch.new(job), [0, 1, 2, 3], job.finish) == [3, 2, 1, 0]
+  chart = Chart.new(job, Layout.new(job), job.finish)
+  expect in_order(chart, Sketch.new(job), [0, 1, 2, 3], job.finish) == [3, 2, 1, 0]
 }

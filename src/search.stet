@@ -1,5 +1,6 @@
 // A best-first search for steps that meet a goal.
 import ./budget { Budget, steps_per_errand }
+import ./chart { Chart }
 import ./diagram { TrackId }
 import ./effort
 import ./goal { Goal }
@@ -38,11 +39,12 @@ pub table Style | greed: Int | splitting: Splitting | seeks_variety: Bool | perc
 
 fn is_better(a: Candidate, b: Candidate) -> Bool { a.priority < b.priority }
 
-pub data Searcher { layout: Layout, guide: Frozen<Guide> }
+// An errand may try an easier `layout`, and is still steered by the chart of the real one.
+pub data Searcher { layout: Layout, chart: Frozen<Chart> }
 
 pub fn Searcher.new(job: Job, finish: TrackId) -> Searcher {
   layout = Layout.new(job)
-  Searcher { layout, guide: Frozen.of(Guide.new(job, layout, finish)) }
+  Searcher { layout, chart: Frozen.of(Chart.new(job, layout, finish)) }
 }
 
 // Carries on from `start`, in the first of these styles that finds a way.
@@ -88,6 +90,7 @@ fn Searcher.explore(
   style: Style,
   most_steps: Int,
 ) -> (Outcome, Int) {
+  guide = Guide.new(@chart, goal)
   pieces = @pieces_of(start.sketch, goal, style.splitting)
   twins = twins_of(@layout, goal)
   var visits = List<Visit>(), seen = Set<List<u32>>(), queue = Heap<Candidate>(), considered = 0
@@ -113,7 +116,7 @@ fn Searcher.explore(
         var after = copy visit.sketch
         after.apply(@layout, step)
         total = visit.effort + effort_of(@layout, visit.sketch, step)
-        var priority = total + style.greed * @guide.estimate(after, goal)
+        var priority = total + style.greed * guide.estimate(after)
         if edit variety is some(counts) { priority += counts.charge(after, goal) }
         edit heap = if step.is_doubtful { doubtful } else { queue }
         heap.push(Candidate { priority, effort: total, parent: visits.size, step }, is_better)
@@ -137,7 +140,7 @@ fn Searcher.explore(
 fn Searcher.pieces_of(self, start: Sketch, goal: Goal, splitting: Splitting) -> List<Int?> {
   var pieces: List<Int?> = goal.places.map(_ => none), piece = 0, feet = 0
   if splitting is :anywhere { return pieces }
-  most_feet = if splitting is :into_pieces { @guide.shortest_runaround() } else { none }
+  most_feet = if splitting is :into_pieces { @chart.shortest_runaround() } else { none }
   for car in start.string {
     if car == engine or not goal.is_in_train(car) { continue }
     length = @layout.car_lengths[car]

@@ -1,15 +1,17 @@
 // Works a long job a station at a time, as a conductor would. Each stage pulls the outbound cars
 // from a few tracks and spots the inbound ones, and ends with the train back in one piece.
-import ./train_order { TrainOrder }
 import ./budget { Budget }
 import ./diagram { TrackId }
 import ./effort
 import ./goal { Ending, Goal }
 import ./itinerary
 import ./job { CarId, Job, Place, engine }
+import ./muster { Muster }
 import ./room
 import ./search { Progress, Searcher, Style }
 import ./sketch { Sketch }
+import ./survey
+import ./train_order { TrainOrder }
 
 // `stuck` has the cars to leave out before trying again.
 pub type Staged = found(Progress) | stuck(List<CarId>)
@@ -34,8 +36,8 @@ pub fn work_through(searcher: Searcher, edit budget: Budget, job: Job, goal: Goa
   moved = job.car_ids().filter(car => goal.places[car] != places[car])
   to_fetch_early = moved.filter(car => {
     :track(from) = places[car] else return false
-    searcher.guide.can_turn_after(from)
-      and searcher.guide.has_to_cross(from, room.track_of(goal, goal.places[car]), goal.finish)
+    survey.can_turn_after(searcher.chart, from)
+      and survey.has_to_cross(searcher.chart, from, room.track_of(goal, goal.places[car]))
   })
 
   start = Shift { goal, places, progress: Progress { sketch: Sketch.new(job) }, to_fetch_early }
@@ -135,7 +137,7 @@ fn Shift.is_cut_off(self, searcher: Searcher, edit budget: Budget) -> Bool {
 }
 
 fn is_same_station(searcher: Searcher, from: TrackId, to: TrackId) -> Bool {
-  searcher.guide.between(from, to) <= effort.station
+  searcher.chart.between(from, to) <= effort.station
 }
 
 // Under the road rules a train keeps its cars on one side of the engine, so spurs that face
@@ -179,7 +181,7 @@ fn Shift.track_to_spot_on(self, searcher: Searcher, places: [Place], car: CarId)
 
 // Whether the train has yet to go through a track, as it does through a switchback's tail.
 fn Shift.has_work_behind(self, searcher: Searcher, places: [Place], track: TrackId) -> Bool {
-  searcher.guide.behind(track).any(beyond => any car, place in places {
+  survey.behind(searcher.chart, track).any(beyond => any car, place in places {
     place != @goal.places[car]
       and not @stuck.has(car)
       and (place == :track(beyond) or @goal.places[car] == :track(beyond))
@@ -239,19 +241,19 @@ fn Shift.detour(self, searcher: Searcher, car: CarId) -> Int {
   track = @track_to_serve(searcher, car) else panic("only waiting cars are compared")
   sketch = @progress.sketch
   work = match sketch.string.find(car) {
-    some(index) => searcher.guide.to_deliver(sketch, sketch.side_of(index), track)
-    none => searcher.guide.to_fetch(sketch, track, :train)
+    some(index) => searcher.chart.to_deliver(sketch, sketch.side_of(index), track)
+    none => searcher.chart.to_fetch(sketch, track, :train)
   }
 
-  work - searcher.guide.between(track, @goal.finish) * 3 / 4
+  work - searcher.chart.between(track, @goal.finish) * 3 / 4
 }
 
 fn Shift.by_urgency(self, searcher: Searcher, waiting: [CarId]) -> List<CarId> {
   if not searcher.layout.has_roads() { return waiting.sorted_by(car => @detour(searcher, car)) }
   tracks = Set.of(waiting.filter_map(car => @track_to_serve(searcher, car))).keys()
   has_to_turn = @has_to_turn(searcher)
-  itinerary.in_order(searcher.guide, @progress.sketch, tracks, @goal.finish)
-    .sorted_by(track => has_to_turn and not searcher.guide.can_turn_after(track))
+  itinerary.in_order(searcher.chart, @progress.sketch, tracks, @goal.finish)
+    .sorted_by(track => has_to_turn and not survey.can_turn_after(searcher.chart, track))
     .flat_map(track => waiting.filter(car => @track_to_serve(searcher, car) == track))
 }
 
@@ -260,14 +262,14 @@ fn Shift.by_urgency(self, searcher: Searcher, waiting: [CarId]) -> List<CarId> {
 fn Shift.has_to_turn(self, searcher: Searcher) -> Bool {
   @to_fetch_early.any(
     car => @places[car] is not :train and @track_to_serve(searcher, car) is not none
-  ) and searcher.guide.can_turn(@progress.sketch)
+  ) and survey.can_turn(searcher.chart, @progress.sketch)
 }
 
 // Takes the whole train to the town where a track is, if it can. A search for the work there would
 // be slow to find that the way to it may begin by going off to a runaround.
 fn Shift.travel_to(edit self, searcher: Searcher, edit budget: Budget, track: TrackId) {
   @stop = track
-  has_arrived = itinerary.is_in_reach(searcher.guide, @progress.sketch, track)
+  has_arrived = itinerary.is_in_reach(searcher.chart, @progress.sketch, track)
     and @reach(searcher, edit budget, @places, [:careful, :hasty, :piecemeal, :curious])
   if not has_arrived { @stop = none }
 }
@@ -296,7 +298,9 @@ fn Shift.after_serving(self, searcher: Searcher, tracks: [TrackId]) -> List<Plac
 fn Shift.after_clearing_way_to(self, searcher: Searcher, track: TrackId) -> List<Place> {
   var places = copy @places
   for car, edit place in places {
-    if place is :track(on) and searcher.guide.behind(on).has(track) and not @stuck.has(car) {
+    if place is :track(on)
+        and survey.behind(searcher.chart, on).has(track)
+        and not @stuck.has(car) {
       place = :train
     }
   }
@@ -372,7 +376,7 @@ fn Shift.ending_for(self, searcher: Searcher, places: [Place]) -> Ending? {
 
   has_to_turn = @has_to_turn(searcher)
   is_home =
-    places != @places and not has_to_turn and searcher.guide.are_near_finish(to_visit, @goal.finish)
+    places != @places and not has_to_turn and survey.are_near_finish(searcher.chart, to_visit)
   if destinations.is_empty() or is_home { return :anywhere_on(open_tracks, @stop) }
-  :made_up(try searcher.guide.muster(open_tracks, destinations, @stop, @goal.finish, has_to_turn))
+  :made_up(try Muster.new(searcher.chart, open_tracks, destinations, @stop, has_to_turn))
 }

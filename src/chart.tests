@@ -5,7 +5,7 @@ const dock = 5
 
 fn effort_to_deliver(tracks: Str, side: Direction, track: TrackId) -> Int {
   job = samples.read(tracks, "on West at 0; BOX 50; engine 50")
-  Guide.new(job, Layout.new(job), job.finish).to_deliver(Sketch.new(job), side, track)
+  Chart.new(job, Layout.new(job), job.finish).to_deliver(Sketch.new(job), side, track)
 }
 
 test "a car on the wrong side of the engine costs a runaround" {
