@@ -11,6 +11,7 @@ import ./room
 import ./search { Outcome, Progress, Searcher }
 import ./sketch { Sketch }
 import ./stages { Staged }
+import ./tactics
 
 // The engine has an obstacle if the train can't finish where it should.
 pub data Plan { moves: List<Move>, obstacles: Map<CarId, Obstacle> }
@@ -90,8 +91,8 @@ fn best_way(searcher: Searcher, edit budget: Budget, job: Job, goal: Goal) -> St
   start = Progress { sketch: Sketch.new(job) }
   match stages.work_through(searcher, edit budget, job, goal) {
     :found(staged) => {
-      whole = searcher.find_by_any(edit budget, start, goal, [:careful, :hasty])
-        else return :found(staged)
+      whole =
+        searcher.find_by_any(edit budget, start, goal, tactics.quick) else return :found(staged)
       :found(if whole.effort <= staged.effort { whole } else { staged })
     }
     :stuck(cars) => if searcher.find(edit budget, start, goal) is :found(whole) {

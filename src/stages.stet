@@ -11,6 +11,7 @@ import ./room
 import ./search { Progress, Searcher, Style }
 import ./sketch { Sketch }
 import ./survey
+import ./tactics
 import ./train_order { TrainOrder }
 
 // `stuck` has the cars to leave out before trying again.
@@ -47,7 +48,7 @@ pub fn work_through(searcher: Searcher, edit budget: Budget, job: Job, goal: Goa
   stuck = shift.stuck.filter(car => moved.has(car))
   if not stuck.is_empty() { return :stuck(stuck) }
   shift.sort_train(searcher, edit budget)
-  if searcher.find_by_any(edit budget, shift.progress, goal, Style.all) is some(progress) {
+  if searcher.find_by_any(edit budget, shift.progress, goal, tactics.last_stage) is some(progress) {
     return :found(progress)
   }
 
@@ -67,7 +68,7 @@ pub fn work_through(searcher: Searcher, edit budget: Budget, job: Job, goal: Goa
 // helps.
 fn serve_all(searcher: Searcher, edit budget: Budget, job: Job, start: Shift) -> Shift {
   var shift = copy start, head_start = copy start, retried = Set<CarId>()
-  while shift.serve(searcher, edit budget, job.car_ids(), :curious) is some(car) {
+  while shift.serve(searcher, edit budget, job.car_ids(), tactics.hard_car) is some(car) {
     here = shift.track_to_serve(searcher, car) else panic("only a waiting car gets stuck")
     cars = cars_of_station(searcher, job, shift.goal, here)
     has_worked_elsewhere = job.car_ids()
@@ -75,13 +76,13 @@ fn serve_all(searcher: Searcher, edit budget: Budget, job: Job, start: Shift) ->
     if has_worked_elsewhere and not retried.has(car) {
       retried.extend(cars)
       var again = Shift { ..head_start, stuck: shift.stuck }
-      if again.serve(searcher, edit budget, cars, :persistent) is none {
+      if again.serve(searcher, edit budget, cars, tactics.last_chance) is none {
         (shift, head_start) = (again, again)
         continue
       }
     }
 
-    if shift.move_on(searcher, edit budget, car, :persistent) { continue }
+    if shift.move_on(searcher, edit budget, car, tactics.last_chance) { continue }
 
     // Every other car would get stuck too, and none of them is to blame.
     if shift.last_served is some(track) and shift.is_cut_off(searcher, edit budget) {
@@ -101,7 +102,7 @@ fn Shift.serve(
   searcher: Searcher,
   edit budget: Budget,
   cars: [CarId],
-  last_resort: Style,
+  last_resort: [Style],
 ) -> CarId? {
   loop {
     waiting = cars.filter(car => @track_to_serve(searcher, car) is not none)
@@ -116,10 +117,11 @@ fn Shift.move_on(
   searcher: Searcher,
   edit budget: Budget,
   car: CarId,
-  style: Style,
+  styles: [Style],
 ) -> Bool {
+  // Quick searches have failed, so the order of the train can wait.
   for places in @after_moving(searcher, car) {
-    if @reach(searcher, edit budget, places, [:piecemeal, style]) { return true }
+    if @reach(searcher, edit budget, places, styles, order: none) { return true }
   }
 
   false
@@ -132,8 +134,7 @@ fn Shift.is_cut_off(self, searcher: Searcher, edit budget: Budget) -> Bool {
     <= searcher.layout.track_lengths[@goal.finish]
   if not searcher.layout.has_roads() or not fits { return false }
   straight_home = Goal { places: @places, finish: @goal.finish }
-  searcher.find_by_any(edit budget, @progress, straight_home, [:careful, :piecemeal, :curious])
-    is none
+  searcher.find_by_any(edit budget, @progress, straight_home, tactics.way_home) is none
 }
 
 fn is_same_station(searcher: Searcher, from: TrackId, to: TrackId) -> Bool {
@@ -216,11 +217,14 @@ fn Shift.serve_next_station(
   stages.extend(@after_moving(searcher, car))
   stages.dedup()
   for places in stages {
-    if @reach(searcher, edit budget, places, [:careful, :hasty]) { return none }
+    if @reach(searcher, edit budget, places, tactics.quick, @order_to_keep(searcher)) {
+      return none
+    }
   }
 
   cleared = @after_clearing_way_to(searcher, tracks[0])
-  if cleared != @places and @reach(searcher, edit budget, cleared, [:careful, :hasty]) {
+  if cleared != @places
+      and @reach(searcher, edit budget, cleared, tactics.quick, @order_to_keep(searcher)) {
     none
   } else {
     car
@@ -270,7 +274,7 @@ fn Shift.has_to_turn(self, searcher: Searcher) -> Bool {
 fn Shift.travel_to(edit self, searcher: Searcher, edit budget: Budget, track: TrackId) {
   @stop = track
   has_arrived = itinerary.is_in_reach(searcher.chart, @progress.sketch, track)
-    and @reach(searcher, edit budget, @places, [:careful, :hasty, :piecemeal, :curious])
+    and @reach(searcher, edit budget, @places, tactics.travel, @order_to_keep(searcher))
   if not has_arrived { @stop = none }
 }
 
@@ -324,8 +328,14 @@ fn Shift.after_moving(self, searcher: Searcher, car: CarId) -> List<List<Place>>
 // couldn't sort a long train, and the finish may have nowhere to do it.
 fn Shift.sort_train(edit self, searcher: Searcher, edit budget: Budget) {
   while TrainOrder.one_gap_fewer(@progress.sketch, @goal) is some(order) {
-    if not @reach(searcher, edit budget, @places, [:careful, :hasty, :curious], order) { return }
+    if not @reach(searcher, edit budget, @places, tactics.sorting, order) { return }
   }
+}
+
+// Under the road rules there may be nowhere to sort the train later, so it's kept from getting
+// worse.
+fn Shift.order_to_keep(self, searcher: Searcher) -> TrainOrder? {
+  if searcher.layout.has_roads() { TrainOrder.no_worse(@progress.sketch, @goal) } else { none }
 }
 
 fn Shift.reach(
@@ -334,13 +344,9 @@ fn Shift.reach(
   edit budget: Budget,
   places: [Place],
   styles: [Style],
-  sorting: TrainOrder? = none,
+  order: TrainOrder?,
 ) -> Bool {
   ending = @ending_for(searcher, places) else return false
-
-  // If quick searches have failed, the order of the train can wait.
-  keeps_order = searcher.layout.has_roads() and styles.has(:careful)
-  order = sorting else if keeps_order { TrainOrder.no_worse(@progress.sketch, @goal) } else { none }
   stage = Goal { places: copy places, finish: @goal.finish, ending, order }
   progress = searcher.find_by_any(edit budget, @progress, stage, styles) else return false
   for car, place in places {
