@@ -21,12 +21,7 @@ const most_tracks_at_once = 4
 pub fn work_through(searcher: Searcher, edit budget: Budget, job: Job, goal: Goal) -> Staged {
   var start = Shift.new(searcher, job, goal)
   moved = start.cars_to_move()
-  start.to_fetch_early = moved.filter(car => {
-    :track(from) = start.places[car] else return false
-    survey.can_turn_after(searcher.chart, from)
-      and survey.has_to_cross(searcher.chart, from, room.track_of(goal, goal.places[car]))
-  })
-
+  start.to_fetch_early = itinerary.cars_to_fetch_early(start)
   var shift = serve_all(start, edit budget)
 
   // A car that was only moved out of the way can't be left out. The last search has to put it back.
@@ -110,32 +105,23 @@ fn is_cut_off(shift: Shift, edit budget: Budget) -> Bool {
   shift.searcher.find_by_any(edit budget, shift.progress, straight_home, tactics.way_home) is none
 }
 
-// Under the road rules a train keeps its cars on one side of the engine, so spurs that face
-// opposite ways are served separately, often on the way out and on the way back.
-fn are_served_together(shift: Shift, first: TrackId, other: TrackId) -> Bool {
-  layout = shift.searcher.layout
-  shift.is_same_station(first, other)
-    and (not layout.has_roads() or layout.ways_into(first) == layout.ways_into(other))
-}
-
 // Makes quick searches for a whole station, then for one track, then for one car, and then to clear
 // the way to it. It returns that car if they all fail.
 fn serve_next_station(edit shift: Shift, edit budget: Budget, waiting: [CarId]) -> CarId? {
-  by_urgency = by_urgency(shift, waiting)
-  var tracks = List<TrackId>()
-  for track in by_urgency.filter_map(car => shift.track_to_serve(car)) {
-    if tracks.is_empty() or are_served_together(shift, tracks[0], track) {
-      tracks.push_unique(track)
-    }
+  next = if shift.searcher.layout.has_roads() {
+    itinerary.on_road_line(shift, waiting, shift.to_fetch_early)
+  } else {
+    itinerary.on_plain_line(shift, waiting)
   }
 
+  tracks = next.tracks
   if shift.searcher.layout.has_roads() {
     travel_to(edit shift, edit budget, tracks[0])
   } else {
     shift.stop = tracks[0]
   }
 
-  car = first_to_pull(shift, tracks[0]) else by_urgency[0]
+  car = itinerary.first_to_pull(shift, tracks[0]) else next.car
   var stages =
     [most_tracks_at_once, 2, 1].map(count => shift.after_serving(tracks.first_items(count)))
   stages.extend(shift.after_moving(car))
@@ -153,48 +139,6 @@ fn serve_next_station(edit shift: Shift, edit budget: Budget, waiting: [CarId]) 
   } else {
     car
   }
-}
-
-// Outbound cars come out before others are spotted in front of them, starting at the open end.
-fn first_to_pull(shift: Shift, track: TrackId) -> CarId? {
-  outbound = shift.progress.sketch.standing
-    .filter(spot => spot.track == track and shift.track_to_serve(spot.car) is not none)
-    .map(spot => spot.car)
-  if shift.searcher.layout.beyond(track, :west).is_empty() {
-    outbound.last()
-  } else {
-    outbound.first()
-  }
-}
-
-// The effort of handling a car next. Work that's far from the finish counts for less, so that the
-// train doesn't have to come back for it.
-fn detour(shift: Shift, car: CarId) -> Int {
-  track = shift.track_to_serve(car) else panic("only waiting cars are compared")
-  sketch = shift.progress.sketch
-  work = match sketch.string.find(car) {
-    some(index) => shift.searcher.chart.to_deliver(sketch, sketch.side_of(index), track)
-    none => shift.searcher.chart.to_fetch(sketch, track, :train)
-  }
-
-  work - shift.searcher.chart.between(track, shift.goal.finish) * 3 / 4
-}
-
-fn by_urgency(shift: Shift, waiting: [CarId]) -> List<CarId> {
-  if not shift.searcher.layout.has_roads() { return waiting.sorted_by(car => detour(shift, car)) }
-  tracks = Set.of(waiting.filter_map(car => shift.track_to_serve(car))).keys()
-  must_turn = has_to_turn(shift)
-  itinerary.in_order(shift.searcher.chart, shift.progress.sketch, tracks, shift.goal.finish)
-    .sorted_by(track => must_turn and not survey.can_turn_after(shift.searcher.chart, track))
-    .flat_map(track => waiting.filter(car => shift.track_to_serve(car) == track))
-}
-
-// Under the road rules, a train that goes past the last runaround can't come back. So it stays
-// short of that until the engine has fetched the cars that it would be too late for.
-fn has_to_turn(shift: Shift) -> Bool {
-  shift.to_fetch_early.any(
-    car => shift.places[car] is not :train and shift.track_to_serve(car) is not none
-  ) and survey.can_turn(shift.searcher.chart, shift.progress.sketch)
 }
 
 // Takes the whole train to the town where a track is, if it can. A search for the work there would
@@ -252,7 +196,7 @@ fn ending_for(shift: Shift, places: [Place]) -> Ending? {
     }
   }
 
-  must_turn = has_to_turn(shift)
+  must_turn = itinerary.has_to_turn(shift, shift.to_fetch_early)
   is_home = places != shift.places
     and not must_turn
     and survey.are_near_finish(shift.searcher.chart, to_visit)
