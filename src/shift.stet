@@ -16,11 +16,9 @@ pub data Shift {
   goal: read Goal,
   places: List<Place>,  // Where the cars are now.
   progress: Progress,
-  // The standing cars that a train could no longer deliver, once it was past the last runaround.
-  to_fetch_early: List<CarId> = [],
   stuck: List<CarId> = [],  // The cars that the stages have given up on.
-  // The track that's being served. Under the road rules, the whole train has come to its town and
-  // stays there.
+  // The track that's being served, unless the train is waiting elsewhere while the engine goes
+  // there.
   stop: TrackId? = none,
   last_served: TrackId? = none,  // Where a car was last pulled or spotted.
 }

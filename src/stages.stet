@@ -1,15 +1,12 @@
 // Works a long job a station at a time, as a conductor would. Each stage pulls the outbound cars
 // from a few tracks and spots the inbound ones, and ends with the train back in one piece.
 import ./budget { Budget }
-import ./diagram { TrackId }
-import ./goal { Ending, Goal }
-import ./itinerary
-import ./job { CarId, Job, Place, engine }
-import ./muster { Muster }
-import ./room
+import ./goal { Goal }
+import ./itinerary { NextWork }
+import ./job { CarId, Job, Place }
+import ./line_kind { LineKind, PlainLine, RoadLine }
 import ./search { Progress, Searcher, Style }
 import ./shift { Shift }
-import ./survey
 import ./tactics
 import ./train_order { TrainOrder }
 
@@ -19,21 +16,29 @@ pub type Staged = found(Progress) | stuck(List<CarId>)
 const most_tracks_at_once = 4
 
 pub fn work_through(searcher: Searcher, edit budget: Budget, job: Job, goal: Goal) -> Staged {
-  var start = Shift.new(searcher, job, goal)
+  start = Shift.new(searcher, job, goal)
+  if searcher.layout.has_roads() {
+    work_from(start, RoadLine.new(start), edit budget)
+  } else {
+    work_from(start, PlainLine {}, edit budget)
+  }
+}
+
+fn work_from(start: Shift, line: any LineKind, edit budget: Budget) -> Staged {
   moved = start.cars_to_move()
-  start.to_fetch_early = itinerary.cars_to_fetch_early(start)
-  var shift = serve_all(start, edit budget)
+  var shift = serve_all(start, line, edit budget)
 
   // A car that was only moved out of the way can't be left out. The last search has to put it back.
   stuck = shift.stuck.filter(car => moved.has(car))
   if not stuck.is_empty() { return :stuck(stuck) }
-  sort_train(edit shift, edit budget)
-  if searcher.find_by_any(edit budget, shift.progress, goal, tactics.last_stage) is some(progress) {
+  sort_train(edit shift, line, edit budget)
+  if shift.searcher.find_by_any(edit budget, shift.progress, shift.goal, tactics.last_stage)
+      is some(progress) {
     return :found(progress)
   }
 
   // Under the road rules, a train that turns back sooner may get home.
-  if searcher.layout.has_roads() and shift.last_served is some(track) {
+  if line.can_cut_train_off() and shift.last_served is some(track) {
     there = shift.cars_of_station(track).filter(car => moved.has(car))
     if not there.is_empty() { return :stuck(there) }
   }
@@ -46,9 +51,9 @@ pub fn work_through(searcher: Searcher, edit budget: Budget, job: Job, goal: Goa
 // The cars that are picked up on the way can leave the train too long to work a cramped station. So
 // when a car gets stuck, this starts again with its station first, and keeps that order if it
 // helps.
-fn serve_all(start: Shift, edit budget: Budget) -> Shift {
+fn serve_all(start: Shift, line: any LineKind, edit budget: Budget) -> Shift {
   var shift = copy start, head_start = copy start, retried = Set<CarId>()
-  while serve(edit shift, edit budget, start.job.car_ids(), tactics.hard_car) is some(car) {
+  while serve(edit shift, line, edit budget, start.job.car_ids(), tactics.hard_car) is some(car) {
     here = shift.track_to_serve(car) else panic("only a waiting car gets stuck")
     cars = shift.cars_of_station(here)
     has_worked_elsewhere = start.job.car_ids()
@@ -56,16 +61,16 @@ fn serve_all(start: Shift, edit budget: Budget) -> Shift {
     if has_worked_elsewhere and not retried.has(car) {
       retried.extend(cars)
       var again = Shift { ..head_start, stuck: shift.stuck }
-      if serve(edit again, edit budget, cars, tactics.last_chance) is none {
+      if serve(edit again, line, edit budget, cars, tactics.last_chance) is none {
         (shift, head_start) = (again, again)
         continue
       }
     }
 
-    if move_on(edit shift, edit budget, car, tactics.last_chance) { continue }
+    if move_on(edit shift, line, edit budget, car, tactics.last_chance) { continue }
 
     // Every other car would get stuck too, and none of them is to blame.
-    if shift.last_served is some(track) and is_cut_off(shift, edit budget) {
+    if shift.last_served is some(track) and is_cut_off(shift, line, edit budget) {
       shift.stuck.extend(shift.cars_of_station(track))
       break
     }
@@ -77,19 +82,31 @@ fn serve_all(start: Shift, edit budget: Budget) -> Shift {
 }
 
 // Works on these cars until there's no more to do, or until one gets stuck, which it returns.
-fn serve(edit shift: Shift, edit budget: Budget, cars: [CarId], last_resort: [Style]) -> CarId? {
+fn serve(
+  edit shift: Shift,
+  line: any LineKind,
+  edit budget: Budget,
+  cars: [CarId],
+  last_resort: [Style],
+) -> CarId? {
   loop {
     waiting = cars.filter(car => shift.track_to_serve(car) is not none)
     if waiting.is_empty() { return none }
-    car = serve_next_station(edit shift, edit budget, waiting) else continue
-    if not move_on(edit shift, edit budget, car, last_resort) { return car }
+    car = serve_next_station(edit shift, line, edit budget, waiting) else continue
+    if not move_on(edit shift, line, edit budget, car, last_resort) { return car }
   }
 }
 
-fn move_on(edit shift: Shift, edit budget: Budget, car: CarId, styles: [Style]) -> Bool {
+fn move_on(
+  edit shift: Shift,
+  line: any LineKind,
+  edit budget: Budget,
+  car: CarId,
+  styles: [Style],
+) -> Bool {
   // Quick searches have failed, so the order of the train can wait.
   for places in shift.after_moving(car) {
-    if try_stage(edit shift, edit budget, places, styles, order: none) { return true }
+    if try_stage(edit shift, line, edit budget, places, styles, order: none) { return true }
   }
 
   false
@@ -97,109 +114,56 @@ fn move_on(edit shift: Shift, edit budget: Budget, car: CarId, styles: [Style]) 
 
 // Under the road rules, a train can be too long to get out of a cramped town. There's no telling,
 // while it's too long for its finishing track.
-fn is_cut_off(shift: Shift, edit budget: Budget) -> Bool {
+fn is_cut_off(shift: Shift, line: any LineKind, edit budget: Budget) -> Bool {
   fits = shift.searcher.layout.length_of(shift.progress.sketch.string)
     <= shift.searcher.layout.track_lengths[shift.goal.finish]
-  if not shift.searcher.layout.has_roads() or not fits { return false }
+  if not line.can_cut_train_off() or not fits { return false }
   straight_home = Goal { places: shift.places, finish: shift.goal.finish }
   shift.searcher.find_by_any(edit budget, shift.progress, straight_home, tactics.way_home) is none
 }
 
 // Makes quick searches for a whole station, then for one track, then for one car, and then to clear
 // the way to it. It returns that car if they all fail.
-fn serve_next_station(edit shift: Shift, edit budget: Budget, waiting: [CarId]) -> CarId? {
-  next = if shift.searcher.layout.has_roads() {
-    itinerary.on_road_line(shift, waiting, shift.to_fetch_early)
-  } else {
-    itinerary.on_plain_line(shift, waiting)
-  }
-
-  tracks = next.tracks
-  if shift.searcher.layout.has_roads() {
-    travel_to(edit shift, edit budget, tracks[0])
-  } else {
-    shift.stop = tracks[0]
-  }
-
-  car = itinerary.first_to_pull(shift, tracks[0]) else next.car
+fn serve_next_station(
+  edit shift: Shift,
+  line: any LineKind,
+  edit budget: Budget,
+  waiting: [CarId],
+) -> CarId? {
+  NextWork { tracks, car: most_urgent } = line.next_work(shift, waiting)
+  shift.stop = if line.head_for(edit shift, edit budget, tracks[0]) { tracks[0] } else { none }
+  car = itinerary.first_to_pull(shift, tracks[0]) else most_urgent
   var stages =
     [most_tracks_at_once, 2, 1].map(count => shift.after_serving(tracks.first_items(count)))
   stages.extend(shift.after_moving(car))
   stages.dedup()
-  for places in stages {
-    if try_stage(edit shift, edit budget, places, tactics.quick, order_to_keep(shift)) {
-      return none
-    }
-  }
 
   cleared = shift.after_clearing_way_to(tracks[0])
-  if cleared != shift.places
-      and try_stage(edit shift, edit budget, cleared, tactics.quick, order_to_keep(shift)) {
-    none
-  } else {
-    car
+  if cleared != shift.places { stages.push(cleared) }
+  order = line.order_to_keep(shift)
+  for places in stages {
+    if try_stage(edit shift, line, edit budget, places, tactics.quick, order) { return none }
   }
-}
 
-// Takes the whole train to the town where a track is, if it can. A search for the work there would
-// be slow to find that the way to it may begin by going off to a runaround.
-fn travel_to(edit shift: Shift, edit budget: Budget, track: TrackId) {
-  shift.stop = track
-  has_arrived = itinerary.is_in_reach(shift.searcher.chart, shift.progress.sketch, track)
-    and try_stage(edit shift, edit budget, shift.places, tactics.travel, order_to_keep(shift))
-  if not has_arrived { shift.stop = none }
+  car
 }
 
 // Brings the cars for the finishing track to the ends of the train, a cut at a time. One search
 // couldn't sort a long train, and the finish may have nowhere to do it.
-fn sort_train(edit shift: Shift, edit budget: Budget) {
+fn sort_train(edit shift: Shift, line: any LineKind, edit budget: Budget) {
   while TrainOrder.one_gap_fewer(shift.progress.sketch, shift.goal) is some(order) {
-    if not try_stage(edit shift, edit budget, shift.places, tactics.sorting, order) { return }
-  }
-}
-
-// Under the road rules there may be nowhere to sort the train later, so it's kept from getting
-// worse.
-fn order_to_keep(shift: Shift) -> TrainOrder? {
-  if shift.searcher.layout.has_roads() {
-    TrainOrder.no_worse(shift.progress.sketch, shift.goal)
-  } else {
-    none
+    if not try_stage(edit shift, line, edit budget, shift.places, tactics.sorting, order) { return }
   }
 }
 
 fn try_stage(
   edit shift: Shift,
+  line: any LineKind,
   edit budget: Budget,
   places: [Place],
   styles: [Style],
   order: TrainOrder?,
 ) -> Bool {
-  ending = ending_for(shift, places) else return false
+  ending = line.ending_for(shift, places) else return false
   shift.reach(edit budget, places, ending, order, styles)
-}
-
-// How a stage has to leave the train. It's none if, wherever it ended, the road rules would keep
-// a car from its destination.
-fn ending_for(shift: Shift, places: [Place]) -> Ending? {
-  open_tracks = shift.open_tracks(places)
-  if not shift.searcher.layout.has_roads() { return :anywhere_on(open_tracks, shift.stop) }
-
-  var to_visit = List<TrackId>(), destinations = List<TrackId>()
-  for car, last in shift.goal.places {
-    if car != engine and places[car] is :train {
-      destinations.push_unique(room.track_of(shift.goal, last))
-    }
-
-    if shift.places[car] != last {
-      to_visit.extend([shift.places[car], last].map(place => room.track_of(shift.goal, place)))
-    }
-  }
-
-  must_turn = itinerary.has_to_turn(shift, shift.to_fetch_early)
-  is_home = places != shift.places
-    and not must_turn
-    and survey.are_near_finish(shift.searcher.chart, to_visit)
-  if destinations.is_empty() or is_home { return :anywhere_on(open_tracks, shift.stop) }
-  :made_up(try Muster.new(shift.searcher.chart, open_tracks, destinations, shift.stop, must_turn))
 }
