@@ -21,6 +21,7 @@ pub data Shift {
   // there.
   stop: TrackId? = none,
   last_served: TrackId? = none,  // Where a car was last pulled or spotted.
+  is_cut_off: Bool = false,      // Whether the work stopped early because the train can't get home.
 }
 
 pub fn Shift.new(searcher: Searcher, job: Job, goal: Goal) -> Shift {

@@ -1,5 +1,6 @@
 // Works a long job a station at a time, as a conductor would. Each stage pulls the outbound cars
 // from a few tracks and spots the inbound ones, and ends with the train back in one piece.
+import ./blame
 import ./budget { Budget }
 import ./goal { Goal }
 import ./itinerary { NextWork }
@@ -25,27 +26,14 @@ pub fn work_through(searcher: Searcher, edit budget: Budget, job: Job, goal: Goa
 }
 
 fn work_from(start: Shift, line: any LineKind, edit budget: Budget) -> Staged {
-  moved = start.cars_to_move()
   var shift = serve_all(start, line, edit budget)
+  blamed = blame.for_work_left(shift)
+  if not blamed.is_empty() { return :stuck(blamed) }
 
-  // A car that was only moved out of the way can't be left out. The last search has to put it back.
-  stuck = shift.stuck.filter(car => moved.has(car))
-  if not stuck.is_empty() { return :stuck(stuck) }
   sort_train(edit shift, line, edit budget)
-  if shift.searcher.find_by_any(edit budget, shift.progress, shift.goal, tactics.last_stage)
-      is some(progress) {
-    return :found(progress)
-  }
-
-  // Under the road rules, a train that turns back sooner may get home.
-  if line.can_cut_train_off() and shift.last_served is some(track) {
-    there = shift.cars_of_station(track).filter(car => moved.has(car))
-    if not there.is_empty() { return :stuck(there) }
-  }
-
-  // The cars that go to the finish are the likeliest to keep the train from it.
-  aboard = moved.filter(car => shift.places[car] is :train)
-  :stuck(if aboard.is_empty() { moved } else { aboard })
+  progress = shift.searcher.find_by_any(edit budget, shift.progress, shift.goal, tactics.last_stage)
+    else return :stuck(blame.for_missed_finish(shift, line))
+  :found(progress)
 }
 
 // The cars that are picked up on the way can leave the train too long to work a cramped station. So
@@ -69,12 +57,8 @@ fn serve_all(start: Shift, line: any LineKind, edit budget: Budget) -> Shift {
 
     if move_on(edit shift, line, edit budget, car, tactics.last_chance) { continue }
 
-    // Every other car would get stuck too, and none of them is to blame.
-    if shift.last_served is some(track) and is_cut_off(shift, line, edit budget) {
-      shift.stuck.extend(shift.cars_of_station(track))
-      break
-    }
-
+    shift.is_cut_off = blame.is_cut_off(shift, line, edit budget)
+    if shift.is_cut_off { break }
     shift.stuck.push(car)
   }
 
@@ -110,16 +94,6 @@ fn move_on(
   }
 
   false
-}
-
-// Under the road rules, a train can be too long to get out of a cramped town. There's no telling,
-// while it's too long for its finishing track.
-fn is_cut_off(shift: Shift, line: any LineKind, edit budget: Budget) -> Bool {
-  fits = shift.searcher.layout.length_of(shift.progress.sketch.string)
-    <= shift.searcher.layout.track_lengths[shift.goal.finish]
-  if not line.can_cut_train_off() or not fits { return false }
-  straight_home = Goal { places: shift.places, finish: shift.goal.finish }
-  shift.searcher.find_by_any(edit budget, shift.progress, straight_home, tactics.way_home) is none
 }
 
 // Makes quick searches for a whole station, then for one track, then for one car, and then to clear
