@@ -1,6 +1,9 @@
-// Whole days at the default effort, which a crew could work in full. test/days.sh times them.
+// Whole days of work: first on plain lines, then with switchbacks, and then with road tracks. The
+// named ones are in test/days/, where test/days.sh times them.
 import random
+import ./budget { steps_per_effort }
 import ./conductor
+import ./full_day { expect_all_delivered }
 import ./job { Job }
 import ./model
 import ./planner
@@ -8,7 +11,6 @@ import ./railroad { total_length }
 import ./samples
 import ./switchlist
 
-const budget = 2_000_000
 const mile = 5280
 
 const day_files = embed "../test/days/"
@@ -22,19 +24,12 @@ fn day(name: Str) -> Job {
   samples.read(tracks, cars, waybills)
 }
 
-// Returns how many feet the train runs.
-fn expect_all_delivered(job: Job) -> Int {
-  plan = planner.plan(job, budget)
-  expect conductor.follow(job, switchlist.write(job, plan).text()) == model.wanted_places(job)
-  plan.moves.sum(move => if move is :run(_, ahead) { ahead.sum(span => span.length()) } else { 0 })
-}
-
 test "a plain line is worked in one trip, though its pickups are for the yard and the train" {
   set_time_limit(120s)
-  expect expect_all_delivered(day("plain_line")) <= 40 * mile
+  expect expect_all_delivered(day("plain_line")).feet_run <= 40 * mile
 }
 
-test "so is any such line of up to 20 towns" {
+test "a drawn plain line of up to 20 towns is worked in about one trip" {
   set_time_limit(120s)
   towns = each(8..=20)
   var rng = random.new(towns)
@@ -42,7 +37,24 @@ test "so is any such line of up to 20 towns" {
   line = job.start.diagram.tracks.filter(track => track.name.starts_with("Line"))
 
   // Out and back is twice its length, and the switching adds less than that again.
-  expect expect_all_delivered(job) < 4 * line.sum(track => track.length)
+  expect expect_all_delivered(job).feet_run < 4 * line.sum(track => track.length)
+}
+
+test "a crew can follow the switchlist for a long line, and it delivers every car" {
+  var rng = random.new(each(1, 2))
+  _ = expect_all_delivered(samples.branch_line(edit rng, 4), steps_per_effort / 10)
+}
+
+test "buried cars come out of deep spurs, and the cars in front are put back" {
+  set_time_limit(120s)
+  var rng = random.new(each(0..4))
+  _ = expect_all_delivered(samples.deep_line(edit rng, 3, is_turn: each(false, true)))
+}
+
+test "a town is worked in full, though its runaround and its tail are shorter than the train" {
+  set_time_limit(300s)
+  var rng = random.new(each(0..6))
+  _ = expect_all_delivered(samples.short_tail_turn(edit rng))
 }
 
 test "a switchback's dock is served before a car is spotted on its tail" {
@@ -54,6 +66,57 @@ test "a car that's spotted, or that stays, never shuts off the work behind it" {
   set_time_limit(120s)
   var rng = random.new(each(0..20))
   _ = expect_all_delivered(samples.switchback_turn(edit rng))
+}
+
+test "a car rides past its spur to a runaround, and is brought back while the train waits" {
+  job = samples.read(
+    "Yard - A 500; Line1 A B 9000 road; Main1 B C 300; Dock B - 100; Line2 C D 7000 road; Main2 D E 300; Pass2 D E 300; East E - 500",
+    "on Yard at 0; FLAT5 55; BOX7 50; engine 60",
+    "BOX7 to Dock; engine to East",
+  )
+  _ = expect_all_delivered(job, longest_shove: mile)
+}
+
+test "a train comes home with the engine at its other end" {
+  list = expect_all_delivered(day("three_towns"), longest_shove: mile).list
+  expect list.lines().last() is some(finish) and finish.contains("west to east: engine ")
+}
+
+test "cars that wait on a road track aren't left at its far end, miles from the work" {
+  job = samples.read(
+    "Line0 Y W0 15921 road; Pass3 W3 E3 900; Pass1 W1 E1 400; Ind2a - E2 310; Ind0b W0 - 62; Ind1a - E1 124; Ind0a - E0 310; Ind1c W1 - 248; Yard - Y 3000; Ind3a - E3 62; Ind2b W2 - 124; Ind3c - E3 124; Ind3b - E3 62; Main1 W1 E1 400; Main3 W3 E3 900; Main0 W0 E0 900; Pass2 W2 E2 900; Main2 W2 E2 900; Tail E3 - 3000; Ind2c - E2 248; Line3 E2 W3 6106 road; Ind1b W1 - 124; Line1 E0 W1 22665 road; Line2 E1 W2 10288 road",
+    "on Yard at 0; C16 55; C17 55; C14 60; C13 42; C11 60; C10 42; C19 50; C15 50; C12 42; C18 50; engine 60; on Ind0a at 119; C1 60; on Ind1c at 0; C2 50; on Ind2a at 0; C3 42; C4 55; C5 50; C6 42; on Ind2b at 0; C7 50; on Ind3b at 6; C8 55; on Ind3c at 9; C9 60",
+    "C3 to train; C4 to train; C5 to train; C9 to train; C10 to Ind0a; C11 to Ind0a; C12 to Ind1a; C13 to Ind1c; C14 to Ind1c; C15 to Ind2a; C16 to Ind2a; C17 to Ind2c; C18 to Ind3a; C19 to Ind3c",
+  )
+  _ = expect_all_delivered(job, longest_shove: mile)
+}
+
+test "an ordinary day on a line with road tracks is delivered in full, in one round trip" {
+  set_time_limit(300s)
+  var rng = random.new(each(0..8))
+  list = expect_all_delivered(samples.road_turn(edit rng, ["train"]), longest_shove: mile).list
+  expect list.lines().count(line => line.contains("onto Yard")) == 1
+}
+
+test "towns that are close together are still worked one at a time" {
+  set_time_limit(300s)
+  var rng = random.new(each(0..2))
+  job = samples.road_turn(edit rng, ["train"])
+  tracks = job.start.diagram.tracks
+  roads = List.filled_by(tracks.size, track => track).filter(track => tracks[track].is_road)
+  [near, far] = [2000, 8000].map(feet => {
+    lengths = tracks.map(track => if track.is_road { feet } else { Int(track.length) })
+    spaced = samples.altered(job, lengths, roads, model.wanted_places(job), _ => true)
+    expect_all_delivered(spaced, longest_shove: mile).list
+  }) else panic("there are two lists")
+
+  expect near.lines().size == far.lines().size
+}
+
+test "cars for the yard are sorted from those that stay coupled, before the last crossing" {
+  set_time_limit(300s)
+  var rng = random.new(each(0..4))
+  _ = expect_all_delivered(samples.road_turn(edit rng, ["train", "Yard"]), longest_shove: mile)
 }
 
 test "a facing spur in a town with no runaround is served before the train goes there for good" {
@@ -72,7 +135,7 @@ test "a long train that can do its work on the way through never goes back over 
   towns = each(2, 3, 4, 5, 6, 8, 12, 20, 30, 40)
   var rng = random.new(towns)
   job = samples.road_run(edit rng, towns)
-  plan = planner.plan(job, budget)
+  plan = planner.plan(job, steps_per_effort)
   expect switchlist.write(job, plan).is_complete()
   var railroad = copy job.start, feet_taken_east = 0
   for move in plan.moves {
@@ -93,7 +156,7 @@ test "a long train that can do its work on the way through never goes back over 
 test "if a cramped town would cut the train off, the towns before it are still worked" {
   set_time_limit(120s)
   job = day("cramped_town")
-  list = switchlist.write(job, planner.plan(job, budget / 10))
+  list = switchlist.write(job, planner.plan(job, steps_per_effort / 10))
   _ = conductor.follow(job, list.text())
   expect list.report.all(line => line.contains("Ind3") or line.contains("Ind4"))
 }

@@ -1,6 +1,7 @@
 import random
 import ./budget { steps_per_effort }
 import ./conductor
+import ./full_day { expect_all_delivered }
 import ./inspector
 import ./job { Place }
 import ./model
@@ -153,7 +154,8 @@ test "a car is reported only if no moves at all could add its delivery" (seed: u
   expect_true_obstacles(samples.tangle(edit rng, 2))
 }
 
-test "the same holds with three cars, for which the model is too slow to try many jobs" {
+// The model is too slow to try many of these jobs.
+test "with three cars too, a car is reported only if no moves at all could add its delivery" {
   set_time_limit(120s)
   for seed in 0..30 {
     var rng = random.new(seed)
@@ -187,7 +189,8 @@ test "no cars are reported that could have been delivered together" (seed: u32) 
   expect_nothing_more_to_deliver(samples.tangle(edit rng, 4))
 }
 
-test "the same holds in crowded yards, where most cars need another's room" {
+// Most of these cars need another's room.
+test "in a crowded yard, no cars are reported that could have been delivered together" {
   set_time_limit(120s)
   for seed in 0..300 {
     var rng = random.new(seed)
@@ -275,8 +278,7 @@ test "with road tracks, each obstacle is the right one" {
 test "a car isn't taken across a road track if another could then never come back" {
   tracks = "Yard - A 500; Line A B 9000 road; East B - 500; Mill - B 100"
   job = samples.read(tracks, "on Yard at 0; CAB 30; BOX 50; engine 60", "BOX to Mill")
-  expect conductor.follow(job, switchlist.write(job, plan(job, full_search)).text())
-    == model.wanted_places(job)
+  _ = expect_all_delivered(job, full_search)
 }
 
 const no_runaround =
@@ -299,15 +301,13 @@ test "with no runaround, the engine leaves its train to fetch cars, and ends bet
     "on Yard at 0; {six_cars}; BOX 50; engine 60; on Dock at 0; A 50; B 51; C 52",
     "BOX to Mill; A to train; C to train",
   )
-  expect conductor.follow(job, switchlist.write(job, plan(job, full_search)).text())
-    == model.wanted_places(job)
+  _ = expect_all_delivered(job, full_search)
 }
 
 test "a train that's longer than a road track backs up without crossing it" {
   tracks = "Yard - A 500; Mill - A 100; Lead A B 20; Line B C 30 road; East C - 500"
   job = samples.read(tracks, "on Yard at 0; BOX 50; engine 60", "BOX to Mill")
-  expect conductor.follow(job, switchlist.write(job, plan(job, full_search)).text())
-    == model.wanted_places(job)
+  _ = expect_all_delivered(job, full_search)
 }
 
 test "a car can't be left on one road track while the engine just fills the next" {
