@@ -84,25 +84,6 @@ pub fn road_tangle(edit rng: Rng, most_cars: Int, are_short: Bool = false) -> Jo
   }
 }
 
-// A branch line with room for every delivery. Each station has two spurs that face either way, and
-// most have a runaround. Each spur has a car to be collected, and gets one from the train.
-pub fn branch_line(edit rng: Rng, stations: Int) -> Job {
-  var tracks = "Line0 - W0 5000;", train = "on Line0 at 0; CAB 30;", spurs = "", waybills = ""
-  for at in 0..stations {
-    next = if at + 1 < stations { "W{at + 1}" } else { "-" }
-    tracks += "Main{at} W{at} E{at} 300; Line{at + 1} E{at} {next} {rng.between(5000, 20_000)};"
-    if at == 0 or rng.chance(0.7) { tracks += "Siding{at} W{at} E{at} 300;" }
-    for name in ["{at}a", "{at}b"] {
-      tracks += if rng.chance(0.5) { "Spur{name} W{at} - 120;" } else { "Spur{name} - E{at} 120;" }
-      spurs += "on Spur{name} at 10; OUT{name} {rng.between(40, 60)};"
-      train += "IN{name} {rng.between(40, 60)};"
-      waybills += "OUT{name} to train; IN{name} to Spur{name};"
-    }
-  }
-
-  read(tracks, "{train} engine 60; {spurs}", "{waybills} engine to Line{stations}")
-}
-
 // The same job on tracks of these lengths, with only the engine and the cars that it `keeps`. Each
 // of those is billed to its place in `places`. Just the `roads` are marked.
 pub fn altered(
@@ -163,41 +144,6 @@ pub fn cut_by_hand(job: Job) -> Job {
   moved_to(open, job, places, car => not model.is_closed(job, starts[car]))
 }
 
-// A branch line whose spurs are two to four cars deep. The car at the far end of each is collected,
-// so those in front have to come out, and most have no waybill and have to be put back. Every
-// station has a runaround, and there's room for every delivery. The train returns to where it began
-// if it's a `turn`.
-pub fn deep_line(edit rng: Rng, stations: Int, is_turn: Bool) -> Job {
-  var tracks = "Line0 - W0 1500;", train = "on Line0 at 0; CAB 30;", spurs = "", waybills = ""
-  for at in 0..stations {
-    next = if at + 1 < stations { "W{at + 1}" } else { "-" }
-    tracks += "Main{at} W{at} E{at} 300; Siding{at} W{at} E{at} 300;"
-    tracks += "Line{at + 1} E{at} {next} {rng.between(1500, 5000)};"
-    for name in ["{at}a", "{at}b"] {
-      depth = rng.between(2, 4)
-      var cars: List<Text> = ["OUT{name}"]
-      waybills += "OUT{name} to train;"
-      for index in 1..depth {
-        cars.push("C{name}{index}")
-        if index > 1 and rng.chance(0.3) { waybills += "C{name}{index} to train;" }
-      }
-
-      opens_east = rng.chance(0.5)
-      tracks += "Spur{name} {if opens_east { "- E{at}" } else { "W{at} -" }} {depth * 60};"
-      spurs += "on Spur{name} at 0;"
-      if not opens_east { cars.reverse() }
-      for car in cars { spurs += "{car} {rng.between(40, 60)};" }
-      if rng.chance(0.7) {
-        train += "IN{name} {rng.between(40, 60)};"
-        waybills += "IN{name} to Spur{name};"
-      }
-    }
-  }
-
-  if not is_turn { waybills += "engine to Line{stations}" }
-  read(tracks, "{train} engine 60; {spurs}", waybills)
-}
-
 // Spurs off one lead, nearly full of cars that are all billed to other spurs. Few can be delivered
 // unless others are too.
 pub fn crowded_yard(edit rng: Rng) -> Job {
@@ -220,74 +166,65 @@ pub fn crowded_yard(edit rng: Rng) -> Job {
   read(tracks, cars, waybills)
 }
 
-// A line that's worked out and back, and whose last town has a runaround and a tail that are both
-// shorter than the train. The towns before it have no runaround, so the train gets there with cars
-// on both ends of the engine. Everything can be delivered, since the tail holds the engine and two
-// cars, the line into town holds the rest, and there's room on every spur.
-pub fn short_tail_turn(edit rng: Rng) -> Job {
-  var tracks = "Line0 - W0 3000; Pass2 W2 E2 400; Line3 E2 - 200;"
-  var train = "on Line0 at 0;", spurs = "", waybills = ""
-  for at in 0..3 {
-    tracks += "Main{at} W{at} E{at} 400;"
-    if at > 0 {
-      tracks += "Line{at} E{at - 1} W{at} {rng.between(5000, 20_000)};"
-    }
-
-    for name in ["{at}a", "{at}b", "{at}c"] {
-      depth = rng.between(2, 5)
-      opens_east = name == "{at}a" or (name == "{at}b" and rng.chance(0.5))
-      tracks += "Spur{name} {if opens_east { "- E{at}" } else { "W{at} -" }} {depth * 62};"
-      spurs += "on Spur{name} at 0;"
-      for index in 0..depth {
-        spurs += "C{name}{index} {rng.between(42, 60)};"
-        if at == 2 and rng.chance(0.5) { continue }
-        waybills += "C{name}{index} to train;"
-        if at == 2 and rng.chance(0.3) {
-          train += "IN{name}{index} {rng.between(42, 60)};"
-          waybills += "IN{name}{index} to Spur{name};"
-        }
-      }
-    }
-  }
-
-  read(tracks, "{train} engine 60; {spurs}", waybills)
+// The files of a day that's being drawn. Its cars are from `shortest_car` to 60 ft long.
+type Files {
+  tracks: Text = "",
+  train: List<Text> = [],
+  standing: Text = "",
+  waybills: Text = "",
+  shortest_car: Int = 40,
 }
 
-// An ordinary day, out and back through two to six towns with road between them. The last has a
-// runaround and a tail that hold the whole train. The others have a short runaround, or none.
-// Each car that's collected goes to one of the `homes`.
-pub fn road_turn(edit rng: Rng, homes: [Str]) -> Job {
-  last = rng.between(1, 5)
-  var tracks = "Yard - Y 3000; Tail E{last} - 3000;"
-  var train = List<Text>(), spurs = "", waybills = ""
-  for at in 0..=last {
-    feet = if at == last { 3000 } else { rng.between(300, 900) }
-    tracks += "Line{at} {if at == 0 { "Y" } else { "E{at - 1}" }} W{at} {rng.between(6000, 9000)} road;"
-    tracks += "Main{at} W{at} E{at} {feet};"
-    if at == last or rng.chance(0.4) { tracks += "Pass{at} W{at} E{at} {feet};" }
-    for name in ["{at}a", "{at}b"] {
-      depth = rng.between(1, 3)
-      tracks += "Spur{name} {if rng.chance(0.5) { "- E{at}" } else { "W{at} -" }} {depth * 62};"
-      spurs += "on Spur{name} at 0;"
-      for index in 0..depth {
-        spurs += "C{name}{index} {rng.between(42, 60)};"
-        if rng.chance(0.3) { continue }
-        waybills += "C{name}{index} to {homes[rng.below(homes.size)]};"
-        if rng.chance(0.4) { continue }
-        train.push("IN{name}{index} {rng.between(42, 60)};")
-        waybills += "IN{name}{index} to Spur{name};"
-      }
-    }
-  }
-
-  rng.shuffle(edit train)
-  read(tracks, "on Yard at 0; {train.join("")} engine 60; {spurs}", waybills)
+// Adds a spur. The next standing cars go on it, from west to east.
+fn Files.begin_spur(edit self, name: Str, ends: Str, feet: Int, at: Int = 0) {
+  @tracks += "{name} {ends} {feet};"
+  @standing += "on {name} at {at};"
 }
 
-// The files of a day that's being drawn. The train begins on Yard, with the engine at its east end.
-type Files { tracks: Text = "", train: List<Text> = [], spurs: Text = "", waybills: Text = "" }
+fn Files.add_standing(edit self, edit rng: Rng, car: Str) {
+  @standing += "{car} {rng.between(@shortest_car, 60)};"
+}
 
-// Adds a spur of this length. Most of its cars go to one of the `homes`, and some are replaced.
+// Adds a car to the train, with its waybill.
+fn Files.add_inbound(edit self, edit rng: Rng, car: Str, spur: Str) {
+  @train.push("{car} {rng.between(@shortest_car, 60)};")
+  @bill(car, spur)
+}
+
+fn Files.bill(edit self, car: Str, place: Str) { @waybills += "{car} to {place};" }
+
+// The train begins on this track, with the engine at its east end.
+fn Files.job(self, start: Str) -> Job {
+  read(@tracks, "on {start} at 0; {@train.join("")} engine 60; {@standing}", @waybills)
+}
+
+// The train begins on Yard, with its cars in any order.
+fn Files.job_from_yard(edit self, edit rng: Rng) -> Job {
+  rng.shuffle(edit @train)
+  @job("Yard")
+}
+
+// Stands cars on the latest spur. Some stay, and the rest go to one of the `homes`. Some of those
+// are replaced by a car from the train.
+fn Files.fill_spur(
+  edit self,
+  edit rng: Rng,
+  name: Str,
+  cars: Int,
+  homes: [Str],
+  share_staying: F64,
+  share_replaced: F64,
+) {
+  for index in 0..cars {
+    car = "{name}-{index}"
+    @add_standing(edit rng, car)
+    if rng.chance(share_staying) { continue }
+    @bill(car, homes[rng.below(homes.size)])
+    if not rng.chance(1.0 - share_replaced) { @add_inbound(edit rng, "IN-{car}", name) }
+  }
+}
+
+// Adds a spur of this length with one to three cars, most of which go to one of the `homes`.
 fn Files.add_spur(
   edit self,
   edit rng: Rng,
@@ -297,16 +234,14 @@ fn Files.add_spur(
   homes: [Str],
   share_replaced: F64 = 0.3,
 ) {
-  @tracks += "{name} {ends} {feet};"
-  for index in 0..rng.between(1, min(feet / 60, 3)) {
-    if index == 0 { @spurs += "on {name} at 0;" }
-    @spurs += "{name}-{index} {rng.between(40, 60)};"
-    if rng.chance(0.15) { continue }
-    @waybills += "{name}-{index} to {homes[rng.below(homes.size)]};"
-    if rng.chance(1.0 - share_replaced) { continue }
-    @train.push("IN-{name}-{index} {rng.between(40, 60)};")
-    @waybills += "IN-{name}-{index} to {name};"
-  }
+  @begin_spur(name, ends, feet)
+  cars = rng.between(1, min(feet / 60, 3))
+  @fill_spur(edit rng, name, cars, homes, share_staying: 0.15, share_replaced: share_replaced)
+}
+
+// The ends of a spur that trails for an eastbound train, if it `opens_east`, or else faces it.
+fn spur_ends(town: Int, opens_east: Bool) -> Text {
+  if opens_east { "- E{town}" } else { "W{town} -" }
 }
 
 // Adds one or two spurs, which face either way at either end of a town.
@@ -318,9 +253,110 @@ fn Files.add_spurs(edit self, edit rng: Rng, town: Int, homes: [Str]) {
   }
 }
 
-fn Files.job(edit self, edit rng: Rng) -> Job {
-  rng.shuffle(edit @train)
-  read(@tracks, "on Yard at 0; {@train.join("")} engine 60; {@spurs}", @waybills)
+// A branch line with room for every delivery. Each station has two spurs that face either way, and
+// most have a runaround. Each spur has a car to be collected, and gets one from the train.
+pub fn branch_line(edit rng: Rng, stations: Int) -> Job {
+  var files = Files { tracks: "Line0 - W0 5000;", train: ["CAB 30;"] }
+  for at in 0..stations {
+    next = if at + 1 < stations { "W{at + 1}" } else { "-" }
+    files.tracks += "Main{at} W{at} E{at} 300; Line{at + 1} E{at} {next} {rng.between(5000, 20_000)};"
+    if at == 0 or rng.chance(0.7) { files.tracks += "Siding{at} W{at} E{at} 300;" }
+    for name in ["{at}a", "{at}b"] {
+      files.begin_spur("Spur{name}", spur_ends(at, not rng.chance(0.5)), 120, at: 10)
+      files.add_standing(edit rng, "OUT{name}")
+      files.bill("OUT{name}", "train")
+      files.add_inbound(edit rng, "IN{name}", "Spur{name}")
+    }
+  }
+
+  files.bill("engine", "Line{stations}")
+  files.job("Line0")
+}
+
+// A branch line whose spurs are two to four cars deep. The car at the far end of each is collected,
+// so those in front have to come out, and most have no waybill and have to be put back. Every
+// station has a runaround, and there's room for every delivery. The train returns to where it began
+// if it's a `turn`.
+pub fn deep_line(edit rng: Rng, stations: Int, is_turn: Bool) -> Job {
+  var files = Files { tracks: "Line0 - W0 1500;", train: ["CAB 30;"] }
+  for at in 0..stations {
+    next = if at + 1 < stations { "W{at + 1}" } else { "-" }
+    files.tracks += "Main{at} W{at} E{at} 300; Siding{at} W{at} E{at} 300;"
+    files.tracks += "Line{at + 1} E{at} {next} {rng.between(1500, 5000)};"
+    for name in ["{at}a", "{at}b"] {
+      depth = rng.between(2, 4)
+      var cars: List<Text> = ["OUT{name}"]
+      files.bill("OUT{name}", "train")
+      for index in 1..depth {
+        cars.push("C{name}{index}")
+        if index > 1 and rng.chance(0.3) { files.bill("C{name}{index}", "train") }
+      }
+
+      opens_east = rng.chance(0.5)
+      files.begin_spur("Spur{name}", spur_ends(at, opens_east), depth * 60)
+      if not opens_east { cars.reverse() }
+      for car in cars { files.add_standing(edit rng, car) }
+      if rng.chance(0.7) { files.add_inbound(edit rng, "IN{name}", "Spur{name}") }
+    }
+  }
+
+  if not is_turn { files.bill("engine", "Line{stations}") }
+  files.job("Line0")
+}
+
+// A line that's worked out and back, and whose last town has a runaround and a tail that are both
+// shorter than the train. The towns before it have no runaround, so the train gets there with cars
+// on both ends of the engine. Everything can be delivered, since the tail holds the engine and two
+// cars, the line into town holds the rest, and there's room on every spur.
+pub fn short_tail_turn(edit rng: Rng) -> Job {
+  var files = Files {
+    tracks: "Line0 - W0 3000; Pass2 W2 E2 400; Line3 E2 - 200;",
+    shortest_car: 42,
+  }
+
+  for at in 0..3 {
+    files.tracks += "Main{at} W{at} E{at} 400;"
+    if at > 0 {
+      files.tracks += "Line{at} E{at - 1} W{at} {rng.between(5000, 20_000)};"
+    }
+
+    for name in ["{at}a", "{at}b", "{at}c"] {
+      depth = rng.between(2, 5)
+      opens_east = name == "{at}a" or (name == "{at}b" and rng.chance(0.5))
+      files.begin_spur("Spur{name}", spur_ends(at, opens_east), depth * 62)
+      for index in 0..depth {
+        files.add_standing(edit rng, "C{name}{index}")
+        if at == 2 and rng.chance(0.5) { continue }
+        files.bill("C{name}{index}", "train")
+        if at == 2 and rng.chance(0.3) {
+          files.add_inbound(edit rng, "IN{name}{index}", "Spur{name}")
+        }
+      }
+    }
+  }
+
+  files.job("Line0")
+}
+
+// An ordinary day, out and back through two to six towns with road between them. The last has a
+// runaround and a tail that hold the whole train. The others have a short runaround, or none.
+// Each car that's collected goes to one of the `homes`.
+pub fn road_turn(edit rng: Rng, homes: [Str]) -> Job {
+  last = rng.between(1, 5)
+  var files = Files { tracks: "Yard - Y 3000; Tail E{last} - 3000;", shortest_car: 42 }
+  for at in 0..=last {
+    feet = if at == last { 3000 } else { rng.between(300, 900) }
+    files.tracks += "Line{at} {if at == 0 { "Y" } else { "E{at - 1}" }} W{at} {rng.between(6000, 9000)} road;"
+    files.tracks += "Main{at} W{at} E{at} {feet};"
+    if at == last or rng.chance(0.4) { files.tracks += "Pass{at} W{at} E{at} {feet};" }
+    for name in ["Spur{at}a", "Spur{at}b"] {
+      depth = rng.between(1, 3)
+      files.begin_spur(name, spur_ends(at, rng.chance(0.5)), depth * 62)
+      files.fill_spur(edit rng, name, depth, homes, share_staying: 0.3, share_replaced: 0.6)
+    }
+  }
+
+  files.job_from_yard(edit rng)
 }
 
 // A day out and back on a line with no road marks, where most towns have a runaround. Some pickups
@@ -333,7 +369,7 @@ pub fn plain_turn(edit rng: Rng, towns: Int) -> Job {
     files.add_spurs(edit rng, at, ["train", "Yard"])
   }
 
-  files.job(edit rng)
+  files.job_from_yard(edit rng)
 }
 
 // A day out and back through one to three towns, each with a dock that's reached by running into a
@@ -357,7 +393,7 @@ pub fn switchback_turn(edit rng: Rng) -> Job {
     files.add_spurs(edit rng, at, ["train"])
   }
 
-  files.job(edit rng)
+  files.job_from_yard(edit rng)
 }
 
 // A run through a town with a runaround, and then over road tracks to one or two that have none. A
@@ -377,7 +413,7 @@ pub fn one_way_run(edit rng: Rng) -> Job {
     files.add_spur(edit rng, "Facing{at}", "W{at} -", 120, ["train", "East", "Team"], 0.0)
   }
 
-  files.job(edit rng)
+  files.job_from_yard(edit rng)
 }
 
 // A run straight through towns with road between them. Each has a short runaround, so that its
@@ -391,7 +427,7 @@ pub fn road_run(edit rng: Rng, towns: Int) -> Job {
     files.add_spurs(edit rng, at, ["train"])
   }
 
-  files.job(edit rng)
+  files.job_from_yard(edit rng)
 }
 
 // A day out and back through four to six towns with road between them, and at most 50 cars. The
@@ -405,12 +441,12 @@ pub fn cramped_turn(edit rng: Rng) -> Job {
       files.tracks += "Line{at} E{at - 1} W{at} {rng.between(6000, 20_000)} road; Main{at} W{at} E{at} 400;"
       if at == towns or rng.chance(0.4) { files.tracks += "Pass{at} W{at} E{at} 400;" }
       for name in ["Spur{at}a", "Spur{at}b", "Spur{at}c"] {
-        ends = if rng.chance(0.5) { "W{at} -" } else { "- E{at}" }
+        ends = spur_ends(at, not rng.chance(0.5))
         files.add_spur(edit rng, name, ends, 180, ["train"], 0.5)
       }
     }
 
-    job = files.job(edit rng)
+    job = files.job_from_yard(edit rng)
     if job.shipments.size <= 51 { return job }
   }
 }
