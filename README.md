@@ -1,61 +1,17 @@
 # Switchlist
 
-Turns a track diagram, the cars standing on it and their waybills into the couplings, pulls, shoves
-and uncouplings that a local freight crew can carry out, in working order. A car that can't be
-delivered is reported with the obstacle.
+This command plans a day's work for the conductor of a local freight train. You give it a track
+diagram, the cars that stand on it, and the waybills that say where each car must go. It prints a
+switchlist, which has the couplings, pulls, shoves and uncouplings that the crew can carry out, in
+working order. If a car can't be delivered, it says what's in the way.
+
+## Running it
+Build the program, and give it the three files. From the top of this project:
 
     stet build
     tmp/main examples/millbrook/tracks examples/millbrook/cars examples/millbrook/waybills
 
-It exits with 0 if everything is delivered, 1 if something isn't, 2 for a mistake in the input, and
-3 if the output can't be written.
-
-## The three files
-Names are single words, lengths are whole feet, and a word that begins with `#` starts a comment.
-But if a digit from 0 to 9 directly follows that `#`, as in `#12`, it's a mistake: write `12` for a
-name, or `# 12` for a comment. A name such as `No#2` is fine, and so is anything inside a comment.
-
-**Tracks** has a line for each track. It runs from west to east, and each end is at a named switch
-or is a dead end (`-`). A train can pass from any track on one side of a switch to any on the other.
-The length is what a car can stand on without fouling a switch. A fifth word, `road`, marks a
-[road track](#road-track).
-
-    # name  west  east  clear length in feet
-    West    -     A     1200
-    Main    A     B      300
-    Siding  A     B      300
-    East    B     -     1200
-    Mill    -     B      110
-    Dock    A     -       80
-
-That's this station. Main and Siding make a runaround.
-
-                   /-- Dock --|
-    |-- West -- A ---- Main ------ B -- East --|
-                   \-- Siding --/
-                     |-- Mill --/
-
-**Cars** lists each cut of coupled cars from west to east, with their lengths. `at` is the distance
-from the track's west end to the cut's. The cut with `engine` in it is the train.
-
-    on West at 900
-      BOX7    50
-      FLAT5   70
-      engine  60
-    on Mill at 20
-      HOP4    45
-      HOP9    45
-
-**Waybills** send a car to a track, or to `train` to be taken along. A car with no waybill may be
-moved, and is put back. The engine finishes on the track where it began, unless it has a waybill.
-
-    BOX7    to Dock
-    FLAT5   to Dock
-    HOP4    to train
-    engine  to East
-
-## The switchlist
-Cars are named from west to east, and `at` means what it does in the cars file.
+That prints the list below. It exits with 1, because one of the day's cars can't be delivered.
 
     Start on West at 900 ft. Train, west to east: BOX7 FLAT5 engine
 
@@ -86,51 +42,59 @@ Cars are named from west to east, and `at` means what it does in the cars file.
     Not delivered:
       FLAT5 to Dock stays in the train: Dock has no room (80 ft, needs 120 ft with the other cars that end there).
 
-| Obstacle | Meaning |
-|-|-|
-| T is out of service | The car or the engine would have to go to T, or the car stands on it, and T is [closed](#closing-a-track). |
-| no track joins A to B | The diagram is in separate pieces. |
-| there's no runaround | The engine is on the wrong end of the car, and can't get around it anywhere. |
-| T is too short | Even with no other cars about, T would have to be longer. |
-| road rules on R prevent it | Even with no other cars about, the road rules stop it. It could be delivered with the marks taken off all the tracks named, and not with one of them left on. |
-| T has no room | The car doesn't fit with the others that end up on T. |
-| no order of moves gets it past … | It can't be done with the other cars ending where this list leaves them. If any cars trap it (see below), just those are named, and a lack of room is added. Otherwise the cars named are those on one route that it could take. |
-| the search gave up | There may be a way. `--effort 10` searches ten times as long, and can take ten times the memory, which is several GB. |
+Cars are named from west to east, and `at` is the distance from a track's west end to theirs.
 
-A car that begins or ends standing on a track *traps* a reported car if it's enough by itself to stop
-it: with no other cars about, the two and the engine would fit where they end, yet no order of moves
-makes the delivery and leaves that car and the engine where the list does. The engine's own waybill
-can be trapped too. The first obstacle comes before any other, and alone, and the others are judged on
-the open tracks. The next three come before the rest, and alone, and are judged as if no track were
-marked `road`. The fifth comes next, also alone. In the rest, and in what it means to trap a car, an
-order of moves is one that keeps the road rules.
+The command exits with 0 if everything is delivered, 1 if something isn't, 2 for a mistake in the
+input, and 3 if the output can't be written. It has two options. `--closed TRACK`
+[takes a track out of service](#closing-a-track), and `--effort N`
+[searches N times as long](#how-long-it-takes) before it gives up on a car.
 
-## How long it takes, and where it may give up
-An ordinary day of up to 20 towns takes a second or two, and a line with 50 stations and 200 waybills
-about three. Switchbacks, or a town whose runaround and tail are shorter than the train, can make it a
-few seconds. Sorting dozens of cars over a short lead can take 15, and a line of 100 towns with
-pickups for the yard can take a few minutes.
+## The three files
+Names are single words, lengths are whole feet, and a word that begins with `#` starts a comment.
+But if a digit from 0 to 9 directly follows that `#`, as in `#12`, it's a mistake: write `12` for a
+name, or `# 12` for a comment. A name such as `No#2` is fine, and so is anything inside a comment.
 
-On a hard day the search runs out of steps, and prints the work that it has found. With up to six
-towns and 50 cars that takes 10 to 30 seconds and about 600 MB, so allow a minute on a slow machine.
-The steps are counted and not timed, so the list is the same on any machine. A day gets as many again
-for each further 50 cars, so a hard one with hundreds can take many minutes. `--effort N` gives it N
-times as many.
+**Tracks** has a line for each track. It runs from west to east, and each end is at a named switch
+or is a dead end (`-`). A train can pass from any track on one side of a switch to any on the other.
+The length is what a car can stand on without fouling a switch. A fifth word, `road`, marks a
+[road track](#road-tracks), which is the open line between two towns.
 
-It may still give up on a car that a crew could deliver:
-- With road tracks, when the train is too long to be turned in a cramped town, when the runarounds
-  hold only a few cars, or when the train is longer than a road track.
-- With road tracks, when cars stand on the only track through a town, or when a long train has to
-  leave its cars and go on alone to a town with no runaround.
-- When switchbacks and leads hold only a car or two, and there's little room to set others aside.
-- When the train grows to several times the length of the tracks at the far end of the line.
+    # name  west  east  clear length in feet
+    West    -     A     1200
+    Main    A     B      300
+    Siding  A     B      300
+    East    B     -     1200
+    Mill    -     B      110
+    Dock    A     -       80
 
-The search favors few moves and little running, but doesn't promise the fewest. A day out and back on
-a plain line usually runs 2.5 to 3 times the line's length, switching included. A facing spur that's
-miles from any runaround costs a trip of its own, which can double that. After the search has given
-up on some cars, it may fetch others a trip at a time.
+Those lines describe the station in the example. Main and Siding make a runaround, where the engine
+can get to the other end of its cars.
 
-## Road track
+                   /-- Dock --|
+    |-- West -- A ---- Main ------ B -- East --|
+                   \-- Siding --/
+                     |-- Mill --/
+
+**Cars** lists each cut of coupled cars from west to east, with their lengths. `at` is the distance
+from the track's west end to the cut's. The cut with `engine` in it is the train.
+
+    on West at 900
+      BOX7    50
+      FLAT5   70
+      engine  60
+    on Mill at 20
+      HOP4    45
+      HOP9    45
+
+**Waybills** send a car to a track, or to `train` to be taken along. A car with no waybill may be
+moved, and is put back. The engine finishes on the track where it began, unless it has a waybill.
+
+    BOX7    to Dock
+    FLAT5   to Dock
+    HOP4    to train
+    engine  to East
+
+## Road tracks
 Mark the open line between towns with `road`, and the train runs over it with the engine leading. A
 road track has a switch at each end. No cut may begin on one, and no waybill may name one.
 
@@ -142,11 +106,13 @@ other end, or couples to a car beyond it.
    until they've been picked up.
 
 The train may still run out on a road track, either end first, to clear a switch or to leave or fetch
-cars, and come back. So a train that turns back first runs around its cars.
+cars, and come back. To turn back for another town, it first runs around its cars.
+
+This example has two road tracks, and exits with 0:
 
     tmp/main examples/dockside/tracks examples/dockside/cars examples/dockside/waybills
 
-Those are these tracks,
+Its tracks are these:
 
     # name  west  east  feet
     Yard    -     A      500
@@ -158,14 +124,14 @@ Those are these tracks,
     Pass2   D     E      300
     East    E     -      500
 
-cars
+The train begins in the yard:
 
     on Yard at 0
       FLAT5   55
       BOX7    50
       engine  60
 
-and waybills.
+It has one car to deliver on its way east:
 
     BOX7    to Dock
     engine  to East
@@ -192,10 +158,8 @@ BOX7 rides past Dock to the runaround, and is brought back while FLAT5 waits.
 
     Finish on East at 0 ft. Train, west to east: FLAT5 engine
 
-A day out and back through up to six towns takes a second or two, if its last runaround and tail each
-hold the whole train, and so does a run straight through 40. A train that's longer than a runaround is
-turned in pieces. One that's going past its last runaround waits there first, while the engine fetches
-any cars that have to come back.
+A train that's longer than a runaround is turned in pieces. One that's going past its last runaround
+waits there first, while the engine fetches any cars that have to come back.
 
 ## Closing a track
 `--closed TRACK` takes a track out of service for the day, with no change to the files. Give it once
@@ -208,7 +172,8 @@ The day is planned as if a closed track, and whatever stands on it, weren't ther
 still read against the whole diagram. A switch that's left with no open track on one side isn't a
 mistake, and the train just can't pass it.
 
-A car that's billed to a closed track stays where it began, and the other work is done:
+A car that's billed to a closed track stays where it began, and the other work is done. So that
+command exits with 1, and its list ends like this:
 
     Not delivered:
       BOX7 to Dock stays in the train: Dock is out of service.
@@ -216,6 +181,94 @@ A car that's billed to a closed track stays where it began, and the other work i
 
 A car that stands on a closed track and is billed elsewhere is reported in the same way. So is an
 engine that's billed to one, and the train then finishes on the track where it began.
+
+## When a car isn't delivered
+The car ends on the track where it began, or in the train if it began there, and the list ends with a
+line that gives the obstacle. If no way is found to get the train to its finishing track, it does the
+work that it can, ends on the track where it began, and the engine is reported in the same way.
+
+| Obstacle | Meaning |
+|-|-|
+| T is out of service | The car or the engine would have to go to T, or the car stands on it, and T is [closed](#closing-a-track). |
+| no track joins A to B | The diagram is in separate pieces. |
+| there's no runaround | The engine is on the wrong end of the car, and can't get around it anywhere. |
+| T is too short | Even with no other cars about, T would have to be longer. |
+| road rules on R prevent it | Even with no other cars about, the road rules stop it. It could be delivered with the marks taken off all the tracks named, and not with one of them left on. |
+| T has no room | The car doesn't fit with the others that end up on T. |
+| no order of moves gets it past … | It can't be done with the other cars ending where this list leaves them. If any cars trap it (see below), just those are named, and a lack of room is added. Otherwise the cars named are those on one route that it could take. |
+| the search gave up | There may be a way. A larger `--effort` may find it (see [Limits](#limits)). |
+
+A car that begins or ends standing on a track *traps* a reported car if it's enough by itself to stop
+it: with no other cars about, the two and the engine would fit where they end, yet no order of moves
+makes the delivery and leaves that car and the engine where the list does. The engine's own waybill
+can be trapped too.
+
+When more than one obstacle is true, they're chosen in this order:
+1. "Out of service" comes before any other, and is given alone. The others are judged on the open
+   tracks.
+2. "No track joins", "no runaround" and "too short" come next. Each is given alone, and is judged as
+   if no track were marked `road`.
+3. "Road rules" comes next, and is also given alone.
+4. "No room", "no order of moves" and "the search gave up" come last. In these, and in what it means to
+   trap a car, an order of moves is one that keeps the road rules.
+
+## How long it takes
+An ordinary day of up to 20 towns takes a second or two, and a line with 50 stations and 200 waybills
+takes about three. With road tracks, a run straight through 40 towns takes a second or two. So does a
+day out and back through up to six, if its last runaround and tail each hold the whole train.
+Switchbacks, or a town whose runaround and tail are shorter than the train, can make it a few seconds.
+Sorting dozens of cars over a short lead can take 15, and a line of 100 towns with pickups for the
+yard can take a few minutes.
+
+On a hard day the search runs out of steps, and prints the work that it has found, since giving up on
+a car is better than a long wait. With up to six towns and 50 cars that takes 10 to 30 seconds and
+about 600 MB, so allow a minute on a slow machine. The steps are counted and not timed, so the list is
+the same on any machine. A day gets as many again for each further 50 cars, so a hard one with
+hundreds can take many minutes. `--effort N` gives it N times as many, and can take N times the
+memory, so `--effort 10` may need several GB.
+
+## Limits
+**The files can hide a mistake, and can't describe everything.**
+- Only `#` and a digit is refused, so `#B7 50` is a comment. The day is then planned as if that car
+  weren't on the track.
+- A file that's cut off inside its last number is accepted. If `HOP4 50` is cut to `HOP4 5`, it's read
+  as a 5 ft car, and the list may count on room that isn't there.
+- Nothing can be turned, so a diagram can't have a wye or a reversing loop. One in which going east
+  leads back to the same track is refused.
+- A length or a position is at most 1,000,000,000 ft.
+
+**The list may not be the one that a crew would choose.**
+- A waybill names a track and not a spot on it, and a car that's put back may stand at another spot,
+  or in another order. So a car that's being loaded at a door may be moved off it.
+- Without road marks there's no limit on a shove, which may go on for miles.
+- The search favors few moves and little running, but doesn't promise the fewest. A line of up to 20
+  towns with no road marks is worked in about one trip out and back, which usually runs 2.5 to 3 times
+  its length, switching included. A facing spur that's miles from any runaround costs a trip of its
+  own, which can double that. After the search has given up on some cars, it may fetch others a trip
+  at a time.
+- The planner adds deliveries for as long as it finds any and has steps left, but needn't trade one
+  for another. Another choice might deliver more cars, or get the engine to its finish.
+- If the finishing track is too short for the pickups, the train may leave them and finish there, or
+  collect them and go back to where it began. Either is reported, but you can't say which you want.
+
+**The search may give up on a car that a crew could deliver.**
+- With road tracks, it may when the train is too long to be turned in a cramped town, and the train
+  then turns back before that town.
+- With road tracks, it may when the runarounds are few or hold only a few cars, or when the train is
+  longer than a road track. So closing a passing track or a tail can turn an easy day into a hard and
+  slow one.
+- With road tracks, it may when cars stand on the only track through a town, or when a long train has
+  to leave its cars and go on alone to a town with no runaround.
+- It may when switchbacks and leads hold only a car or two, and there's little room to set others
+  aside.
+- It may when the train grows to several times the length of the tracks at the far end of the line.
+- It always does, whatever the effort, if the only way has the train reach over a whole road track and
+  depends on just where other cars stand.
+
+**More effort doesn't always help.**
+- A larger `--effort` can take a different course through the day, and now and then delivers less.
+- A car is said to trap another only once every move of the two has been tried. That stops at five
+  million steps, whatever the effort, so on a line of hundreds of tracks a trap could go unnamed.
 
 ## What's proved, and what isn't
 The planner, which finds the moves, isn't proved. Its plan is **checked on every run,** before
@@ -249,11 +302,10 @@ Then the ending is checked. It's **proved** that no switchlist is made unless:
 It's also **proved** that, once its command line is accepted, the command exits with 0 or 1 only after
 printing that list, and with 0 just when every car and the engine are delivered.
 
-Nothing proves that a reported car couldn't have been delivered, or that the list is short. The search
-can give up on a car that a crew could deliver, or send the train on needless trips. The compiler does
-check that the planner reads no clock, nor anything else but the job.
+Nothing proves that a reported car couldn't have been delivered, or that the list is short. The
+compiler does check that the planner reads no clock, nor anything else but the job.
 
-**Only tested:**
+These things are **only tested:**
 - Reading the command line and the files, which includes marking the tracks that `--closed` names.
 - That the referee accepts the moves that a crew could make, and the loop that hands it each move.
 - That the printed moves are the ones that were checked, and the wording of moves and obstacles. A
@@ -274,3 +326,13 @@ check that the planner reads no clock, nor anything else but the job.
   make up for a missing runaround, that a trapped car's line names just the cars that trap it, and
   that the cars named on any other line are on a route with no detours. It confirms too that the road
   tracks named would do if unmarked, with none to spare.
+
+## Working on it
+`stet prove` proves the claims, and `stet test --scripts` runs the tests. NOTES.md has the rules that a
+change has to keep.
+
+Start reading at src/planner.stet, which chooses the cars to deliver. It has src/stages.stet work the
+line a station at a time, by many short searches (src/search.stet) that share one budget
+(src/budget.stet). src/crew.stet turns their steps into exact moves, and src/switchlist.stet checks and
+prints them. The tests of whole days are in src/days.tests, and the scripts in test/ run the built
+program on the largest ones.
